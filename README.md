@@ -1,0 +1,3 @@
+# importdigest
+
+Condenses a flood of row errors from an import into a few ranked findings.
