@@ -1,0 +1,48 @@
+// The results that a caller feeds in, and their order in the imported files.
+
+// Errors are grouped by the pattern of their path and by their exact cause. So put what varies from
+// row to row, such as the bad value, in the message, which is only used in examples.
+pub data RowError { path: Text, cause: Text, message: Text = "" }
+
+// One row's result. A row with no errors was accepted. The file and the number identify it, and the
+// fields describe it, as in [("supplier", "Acme")].
+pub data Row {
+  number: Int,
+  file: Text = "",
+  fields: List<(Text, Text)> = [],
+  errors: List<RowError> = [],
+}
+
+// A row that was given twice could be counted as freed while its other half still had errors.
+pub data DuplicateRow { file: Text, number: Int }
+
+pub DuplicateRow is Shown {
+  fn text(self) -> LogLine {
+    if @file.is_empty() {
+      "row {@number} was given twice (if rows come from several files, set each row's file)"
+    } else {
+      "row {@number} of {@file} was given twice"
+    }
+  }
+}
+
+// The rows, sorted by file and then by number. A row's index in this order is its position.
+pub type SortedRows { rows: [Row], order: List<Int> }
+
+pub fn SortedRows.new(rows: [Row]) -> SortedRows fails DuplicateRow {
+  order = rows.sorted_indexes(comes_before)
+  for position in 1..order.size {
+    row = rows[order[position]]
+    if not comes_before(rows[order[position - 1]], row) {
+      fail DuplicateRow { file: row.file, number: row.number }
+    }
+  }
+
+  SortedRows { rows, order }
+}
+
+pub fn SortedRows.count(self) -> Size { @order.size }
+
+pub fn SortedRows.at(self, position: Int) -> read Row { @rows[@order[position]] }
+
+fn comes_before(a: Row, b: Row) -> Bool { (a.file[..], a.number) < (b.file[..], b.number) }

@@ -1,0 +1,35 @@
+// Chooses the problems to show. The numbers that a digest reports are counted separately, so a poor
+// choice here can't make one of them wrong.
+
+import ./paths
+import ./problems { Problem }
+import ./rows { SortedRows }
+
+// The errors that share a path pattern and a cause. The hits are the positions of the rows that
+// have one, in rising order.
+type Group { path_pattern: Text, cause: Text, hits: List<Int> }
+
+type Lead { problem: Problem, rows: Int }
+
+// Returns the problems that block the most rows, largest first. Ties go by path and then by cause.
+pub fn largest_problems(rows: SortedRows, max_findings: Size) -> List<Problem> {
+  var leads = group_errors(rows).map(group => Lead {
+    problem: Problem { path_pattern: group.path_pattern, cause: group.cause },
+    rows: group.hits.size,
+  })
+
+  leads.sort_by(lead => (-lead.rows, lead.problem.path_pattern[..], lead.problem.cause[..]))
+  leads.first_items(max_findings).map(lead => lead.problem)
+}
+
+fn group_errors(rows: SortedRows) -> List<Group> {
+  var hits_by_kind = Map<(Text, Text), List<Int>>()
+  for position in 0..rows.count() {
+    for error in rows.at(position).errors {
+      edit hits = hits_by_kind.get_or_insert((paths.path_pattern(error.path), error.cause), [])
+      if hits.last() != position { hits.push(position) }
+    }
+  }
+
+  hits_by_kind.map(((path_pattern, cause), hits) => Group { path_pattern, cause, hits })
+}

@@ -1,0 +1,36 @@
+import importdigest { DuplicateRow, Options, Remainder, Row, RowError, digest }
+import ./helpers { row }
+
+test "errors are grouped by path pattern and cause" {
+  missing = RowError { path: "items[0].price", cause: "missing" }
+  found = digest([
+    row(1, ["items[0].price", "items[1].price"]),
+    row(2, []),
+    row(3, ["items[7].price"]),
+    Row { number: 4, errors: [missing] },
+  ])
+
+  expect (found.rows, found.failed_rows, found.errors) == (4, 3, 4)
+  expect found.findings.all(finding => finding.problem.path_pattern == "items[*].price")
+  expect found.findings.map(finding => finding.problem.cause) == ["invalid", "missing"]
+  expect found.findings.map(finding => (finding.errors, finding.rows)) == [(3, 2), (1, 1)]
+  expect found.remainder == Remainder { errors: 0, rows: 0 }
+}
+
+test "the problems that block the fewest rows go in the remainder" {
+  rows = [row(1, ["a[0]", "a[1]", "a[2]", "d"]), row(2, ["c", "b"]), row(3, ["c", "b"])]
+  found = digest(rows, Options { max_findings: 2 })
+  expect found.findings.map(finding => finding.problem.path_pattern) == ["b", "c"]
+  expect found.remainder == Remainder { errors: 4, rows: 1 }
+  expect digest(rows, Options { max_findings: 0 }).remainder == Remainder { errors: 8, rows: 3 }
+}
+
+test "an import with no errors has no findings" {
+  expect digest([]).findings.is_empty()
+  expect digest([row(1, []), row(2, [])]).findings.is_empty()
+}
+
+test "a row is refused if it's given twice, but files may share numbers" {
+  expect digest([row(7, ["a"]), row(1, []), row(7, [])]) fails DuplicateRow { file: "", number: 7 }
+  expect digest([Row { number: 7, file: "a" }, Row { number: 7, file: "b" }]).rows == 2
+}
