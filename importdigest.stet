@@ -16,7 +16,9 @@ pub data Options { max_findings: Size = 10 }
 pub data Finding {
   problem: Problem,
   errors: Int,
-  rows: Int,  // The rows that have one of those errors.
+  rows: Int,              // The rows that have one of those errors.
+  frees_alone: Int,       // The failed rows that would pass if this were the only fix.
+  frees_with_above: Int,  // The same, if the findings above this one were fixed too.
 }
 
 // The errors that no finding counts, and the rows that have one.
@@ -46,6 +48,8 @@ pub fn digest(rows: [Row], options: Options = Options {}) -> Digest fails Duplic
       problem: ranked[rank],
       errors: count_errors(ranks, rank),
       rows: count_rows(ranks, rank),
+      frees_alone: count_freed(ranks, rank, rank),
+      frees_with_above: count_freed(ranks, 0, rank),
     }),
     remainder: Remainder {
       errors: count_errors(ranks, ranked.size),
@@ -63,3 +67,8 @@ fn count_errors(ranks: [List<Int>], rank: Int) -> Int {
 }
 
 fn count_rows(ranks: [List<Int>], rank: Int) -> Int { ranks.count(row => row.has(rank)) }
+
+// Counts the rows that would be freed by fixing the findings from rank `first` to rank `last`.
+fn count_freed(ranks: [List<Int>], first: Int, last: Int) -> Int {
+  ranks.count(row => not row.is_empty() and row.all(rank => first <= rank <= last))
+}

@@ -34,3 +34,29 @@ test "a row is refused if it's given twice, but files may share numbers" {
   expect digest([row(7, ["a"]), row(1, []), row(7, [])]) fails DuplicateRow { file: "", number: 7 }
   expect digest([Row { number: 7, file: "a" }, Row { number: 7, file: "b" }]).rows == 2
 }
+
+test "a row is freed only when all its errors are fixed" {
+  rows = [
+    row(1, ["a"]),
+    row(2, ["a", "a"]),
+    row(3, ["a", "b"]),
+    row(4, ["a", "b", "c"]),
+    row(5, ["b"]),
+    row(6, []),
+  ]
+
+  found = digest(rows)
+  expect found.findings.map(finding => finding.frees_alone) == [2, 1, 0]
+  expect found.findings.map(finding => finding.frees_with_above) == [2, 4, 5]
+
+  // Row 4 is still blocked by an error that's only in the remainder.
+  short = digest(rows, Options { max_findings: 2 })
+  expect short.findings.map(finding => finding.frees_with_above) == [2, 4]
+}
+
+test "problems that only free rows together still outrank a small one" {
+  found = digest([row(1, ["a", "b"]), row(2, ["a", "b"]), row(3, ["c"])])
+  expect found.findings.map(finding => finding.problem.path_pattern) == ["a", "b", "c"]
+  expect found.findings.map(finding => finding.frees_alone) == [0, 0, 1]
+  expect found.findings.map(finding => finding.frees_with_above) == [0, 2, 3]
+}
