@@ -27,7 +27,7 @@ pub DuplicateRow is Shown {
 }
 
 // The rows, sorted by file and then by number. A row's index in this order is its position.
-pub type SortedRows { rows: [Row], order: List<Int> }
+pub type SortedRows { pub readonly rows: [Row], pub readonly order: List<Int> }
 
 pub fn SortedRows.new(rows: [Row]) -> SortedRows fails DuplicateRow {
   order = rows.sorted_indexes(comes_before)

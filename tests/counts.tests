@@ -60,3 +60,15 @@ test "problems that only free rows together still outrank a small one" {
   expect found.findings.map(finding => finding.frees_alone) == [0, 0, 1]
   expect found.findings.map(finding => finding.frees_with_above) == [0, 2, 3]
 }
+
+test "examples are spread over a finding's rows, and keep the real path" {
+  rows = List.filled_by(9, i => row(9 - i, ["name", "tags[{9 - i}]", "tags[0]"]))
+  tags = digest(rows).findings[1]
+  expect tags.examples.map(example => example.number) == [1, 5, 9]
+  expect tags.examples.map(example => example.error.path) == ["tags[1]", "tags[5]", "tags[9]"]
+
+  max_examples = each(0, 1, 2, 9, 100)
+  examples = digest(rows, Options { max_examples }).findings[0].examples
+  expect Set.of(examples.map(example => example.number)).size == examples.size
+  expect examples.size == min(max_examples, 9)
+}
