@@ -3,6 +3,7 @@
 pub module
 
 import ./problems
+import ./report
 import ./rows as input
 import ./search
 
@@ -36,6 +37,10 @@ pub data Digest {
   errors: Int,
   findings: List<Finding>,  // The one that blocks the most rows is first.
   remainder: Remainder,
+}
+
+pub Digest is Shown {
+  fn text(self) -> Text { report.text(self) }
 }
 
 // Digests the results of an import. Pass the accepted rows too. They may come in any order.

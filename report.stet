@@ -1,0 +1,74 @@
+// Writes a digest for a person to read.
+
+import ./importdigest { Digest, Example, Finding }
+
+// Imported data can hold anything, and one huge cell shouldn't bury the report.
+const max_shown_bytes = 200
+
+pub fn text(digest: Digest) -> Text {
+  if digest.errors == 0 { return "No errors in {rows(digest.rows)}." }
+
+  var paragraphs: List<Text> = [
+    "{errors(digest.errors)} in {digest.failed_rows.with_commas()} of {rows(digest.rows)}.",
+  ]
+
+  for rank, finding in digest.findings { paragraphs.push(finding_text(rank, finding)) }
+
+  remainder = digest.remainder
+  paragraphs.push("Remainder: {errors(remainder.errors)} in {rows(remainder.rows)}.")
+  paragraphs.join("\n\n")
+}
+
+fn finding_text(rank: Int, finding: Finding) -> Text {
+  problem = finding.problem
+  title = labeled(problem.path_pattern, problem.cause)
+  var lines: List<Text> = ["{rank + 1}. {title} ({errors(finding.errors)} in {rows(finding.rows)})"]
+
+  lines.push(freed_text(rank, finding))
+  for example in finding.examples { lines.push(example_text(example)) }
+  lines.join("\n   ")
+}
+
+fn freed_text(rank: Int, finding: Finding) -> Text {
+  alone = "Fixing this alone frees {rows(finding.frees_alone)}."
+  if rank == 0 { return alone }
+  "{alone} With the fixes above, {finding.frees_with_above.with_commas()} in all."
+}
+
+fn example_text(example: Example) -> Text {
+  place = "row {example.number}{of_file(example.file)}"
+  "- {place}, {labeled(example.error.path, example.error.message)}".trim_suffix(", ")
+}
+
+// Joins a path to what's said about it. Either may be empty.
+fn labeled(path: Str, words: Str) -> Text {
+  colon = if path.is_empty() or words.is_empty() { "" } else { ": " }
+  "{printable(path)}{colon}{printable(words)}"
+}
+
+fn of_file(file: Str) -> Text {
+  if file.is_empty() { "" } else { " of {printable(file)}" }
+}
+
+fn rows(count: Int) -> Text { counted(count, "row") }
+
+fn errors(count: Int) -> Text { counted(count, "error") }
+
+fn counted(count: Int, noun: Str) -> Text {
+  if count == 1 { "1 {noun}" } else { "{count.with_commas()} {noun}s" }
+}
+
+// Shortens the caller's text, and escapes what could forge a line or control a terminal.
+fn printable(raw: Str) -> Text {
+  var shown = ""
+  for char in raw.first_bytes(max_shown_bytes).chars {
+    if char.is_unsafe_to_print() {
+      shown.add("\\u\{{Int(char).hex(1)}}")
+    } else {
+      shown.push_char(char)
+    }
+  }
+
+  if raw.size > max_shown_bytes { shown.add("…") }
+  shown
+}
