@@ -2,20 +2,21 @@
 
 pub module
 
+import ./options as settings
 import ./problems
 import ./report
 import ./rows as input
 import ./search
 
+pub type Tolerance = settings.Tolerance
+
 pub type Row = input.Row
 pub type RowError = input.RowError
 pub type DuplicateRow = input.DuplicateRow
+pub type Options = settings.Options
 pub type Problem = problems.Problem
-
-pub data Options {
-  max_findings: Size = 10,
-  max_examples: Size = 3,  // For each finding.
-}
+pub type Pattern = problems.Pattern
+pub type Scope = problems.Scope
 
 pub data Example { file: Text, number: Int, error: RowError }
 
@@ -23,6 +24,8 @@ pub data Finding {
   problem: Problem,
   errors: Int,
   rows: Int,                // The rows that have one of those errors.
+  rows_in_scope: Int,       // The rows that the pattern names, or all rows if there's no pattern.
+  contradicting_rows: Int,  // The rows that contradict the pattern, or 0 if there's none.
   frees_alone: Int,         // The failed rows that would pass if this were the only fix.
   frees_with_above: Int,    // The same, if the findings above this one were fixed too.
   examples: List<Example>,  // From different rows, spread from the first to the last.
@@ -46,10 +49,10 @@ pub Digest is Shown {
 // Digests the results of an import. Pass the accepted rows too. They may come in any order.
 pub fn digest(rows: [Row], options: Options = Options {}) -> Digest fails DuplicateRow {
   sorted = input.SortedRows.new(rows)
-  ranked = search.largest_problems(sorted, options.max_findings)
+  ranked = search.largest_problems(sorted, options)
 
   // For each error of each row, the rank of the finding that counts it. The remainder ranks last.
-  ranks = rows.map(row => row.errors.map(error => rank_of(ranked, error)))
+  ranks = rows.map(row => row.errors.map(error => rank_of(ranked, row, error)))
 
   Digest {
     rows: rows.size,
@@ -59,6 +62,8 @@ pub fn digest(rows: [Row], options: Options = Options {}) -> Digest fails Duplic
       problem: ranked[rank],
       errors: count_errors(ranks, rank),
       rows: count_rows(ranks, rank),
+      rows_in_scope: rows.count(row => ranked[rank].is_in_scope(row)),
+      contradicting_rows: rows.count(row => ranked[rank].is_contradicted_by(row)),
       frees_alone: count_freed(ranks, rank, rank),
       frees_with_above: count_freed(ranks, 0, rank),
       examples: pick_examples(sorted, ranks, rank, options.max_examples),
@@ -70,8 +75,8 @@ pub fn digest(rows: [Row], options: Options = Options {}) -> Digest fails Duplic
   }
 }
 
-fn rank_of(ranked: [Problem], error: RowError) -> Int {
-  ranked.find_where(problem => problem.matches(error)) else ranked.size
+fn rank_of(ranked: [Problem], row: Row, error: RowError) -> Int {
+  ranked.find_where(problem => problem.covers(row, error)) else ranked.size
 }
 
 fn count_errors(ranks: [List<Int>], rank: Int) -> Int {

@@ -1,12 +1,46 @@
-// Says which errors a finding is about.
+// Says which errors a finding is about, and what a pattern claims.
 
 import ./paths
-import ./rows { RowError }
+import ./rows { Row, RowError }
 
-// The errors that one fix would address.
-pub data Problem { path_pattern: Text, cause: Text }
+// A set of rows.
+pub type Scope = all_rows
+
+pub fn Scope.includes(self, _row: Row) -> Bool {
+  match self {
+    :all_rows => true
+  }
+}
+
+// A statement about which rows have a problem's error.
+pub type Pattern = every_row(Scope)
+
+// The errors that one fix would address. They're those with this path pattern and cause, in the
+// rows of the pattern's scope.
+pub data Problem { path_pattern: Text, cause: Text, pattern: Pattern? = none }
 
 // Whether an error has this problem's cause and path pattern.
 pub fn Problem.matches(self, error: RowError) -> Bool {
   error.cause == @cause and paths.path_pattern(error.path) == @path_pattern
+}
+
+// Whether fixing this problem would address an error of a row.
+pub fn Problem.covers(self, row: Row, error: RowError) -> Bool {
+  @matches(error) and @is_in_scope(row)
+}
+
+pub fn Problem.is_in_scope(self, row: Row) -> Bool {
+  match @pattern {
+    some(:every_row(scope)) => scope.includes(row)
+    none => true
+  }
+}
+
+// Whether a row shows that the pattern isn't strictly true. Any matching error counts, whichever
+// finding it's counted in.
+pub fn Problem.is_contradicted_by(self, row: Row) -> Bool {
+  match @pattern {
+    some(:every_row(scope)) => scope.includes(row) and not row.errors.any(error => @matches(error))
+    none => false
+  }
 }

@@ -1,6 +1,6 @@
 // Writes a digest for a person to read.
 
-import ./importdigest { Digest, Example, Finding }
+import ./importdigest { Digest, Example, Finding, Pattern }
 
 // Imported data can hold anything, and one huge cell shouldn't bury the report.
 const max_shown_bytes = 200
@@ -24,9 +24,19 @@ fn finding_text(rank: Int, finding: Finding) -> Text {
   title = labeled(problem.path_pattern, problem.cause)
   var lines: List<Text> = ["{rank + 1}. {title} ({errors(finding.errors)} in {rows(finding.rows)})"]
 
+  if problem.pattern is some(pattern) { lines.push(pattern_text(pattern, finding)) }
   lines.push(freed_text(rank, finding))
   for example in finding.examples { lines.push(example_text(example)) }
   lines.join("\n   ")
+}
+
+fn pattern_text(pattern: Pattern, finding: Finding) -> Text {
+  size = rows(finding.rows_in_scope)
+  statement = match pattern {
+    :every_row(_) => "Every row ({size}) has this error."
+  }
+
+  "{statement} Contradicted by {rows(finding.contradicting_rows)}."
 }
 
 fn freed_text(rank: Int, finding: Finding) -> Text {

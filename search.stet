@@ -1,7 +1,9 @@
 // Chooses the problems to show. The numbers that a digest reports are counted separately, so a poor
 // choice here can't make one of them wrong.
 
+import ./options { Options }
 import ./paths
+import ./patterns
 import ./problems { Problem }
 import ./rows { SortedRows }
 
@@ -12,14 +14,18 @@ type Group { path_pattern: Text, cause: Text, hits: List<Int> }
 type Lead { problem: Problem, rows: Int }
 
 // Returns the problems that block the most rows, largest first. Ties go by path and then by cause.
-pub fn largest_problems(rows: SortedRows, max_findings: Size) -> List<Problem> {
+pub fn largest_problems(rows: SortedRows, options: Options) -> List<Problem> {
   var leads = group_errors(rows).map(group => Lead {
-    problem: Problem { path_pattern: group.path_pattern, cause: group.cause },
+    problem: Problem {
+      path_pattern: group.path_pattern,
+      cause: group.cause,
+      pattern: patterns.whole_column(rows.count(), group.hits, options),
+    },
     rows: group.hits.size,
   })
 
   leads.sort_by(lead => (-lead.rows, lead.problem.path_pattern[..], lead.problem.cause[..]))
-  leads.first_items(max_findings).map(lead => lead.problem)
+  leads.first_items(options.max_findings).map(lead => lead.problem)
 }
 
 fn group_errors(rows: SortedRows) -> List<Group> {

@@ -1,6 +1,16 @@
-import importdigest { Row, RowError }
+import importdigest { Digest, Pattern, Row, RowError }
 
 // A row with an "invalid" error at each of the paths.
 pub fn row(number: Int, paths: [Str]) -> Row {
   Row { number, errors: paths.map(path => RowError { path, cause: "invalid" }) }
+}
+
+// Rows numbered from 1, of which the bad ones have an error in their price.
+pub fn rows_where(count: Size, is_bad: fn(Int) -> Bool) -> List<Row> {
+  List.filled_by(count, i => if is_bad(i + 1) { row(i + 1, ["price"]) } else { row(i + 1, []) })
+}
+
+// Each finding's pattern, its rows and the rows that contradict it.
+pub fn summary(found: Digest) -> List<(Pattern?, Int, Int)> {
+  found.findings.map(finding => (finding.problem.pattern, finding.rows, finding.contradicting_rows))
 }

@@ -1,0 +1,16 @@
+// What a caller can tune.
+
+// From a half up, a pattern could be wrong as often as it's right.
+pub type Tolerance = Int where 0 <= it < 50
+
+pub data Options {
+  max_findings: Size = 10,
+  max_examples: Size = 3,             // For each finding.
+  min_pattern_rows: Size = 5,         // A pattern has to account for this many rows.
+  tolerance_percent: Tolerance = 10,  // How many of the rows it speaks of may contradict a pattern.
+}
+
+// Whether so few rows contradict a statement that it may be claimed.
+pub fn Options.tolerates(self, contradicting: Int, agreeing: Int) -> Bool {
+  contradicting * 100 <= @tolerance_percent * (contradicting + agreeing)
+}
