@@ -6,6 +6,7 @@ pub type Tolerance = Int where 0 <= it < 50
 pub data Options {
   max_findings: Size = 10,
   max_examples: Size = 3,             // For each finding.
+  max_patterns_per_error: Size = 3,   // So that one error can't fill the digest.
   min_pattern_rows: Size = 5,         // A pattern has to account for this many rows.
   tolerance_percent: Tolerance = 10,  // How many of the rows it speaks of may contradict a pattern.
 }

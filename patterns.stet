@@ -1,10 +1,77 @@
 // Looks for the patterns that account for one group of errors.
 
+import ./categories { Categories }
+import ./chance { Tally }
 import ./options { Options }
-import ./problems { Pattern }
+import ./problems { Pattern, Scope }
+import ./rows { SortedRows }
 
-// The hits are the positions of the rows that have the error.
-pub fn whole_column(row_count: Size, hits: [Int], options: Options) -> Pattern? {
-  holds = options.tolerates(row_count - hits.size, hits.size)
-  if holds and hits.size >= options.min_pattern_rows { :every_row(:all_rows) } else { none }
+// One group's errors. An error is open until a pattern accounts for it.
+pub data Errors {
+  hits: [Int],          // The positions of the rows that have the error, in rising order.
+  is_open: List<Bool>,  // For each hit.
+  open: Tally,          // The open hits, and all the rows without the error.
+}
+
+// A scope that might account for some open errors.
+pub data Candidate { scope: Scope, all: Tally, open_hits: Int, evidence: F64 }
+
+// A pattern, and how many rows it accounts for that the patterns before it don't.
+pub data Part { pattern: Pattern, rows: Int }
+
+type Explanation { errors: Errors, parts: List<Part> = [], misses_in_scopes: Int = 0 }
+
+pub type Finder { rows: read SortedRows, categories: Categories, options: Options }
+
+pub fn Finder.new(rows: read SortedRows, options: Options) -> Finder {
+  Finder { rows, categories: Categories.new(rows, options.min_pattern_rows), options }
+}
+
+// The hits are the positions of the rows that have the error, in rising order.
+pub fn Finder.explain(self, hits: [Int]) -> List<Part> {
+  if hits.size < @options.min_pattern_rows or @options.max_patterns_per_error == 0 { return [] }
+
+  all = Tally { hits: hits.size, misses: @rows.count() - hits.size }
+  errors = Errors { hits, is_open: List.filled(hits.size, true), open: all }
+  var best = Explanation { errors }
+  @add_solid_patterns(edit best)
+
+  // A whole-column failure is the simplest story, so others have to be far more exact.
+  wrong_rows = best.errors.open.hits + best.misses_in_scopes
+  if @options.tolerates(all.misses, all.hits) and wrong_rows * 2 >= all.misses {
+    return [Part { pattern: :every_row(:all_rows), rows: hits.size }]
+  }
+
+  best.parts
+}
+
+// Adds the scopes in which nearly every row has the error, best first.
+fn Finder.add_solid_patterns(self, edit explanation: Explanation) {
+  for _ in explanation.parts.size..@options.max_patterns_per_error {
+    solid = @candidates(explanation.errors).filter(each => @is_solid(each, explanation.errors))
+    best = solid.max_by(each => each.evidence) else return
+    @add(edit explanation, :every_row(best.scope), best)
+  }
+}
+
+fn Finder.candidates(self, errors: Errors) -> List<Candidate> {
+  @categories.candidates(errors, @options.min_pattern_rows).filter(each => each.evidence > 0.0)
+}
+
+// A scope where 91% fail isn't worth naming if 88% fail elsewhere, so rows have to pass at least
+// twice as often outside it.
+fn Finder.is_solid(self, candidate: Candidate, errors: Errors) -> Bool {
+  outside = errors.open.without(Tally { hits: candidate.open_hits, misses: candidate.all.misses })
+  @options.tolerates(candidate.all.misses, candidate.all.hits)
+    and 1.0 - outside.rate() >= 2.0 * (1.0 - candidate.all.rate())
+}
+
+fn Finder.add(self, edit explanation: Explanation, pattern: Pattern, candidate: Candidate) {
+  for at, position in explanation.errors.hits {
+    if candidate.scope.includes(@rows.at(position)) { explanation.errors.is_open[at] = false }
+  }
+
+  explanation.errors.open.hits -= candidate.open_hits
+  explanation.misses_in_scopes += candidate.all.misses
+  explanation.parts.push(Part { pattern, rows: candidate.open_hits })
 }

@@ -4,20 +4,33 @@ import ./paths
 import ./rows { Row, RowError }
 
 // A set of rows.
-pub type Scope = all_rows
+pub type Scope = all_rows | file(Text) | field(name: Text, value: Text)
 
-pub fn Scope.includes(self, _row: Row) -> Bool {
+pub fn Scope.includes(self, row: Row) -> Bool {
   match self {
     :all_rows => true
+    :file(file) => row.file == file
+    :field(name, value) => row.fields.any(field => field.0 == name and field.1 == value)
   }
 }
 
 // A statement about which rows have a problem's error.
 pub type Pattern = every_row(Scope)
 
+pub fn Pattern.scope(self) -> read Scope {
+  match self {
+    :every_row(scope) => scope
+  }
+}
+
 // The errors that one fix would address. They're those with this path pattern and cause, in the
-// rows of the pattern's scope.
-pub data Problem { path_pattern: Text, cause: Text, pattern: Pattern? = none }
+// rows of the pattern's scope, apart from rows that other patterns of the same error account for.
+pub data Problem {
+  path_pattern: Text,
+  cause: Text,
+  pattern: Pattern? = none,
+  excluded: List<Scope> = [],
+}
 
 // Whether an error has this problem's cause and path pattern.
 pub fn Problem.matches(self, error: RowError) -> Bool {
@@ -26,14 +39,11 @@ pub fn Problem.matches(self, error: RowError) -> Bool {
 
 // Whether fixing this problem would address an error of a row.
 pub fn Problem.covers(self, row: Row, error: RowError) -> Bool {
-  @matches(error) and @is_in_scope(row)
+  @matches(error) and @is_in_scope(row) and not @excluded.any(scope => scope.includes(row))
 }
 
 pub fn Problem.is_in_scope(self, row: Row) -> Bool {
-  match @pattern {
-    some(:every_row(scope)) => scope.includes(row)
-    none => true
-  }
+  if @pattern is some(pattern) { pattern.scope().includes(row) } else { true }
 }
 
 // Whether a row shows that the pattern isn't strictly true. Any matching error counts, whichever

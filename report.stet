@@ -1,6 +1,6 @@
 // Writes a digest for a person to read.
 
-import ./importdigest { Digest, Example, Finding, Pattern }
+import ./importdigest { Digest, Example, Finding, Pattern, Scope }
 
 // Imported data can hold anything, and one huge cell shouldn't bury the report.
 const max_shown_bytes = 200
@@ -24,7 +24,12 @@ fn finding_text(rank: Int, finding: Finding) -> Text {
   title = labeled(problem.path_pattern, problem.cause)
   var lines: List<Text> = ["{rank + 1}. {title} ({errors(finding.errors)} in {rows(finding.rows)})"]
 
-  if problem.pattern is some(pattern) { lines.push(pattern_text(pattern, finding)) }
+  if problem.pattern is some(pattern) {
+    lines.push(pattern_text(pattern, finding))
+  } else if not problem.excluded.is_empty() {
+    lines.push("These are the rows left over from this error's patterns.")
+  }
+
   lines.push(freed_text(rank, finding))
   for example in finding.examples { lines.push(example_text(example)) }
   lines.join("\n   ")
@@ -33,10 +38,19 @@ fn finding_text(rank: Int, finding: Finding) -> Text {
 fn pattern_text(pattern: Pattern, finding: Finding) -> Text {
   size = rows(finding.rows_in_scope)
   statement = match pattern {
-    :every_row(_) => "Every row ({size}) has this error."
+    :every_row(scope) => "Every row{scope_text(scope)} ({size}) has this error."
   }
 
   "{statement} Contradicted by {rows(finding.contradicting_rows)}."
+}
+
+// The words that follow "row" or "rows".
+fn scope_text(scope: Scope) -> Text {
+  match scope {
+    :all_rows => ""
+    :file(file) => of_file(file)
+    :field(name, value) => " whose {printable(name)} is \"{printable(value)}\""
+  }
 }
 
 fn freed_text(rank: Int, finding: Finding) -> Text {

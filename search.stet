@@ -15,15 +15,8 @@ type Lead { problem: Problem, rows: Int }
 
 // Returns the problems that block the most rows, largest first. Ties go by path and then by cause.
 pub fn largest_problems(rows: SortedRows, options: Options) -> List<Problem> {
-  var leads = group_errors(rows).map(group => Lead {
-    problem: Problem {
-      path_pattern: group.path_pattern,
-      cause: group.cause,
-      pattern: patterns.whole_column(rows.count(), group.hits, options),
-    },
-    rows: group.hits.size,
-  })
-
+  finder = patterns.Finder.new(rows, options)
+  var leads = group_errors(rows).flat_map(group => split(group, finder.explain(group.hits)))
   leads.sort_by(lead => (-lead.rows, lead.problem.path_pattern[..], lead.problem.cause[..]))
   leads.first_items(options.max_findings).map(lead => lead.problem)
 }
@@ -38,4 +31,18 @@ fn group_errors(rows: SortedRows) -> List<Group> {
   }
 
   hits_by_kind.map(((path_pattern, cause), hits) => Group { path_pattern, cause, hits })
+}
+
+// Makes a lead for each pattern, and one for the group's other errors. No two of them overlap.
+fn split(group: Group, parts: [patterns.Part]) -> List<Lead> {
+  var leads = List<Lead>(), rows_left = group.hits.size
+  var rest = Problem { path_pattern: group.path_pattern, cause: group.cause }
+  for part in parts {
+    leads.push(Lead { problem: Problem { ..rest, pattern: part.pattern }, rows: part.rows })
+    rest.excluded.push(part.pattern.scope())
+    rows_left -= part.rows
+  }
+
+  if rows_left > 0 { leads.push(Lead { problem: rest, rows: rows_left }) }
+  leads
 }

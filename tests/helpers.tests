@@ -1,4 +1,4 @@
-import importdigest { Digest, Pattern, Row, RowError }
+import importdigest { Digest, Pattern, Row, RowError, Scope }
 
 // A row with an "invalid" error at each of the paths.
 pub fn row(number: Int, paths: [Str]) -> Row {
@@ -14,3 +14,10 @@ pub fn rows_where(count: Size, is_bad: fn(Int) -> Bool) -> List<Row> {
 pub fn summary(found: Digest) -> List<(Pattern?, Int, Int)> {
   found.findings.map(finding => (finding.problem.pattern, finding.rows, finding.contradicting_rows))
 }
+
+// Gives the rows to the suppliers s0, s1 and so on in turn, so that row n is from s(n % count).
+pub fn from_suppliers(count: Int, rows: [Row]) -> List<Row> {
+  rows.map(each => Row { ..each, fields: [("supplier", "s{each.number % count}")] })
+}
+
+pub fn supplier(n: Int) -> Scope { :field("supplier", "s{n}") }

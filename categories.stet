@@ -1,0 +1,53 @@
+// Finds the files and field values in which a group's errors gather.
+
+import ./chance { Tally }
+import ./patterns { Candidate, Errors }
+import ./problems { Scope }
+import ./rows { SortedRows }
+
+// Every file and field value. Each one's id is its position in `sizes`.
+pub type Categories {
+  sizes: Map<Scope, Int>,
+  ids_by_position: List<List<Int>>,
+  large_count: Int,  // How many have enough rows to be a pattern.
+}
+
+pub fn Categories.new(rows: SortedRows, min_pattern_rows: Size) -> Categories {
+  var sizes = Map<Scope, Int>(), ids_by_position = List<List<Int>>()
+  for position in 0..rows.count() {
+    row = rows.at(position)
+    var ids = row.fields.map(((name, value)) => sizes.position_or_insert(:field(name, value), 0))
+    if not row.file.is_empty() { ids.push(sizes.position_or_insert(:file(row.file), 0)) }
+
+    // A row that repeats a field is still one row.
+    ids.sort()
+    ids.dedup()
+    for id in ids { sizes.value_at(id) += 1 }
+    ids_by_position.push(ids)
+  }
+
+  large_count = sizes.count((_, size) => size >= min_pattern_rows)
+  Categories { sizes, ids_by_position, large_count }
+}
+
+// Returns the categories that have at least `min_rows` errors that aren't explained yet.
+pub fn Categories.candidates(self, errors: Errors, min_rows: Size) -> List<Candidate> {
+  var all_hits = Map<Int, Int>(), open_hits = Map<Int, Int>()
+  for at, position in errors.hits {
+    for id in @ids_by_position[position] {
+      all_hits.increment(id)
+      if errors.is_open[at] { open_hits.increment(id) }
+    }
+  }
+
+  open_hits.filter_map((id, open) => {
+    if open < min_rows { return none }
+    misses = @sizes.value_at(id) - all_hits[id]
+    Candidate {
+      scope: @sizes.key_at(id),
+      all: Tally { hits: all_hits[id], misses },
+      open_hits: open,
+      evidence: chance.evidence(Tally { hits: open, misses }, errors.open, F64(@large_count)),
+    }
+  })
+}

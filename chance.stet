@@ -1,0 +1,33 @@
+// Tells a real concentration of errors from one that luck would produce.
+
+// Of some rows, how many have the error and how many don't.
+pub data Tally { hits: Int, misses: Int }
+
+// A pattern has to be about this many times less likely than the best that luck would offer.
+const odds_against_luck = 100.0
+
+pub fn Tally.rows(self) -> Int { @hits + @misses }
+
+pub fn Tally.without(self, part: Tally) -> Tally {
+  Tally { hits: @hits - part.hits, misses: @misses - part.misses }
+}
+
+// The share of the rows that have the error, or 0 if there are no rows.
+pub fn Tally.rate(self) -> F64 {
+  if @hits == 0 { 0.0 } else { F64(@hits) / F64(@rows()) }
+}
+
+// How much better the errors are explained if `part` has a higher rate than the rest of `whole`, as
+// a log-likelihood ratio. The more parts were tried, the better the best looks by luck, so that's
+// taken off. A result above 0 is worth claiming, and results for separate parts add up.
+pub fn evidence(part: Tally, whole: Tally, parts_tried: F64) -> F64 {
+  rest = whole.without(part)
+  gain = if part.rate() > rest.rate() { fit(part) + fit(rest) - fit(whole) } else { 0.0 }
+  gain - (parts_tried * odds_against_luck).ln()
+}
+
+// The log-likelihood of some rows, if each fails at their common rate.
+fn fit(tally: Tally) -> F64 {
+  if tally.hits == 0 or tally.misses == 0 { return 0.0 }
+  F64(tally.hits) * tally.rate().ln() + F64(tally.misses) * (1.0 - tally.rate()).ln()
+}

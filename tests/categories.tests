@@ -1,0 +1,58 @@
+import importdigest { Options, Row, digest }
+import ./helpers { from_suppliers, rows_where, summary, supplier }
+
+test "a supplier whose rows fail is named, and stray errors are kept apart" {
+  found = digest(from_suppliers(4, rows_where(400, n => (n % 4 == 1 and n != 201) or n % 150 == 0)))
+  expect summary(found) == [(:every_row(supplier(1)), 99, 1), (none, 2, 0)]
+  expect found.findings[1].examples.map(example => example.number) == [150, 300]
+  expect found.text().contains(`Every row whose supplier is "s1" (100 rows) has this error.`)
+  expect found.text().contains("These are the rows left over from this error's patterns.")
+}
+
+test "a file is a category too" {
+  rows = rows_where(40, n => n > 30).map(row => Row { ..row, file: "{(row.number - 1) / 10}.csv" })
+  expect summary(digest(rows)) == [(:every_row(:file("3.csv")), 10, 0)]
+  expect digest(rows).text().contains("Every row of 3.csv (10 rows) has this error.")
+}
+
+test "an error in two categories is counted once, and contradicts neither" {
+  var rows = from_suppliers(4, rows_where(400, n => n % 4 == 0 or n % 5 == 0))
+  for edit row in rows { row.fields.push(("depot", "d{row.number % 5}")) }
+  found = digest(rows)
+  expect summary(found)
+    == [(:every_row(supplier(0)), 100, 0), (:every_row(:field("depot", "d0")), 60, 0)]
+  expect found.findings[1].rows_in_scope == 80
+}
+
+test "a repeated field doesn't count its row twice" {
+  var rows = from_suppliers(4, rows_where(400, n => n % 4 == 1))
+  for edit row in rows { row.fields = row.fields.repeat(2) }
+  expect summary(digest(rows)) == [(:every_row(supplier(1)), 100, 0)]
+}
+
+test "a large supplier isn't mistaken for a whole column" {
+  var rows = rows_where(400, n => n % 20 != 10)
+  for edit row in rows {
+    row.fields = [("supplier", if row.errors.is_empty() { "s0" } else { "s1" })]
+  }
+
+  expect summary(digest(rows)) == [(:every_row(supplier(1)), 380, 0)]
+}
+
+test "a whole column isn't split up because one supplier passes" {
+  rows = from_suppliers(20, rows_where(4000, n => n % 20 != 10))
+  expect summary(digest(rows)) == [(:every_row(:all_rows), 3800, 200)]
+}
+
+test "one error gets only so many patterns" {
+  rows = from_suppliers(10, rows_where(1000, n => n % 2 == 0))
+  expect digest(rows).findings.map(finding => finding.rows) == [200, 100, 100, 100]
+  expect digest(rows, Options { max_patterns_per_error: 9 }).findings.size == 5
+  expect summary(digest(rows, Options { max_patterns_per_error: 0 })) == [(none, 500, 0)]
+}
+
+test "a supplier that's barely worse than the others isn't blamed" {
+  // Of s0's rows 90% fail, and of s1's 85%.
+  rows = rows_where(8000, n => (n / 2) % 20 >= if n % 2 == 0 { 2 } else { 3 })
+  expect summary(digest(from_suppliers(2, rows))) == [(none, 7000, 0)]
+}
