@@ -5,6 +5,7 @@ import ./chance { Tally }
 import ./options { Options }
 import ./problems { Pattern, Scope }
 import ./rows { SortedRows }
+import ./stretches
 
 // One group's errors. An error is open until a pattern accounts for it.
 pub data Errors {
@@ -55,7 +56,9 @@ fn Finder.add_solid_patterns(self, edit explanation: Explanation) {
 }
 
 fn Finder.candidates(self, errors: Errors) -> List<Candidate> {
-  @categories.candidates(errors, @options.min_pattern_rows).filter(each => each.evidence > 0.0)
+  found = @categories.candidates(errors, @options.min_pattern_rows)
+    + stretches.candidates(@rows, errors, @options)
+  found.filter(each => each.evidence > 0.0)
 }
 
 // A scope where 91% fail isn't worth naming if 88% fail elsewhere, so rows have to pass at least

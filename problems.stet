@@ -4,13 +4,18 @@ import ./paths
 import ./rows { Row, RowError }
 
 // A set of rows.
-pub type Scope = all_rows | file(Text) | field(name: Text, value: Text)
+pub type Scope =
+  | all_rows
+  | file(Text)
+  | field(name: Text, value: Text)
+  | stretch(file: Text, first: Int, last: Int)  // These are row numbers, and both are included.
 
 pub fn Scope.includes(self, row: Row) -> Bool {
   match self {
     :all_rows => true
     :file(file) => row.file == file
     :field(name, value) => row.fields.any(field => field.0 == name and field.1 == value)
+    :stretch(file, first, last) => row.file == file and first <= row.number <= last
   }
 }
 

@@ -50,6 +50,7 @@ fn scope_text(scope: Scope) -> Text {
     :all_rows => ""
     :file(file) => of_file(file)
     :field(name, value) => " whose {printable(name)} is \"{printable(value)}\""
+    :stretch(file, first, last) => " from {first} to {last}{of_file(file)}"
   }
 }
 

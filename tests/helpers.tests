@@ -21,3 +21,5 @@ pub fn from_suppliers(count: Int, rows: [Row]) -> List<Row> {
 }
 
 pub fn supplier(n: Int) -> Scope { :field("supplier", "s{n}") }
+
+pub fn stretch(first: Int, last: Int) -> Scope { :stretch("", first, last) }

@@ -1,0 +1,65 @@
+import importdigest { Options, Row, digest }
+import random
+import ./helpers { from_suppliers, rows_where, stretch, summary, supplier }
+
+test "a bad stretch is found among stray errors" {
+  found = digest(rows_where(1000, n => (301 <= n <= 400 and n != 303) or n % 170 == 50 and n > 500))
+  expect summary(found) == [(:every_row(stretch(301, 400)), 99, 1), (none, 3, 0)]
+  expect found.text().contains("Every row from 301 to 400 (100 rows) has this error.")
+}
+
+test "two stretches are two findings, even at the ends of the import" {
+  rows = rows_where(1000, n => n <= 50 or n > 900)
+  expect summary(digest(rows))
+    == [(:every_row(stretch(901, 1000)), 100, 0), (:every_row(stretch(1, 50)), 50, 0)]
+  expect digest(rows.reversed()) == digest(rows)
+}
+
+test "a long stretch isn't mistaken for a whole column" {
+  expect summary(digest(rows_where(1000, n => n > 50))) == [(:every_row(stretch(51, 1000)), 950, 0)]
+  expect summary(digest(rows_where(1000, n => n > 1))) == [(:every_row(:all_rows), 999, 1)]
+}
+
+test "a stretch doesn't run from one file into the next" {
+  rows = rows_where(1000, n => 471 <= n <= 520).map(row => Row {
+    ..row,
+    file: if row.number <= 500 { "a" } else { "b" },
+    number: (row.number - 1) % 500 + 1,
+  })
+
+  expect summary(digest(rows))
+    == [(:every_row(:stretch("a", 471, 500)), 30, 0), (:every_row(:stretch("b", 1, 20)), 20, 0)]
+}
+
+test "row numbers may have gaps, and any size" {
+  rows = rows_where(200, n => n <= 20)
+    .map(row => Row { ..row, number: Int.max_value() - (row.number - 1) * 1000 })
+  found = digest(rows)
+  expect summary(found) == [(:every_row(stretch(Int.max_value() - 19_000, Int.max_value())), 20, 0)]
+  expect found.findings[0].rows_in_scope == 20
+}
+
+test "a supplier is named in place of the stretch that its rows fill" {
+  var rows = rows_where(400, n => 100 <= n < 200)
+  for edit row in rows { row.fields = [("supplier", "s{row.number / 100}")] }
+  expect summary(digest(rows)) == [(:every_row(supplier(1)), 100, 0)]
+}
+
+test "a stretch and a supplier can share an error" {
+  rows = from_suppliers(5, rows_where(2000, n => n % 5 == 0 or 1001 <= n <= 1099))
+  expect summary(digest(rows))
+    == [(:every_row(supplier(0)), 400, 0), (:every_row(stretch(1001, 1099)), 80, 0)]
+}
+
+test "with no tolerance, one good row splits a stretch" {
+  rows = rows_where(1000, n => 101 <= n <= 200 and n != 160)
+  expect summary(digest(rows, Options { tolerance_percent: 0 }))
+    == [(:every_row(stretch(101, 159)), 59, 0), (:every_row(stretch(161, 200)), 40, 0)]
+}
+
+test "errors that strike at random get no pattern" {
+  var rng = random.new(each(1, 2, 3))
+  rate = each(0.002, 0.05, 0.5, 0.85)
+  rows = rows_where(5000, _ => rng.chance(rate))
+  expect digest(from_suppliers(50, rows)).findings.all(finding => finding.problem.pattern is none)
+}
