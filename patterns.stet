@@ -20,7 +20,12 @@ pub data Candidate { scope: Scope, all: Tally, open_hits: Int, evidence: F64 }
 // A pattern, and how many rows it accounts for that the patterns before it don't.
 pub data Part { pattern: Pattern, rows: Int }
 
-type Explanation { errors: Errors, parts: List<Part> = [], misses_in_scopes: Int = 0 }
+type Explanation {
+  errors: Errors,
+  parts: List<Part> = [],
+  misses_in_scopes: Int = 0,
+  evidence: F64 = 0.0,
+}
 
 pub type Finder { rows: read SortedRows, categories: Categories, options: Options }
 
@@ -37,6 +42,12 @@ pub fn Finder.explain(self, hits: [Int]) -> List<Part> {
   var best = Explanation { errors }
   @add_solid_patterns(edit best)
 
+  // Whole explanations are compared, since one thin stretch around two solid ones beats either of
+  // them alone.
+  if @explain_as_confined(errors) is some(confined) and confined.evidence > best.evidence {
+    best = confined
+  }
+
   // A whole-column failure is the simplest story, so others have to be far more exact.
   wrong_rows = best.errors.open.hits + best.misses_in_scopes
   if @options.tolerates(all.misses, all.hits) and wrong_rows * 2 >= all.misses {
@@ -44,6 +55,22 @@ pub fn Finder.explain(self, hits: [Int]) -> List<Part> {
   }
 
   best.parts
+}
+
+// Starts from the best scope that holds nearly all the errors, however many of its rows pass.
+fn Finder.explain_as_confined(self, errors: Errors) -> Explanation? {
+  confining = @candidates(errors).filter(each => @is_confining(each, errors))
+  best = try confining.max_by(each => each.evidence)
+  pattern: Pattern = if @is_solid(best, errors) {
+    :every_row(best.scope)
+  } else {
+    :only_in(best.scope)
+  }
+
+  var explanation = Explanation { errors }
+  @add(edit explanation, pattern, best)
+  @add_solid_patterns(edit explanation)
+  explanation
 }
 
 // Adds the scopes in which nearly every row has the error, best first.
@@ -69,6 +96,14 @@ fn Finder.is_solid(self, candidate: Candidate, errors: Errors) -> Bool {
     and 1.0 - outside.rate() >= 2.0 * (1.0 - candidate.all.rate())
 }
 
+// A scope that has nearly all the rows has nearly all the errors anyway, so the error has to be
+// rare outside it too.
+fn Finder.is_confining(self, candidate: Candidate, errors: Errors) -> Bool {
+  outside = errors.open.without(candidate.all)
+  @options.tolerates(outside.hits, candidate.all.hits)
+    and outside.rate() * 100.0 <= F64(@options.tolerance_percent) * candidate.all.rate()
+}
+
 fn Finder.add(self, edit explanation: Explanation, pattern: Pattern, candidate: Candidate) {
   for at, position in explanation.errors.hits {
     if candidate.scope.includes(@rows.at(position)) { explanation.errors.is_open[at] = false }
@@ -76,5 +111,6 @@ fn Finder.add(self, edit explanation: Explanation, pattern: Pattern, candidate: 
 
   explanation.errors.open.hits -= candidate.open_hits
   explanation.misses_in_scopes += candidate.all.misses
+  explanation.evidence += candidate.evidence
   explanation.parts.push(Part { pattern, rows: candidate.open_hits })
 }

@@ -20,11 +20,13 @@ pub fn Scope.includes(self, row: Row) -> Bool {
 }
 
 // A statement about which rows have a problem's error.
-pub type Pattern = every_row(Scope)
+pub type Pattern =
+  | every_row(Scope)  // Every row in the scope has it.
+  | only_in(Scope)    // No row outside the scope has it.
 
 pub fn Pattern.scope(self) -> read Scope {
   match self {
-    :every_row(scope) => scope
+    :every_row(scope) | :only_in(scope) => scope
   }
 }
 
@@ -56,6 +58,7 @@ pub fn Problem.is_in_scope(self, row: Row) -> Bool {
 pub fn Problem.is_contradicted_by(self, row: Row) -> Bool {
   match @pattern {
     some(:every_row(scope)) => scope.includes(row) and not row.errors.any(error => @matches(error))
+    some(:only_in(scope)) => not scope.includes(row) and row.errors.any(error => @matches(error))
     none => false
   }
 }

@@ -39,6 +39,7 @@ fn pattern_text(pattern: Pattern, finding: Finding) -> Text {
   size = rows(finding.rows_in_scope)
   statement = match pattern {
     :every_row(scope) => "Every row{scope_text(scope)} ({size}) has this error."
+    :only_in(scope) => "Only rows{scope_text(scope)} ({size}) have this error."
   }
 
   "{statement} Contradicted by {rows(finding.contradicting_rows)}."

@@ -51,10 +51,14 @@ test "a stretch and a supplier can share an error" {
     == [(:every_row(supplier(0)), 400, 0), (:every_row(stretch(1001, 1099)), 80, 0)]
 }
 
-test "with no tolerance, one good row splits a stretch" {
-  rows = rows_where(1000, n => 101 <= n <= 200 and n != 160)
-  expect summary(digest(rows, Options { tolerance_percent: 0 }))
-    == [(:every_row(stretch(101, 159)), 59, 0), (:every_row(stretch(161, 200)), 40, 0)]
+test "with no tolerance, only exact patterns are claimed" {
+  exact = Options { tolerance_percent: 0 }
+  one_gap = rows_where(1000, n => 101 <= n <= 200 and n != 160)
+  expect summary(digest(one_gap, exact)) == [(:only_in(stretch(101, 200)), 99, 0)]
+
+  wide_gap = rows_where(1000, n => 101 <= n <= 159 or 169 <= n <= 200)
+  expect summary(digest(wide_gap, exact))
+    == [(:every_row(stretch(101, 159)), 59, 0), (:every_row(stretch(169, 200)), 32, 0)]
 }
 
 test "errors that strike at random get no pattern" {

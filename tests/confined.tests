@@ -1,0 +1,46 @@
+import importdigest { digest }
+import random
+import ./helpers { from_suppliers, rows_where, stretch, summary, supplier }
+
+test "an error that only one supplier has, in some of its rows" {
+  found = digest(from_suppliers(4, rows_where(1200, n => n % 12 == 1 or n == 2 or n == 700)))
+  expect summary(found) == [(:only_in(supplier(1)), 100, 2), (none, 2, 0)]
+  expect found.text().contains(
+    `Only rows whose supplier is "s1" (300 rows) have this error. Contradicted by 2 rows.`
+  )
+}
+
+test "a stretch in which only some rows fail" {
+  step = each(2, 5, 20)
+  rows = rows_where(10_000, n => 3000 <= n <= 4000 and n % step == 0)
+  expect summary(digest(rows)) == [(:only_in(stretch(3000, 4000)), 1000 / step + 1, 0)]
+}
+
+test "two solid stretches aren't blurred into a thin one" {
+  rows = rows_where(10_000, n => 1001 <= n <= 1200 or 1301 <= n <= 1400)
+  expect summary(digest(rows))
+    == [(:every_row(stretch(1001, 1200)), 200, 0), (:every_row(stretch(1301, 1400)), 100, 0)]
+}
+
+test "lucky runs inside a bad supplier aren't called stretches" {
+  var rng = random.new(each(1, 2, 3))
+  var rows = rows_where(10_000, n => n / 2000 == 2 and rng.chance(0.8))
+  for edit row in rows { row.fields = [("supplier", "s{row.number / 2000}")] }
+  expect digest(rows).findings.map(finding => finding.problem.pattern) == [:only_in(supplier(2))]
+}
+
+test "a stretch is still found among the errors outside the supplier" {
+  rows = from_suppliers(4, rows_where(6000, n => n % 12 == 1 or 3002 <= n <= 3020))
+  expect summary(digest(rows))
+    == [(:only_in(supplier(1)), 503, 15), (:every_row(stretch(3002, 3020)), 15, 0)]
+}
+
+test "a supplier isn't blamed for having most of the rows" {
+  // s1 has 95% of the rows, and they fail twice as often as the others.
+  var rows = rows_where(20_000, n => if n % 20 == 0 { n % 80 == 0 } else { n % 2 == 1 })
+  for edit row in rows {
+    row.fields = [("supplier", if row.number % 20 == 0 { "s0" } else { "s1" })]
+  }
+
+  expect summary(digest(rows)) == [(none, 10_250, 0)]
+}
