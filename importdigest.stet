@@ -8,12 +8,11 @@ import ./report
 import ./rows as input
 import ./search
 
-pub type Tolerance = settings.Tolerance
-
 pub type Row = input.Row
 pub type RowError = input.RowError
 pub type DuplicateRow = input.DuplicateRow
 pub type Options = settings.Options
+pub type Tolerance = settings.Tolerance
 pub type Problem = problems.Problem
 pub type Pattern = problems.Pattern
 pub type Scope = problems.Scope
@@ -44,6 +43,11 @@ pub data Digest {
 
 pub Digest is Shown {
   fn text(self) -> Text { report.text(self) }
+}
+
+// Returns the index of the finding that counts an error of a row, or none if the remainder does.
+pub fn Digest.finding_of(self, row: Row, error: RowError) -> Int? {
+  @findings.find_where(finding => finding.problem.covers(row, error))
 }
 
 // Digests the results of an import. Pass the accepted rows too. They may come in any order.

@@ -1,0 +1,179 @@
+// Checks digests of generated imports against a plain model, which calls none of the package's
+// helpers. The model applies each fix to the rows, and looks at what's left.
+
+import importdigest { Digest, Finding, Options, Problem, Row, RowError, Scope, Tolerance, digest }
+import random
+
+type Few = Int where 0 <= it <= 3
+type Reach = everywhere | supplier(Few) | depot(Few) | second_file | rows(u8, u8)
+type Strength = always | mostly | half | rarely
+type Fault { is_in_list: Bool, is_missing: Bool, reach: Reach, strength: Strength }
+type Faults = List<Fault> where it.size <= 6
+
+fn broken_import(count: u8, faults: Faults, seed: u8) -> List<Row> {
+  var rng = random.new(Int(seed))
+  List.filled_by(count, i => {
+    var errors = List<RowError>()
+    for fault in faults {
+      is_reached = match fault.reach {
+        :everywhere => true
+        :supplier(n) => i % 4 == n
+        :depot(n) => i / 50 == n
+        :second_file => i >= 150
+        :rows(first, size) => first <= i < Int(first) + size
+      }
+
+      rate = match fault.strength {
+        :always => 1.0
+        :mostly => 0.95
+        :half => 0.5
+        :rarely => 0.03
+      }
+
+      if is_reached and rng.chance(rate) {
+        path = if fault.is_in_list { "tags[{rng.below(3)}]" } else { "name" }
+        errors.push(RowError { path, cause: if fault.is_missing { "missing" } else { "invalid" } })
+      }
+    }
+
+    fields: List<(Text, Text)> = [("supplier", "{i % 4}"), ("depot", "{i / 50}")]
+    Row { file: "{i / 150}.csv", number: i % 150 * 2, fields, errors }
+  })
+}
+
+fn is_inside(scope: Scope, row: Row) -> Bool {
+  match scope {
+    :all_rows => true
+    :file(file) => file == row.file
+    :field(name, value) => row.fields.has((name, value))
+    :stretch(file, first, last) => file == row.file and row.number >= first and row.number <= last
+  }
+}
+
+fn is_same_error(problem: Problem, error: RowError) -> Bool {
+  problem.cause == error.cause
+    and problem.path_pattern == if error.path == "name" { "name" } else { "tags[*]" }
+}
+
+fn is_fixed(problem: Problem, row: Row, error: RowError) -> Bool {
+  if problem.excluded.any(scope => is_inside(scope, row)) { return false }
+  if problem.pattern is some(:every_row(scope) | :only_in(scope)) and not is_inside(scope, row) {
+    return false
+  }
+
+  is_same_error(problem, error)
+}
+
+fn after_fix(rows: [Row], problem: Problem) -> List<Row> {
+  rows.map(row => Row {
+    ..row,
+    errors: row.errors.filter(error => not is_fixed(problem, row, error)),
+  })
+}
+
+fn error_count(rows: [Row]) -> Int { rows.sum(row => row.errors.size) }
+
+fn failed_count(rows: [Row]) -> Int { rows.count(row => row.errors.size > 0) }
+
+fn check_counts(rows: [Row], found: Digest) {
+  expect (found.rows, found.failed_rows, found.errors)
+    == (rows.size, failed_count(rows), error_count(rows))
+
+  var left = rows.list()
+  for finding in found.findings {
+    alone = after_fix(rows, finding.problem)
+    expect finding.errors == error_count(rows) - error_count(alone)
+    expect finding.rows
+      == rows.count(row => row.errors.any(error => is_fixed(finding.problem, row, error)))
+    expect finding.frees_alone == failed_count(rows) - failed_count(alone)
+
+    // No earlier fix took any of this finding's errors.
+    errors_before = error_count(left)
+    left = after_fix(left, finding.problem)
+    expect finding.errors == errors_before - error_count(left) and finding.errors > 0
+    expect finding.frees_with_above == failed_count(rows) - failed_count(left)
+  }
+
+  expect (found.remainder.errors, found.remainder.rows) == (error_count(left), failed_count(left))
+}
+
+fn check_pattern(rows: [Row], finding: Finding, options: Options) {
+  having = rows.filter(row => row.errors.any(error => is_same_error(finding.problem, error)))
+  pattern = finding.problem.pattern else {
+    expect finding.contradicting_rows == 0 and finding.rows_in_scope == rows.size
+    return
+  }
+
+  (scope, is_about_scope) = match pattern {
+    :every_row(scope) => (scope, true)
+    :only_in(scope) => (scope, false)
+  }
+
+  in_scope = rows.count(row => is_inside(scope, row))
+  spoken_of = if is_about_scope { in_scope } else { having.size }
+  expect finding.rows_in_scope == in_scope
+  expect finding.contradicting_rows == spoken_of - having.count(row => is_inside(scope, row))
+  expect finding.contradicting_rows * 100 <= options.tolerance_percent * spoken_of
+  expect finding.rows >= options.min_pattern_rows
+}
+
+test "a digest agrees with the model" (
+  size: u8,
+  faults: Faults,
+  seed: u8,
+  tolerance: Tolerance,
+  limit: Few,
+  least: Few,
+) {
+  // Generated numbers lean small, and patterns need rows.
+  rows = broken_import(255 - size, faults, seed)
+  options = Options {
+    max_findings: limit * 2,
+    min_pattern_rows: least * 2,
+    tolerance_percent: tolerance,
+  }
+
+  found = digest(rows, options)
+  check_counts(rows, found)
+  for rank, finding in found.findings {
+    check_pattern(rows, finding, options)
+    expect finding.examples.size == min(3, finding.rows)
+    for example in finding.examples {
+      row = rows.first_where(
+        row => (row.file[..], row.number) == (example.file[..], example.number)
+      ) else panic("no such row")
+      expect row.errors.has(example.error) and is_fixed(finding.problem, row, example.error)
+      expect found.finding_of(row, example.error) == rank
+    }
+  }
+
+  expect found.findings.size <= options.max_findings
+}
+
+test "a short digest is the top of the full one" (faults: Faults, seed: u8, limit: Few) {
+  rows = broken_import(200, faults, seed)
+  full = digest(rows, Options { max_findings: 100 })
+  expect full.remainder.errors == 0 and full.findings.is_sorted_by(finding => -finding.rows)
+  expect digest(rows, Options { max_findings: limit }).findings == full.findings.first_items(limit)
+}
+
+test "the order of the rows doesn't matter" (faults: Faults, seed: u8) {
+  rows = broken_import(200, faults, seed)
+  var shuffled = copy rows, rng = random.new(Int(seed))
+  rng.shuffle(edit shuffled)
+  expect digest(shuffled) == digest(rows)
+}
+
+test "any rows and options are digested, unless a row is repeated" (
+  rows: List<Row>,
+  options: Options,
+) {
+  if Set.of(rows.map(row => (row.file, row.number))).size < rows.size {
+    expect digest(rows, options) fails importdigest.DuplicateRow { .. }
+    return
+  }
+
+  found = digest(rows, options)
+  expect found.findings.sum(finding => finding.errors) + found.remainder.errors == error_count(rows)
+  expect found.text().chars.all(char => char == '\n' or not char.is_unsafe_to_print())
+}
