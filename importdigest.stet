@@ -2,6 +2,7 @@
 
 pub module
 
+import ./counts
 import ./options as settings
 import ./problems
 import ./report
@@ -47,51 +48,63 @@ pub Digest is Shown {
 
 // Returns the index of the finding that counts an error of a row, or none if the remainder does.
 pub fn Digest.finding_of(self, row: Row, error: RowError) -> Int? {
+  claim (result else @findings.size) == counts.rank_of(problems_of(self), row, error)
+
   @findings.find_where(finding => finding.problem.covers(row, error))
 }
 
 // Digests the results of an import. Pass the accepted rows too. They may come in any order.
 pub fn digest(rows: [Row], options: Options = Options {}) -> Digest fails DuplicateRow {
+  claim fails == input.has_duplicate(rows)
+  claim if succeeds { is_exact(result, rows) }
+
+  // No error is lost, or counted twice.
+  claim if succeeds {
+    result.findings.sum(finding => finding.errors) + result.remainder.errors
+      == rows.sum(row => row.errors.size)
+  }
+
+  // No fix promises a row that an error in the remainder still blocks.
+  claim if succeeds {
+    every finding in result.findings {
+      finding.frees_alone <= finding.frees_with_above <= result.failed_rows - result.remainder.rows
+    }
+  }
+
   sorted = input.SortedRows.new(rows)
   ranked = search.largest_problems(sorted, options)
+  ranks = counts.Ranks.new(rows, ranked)
+  findings = List.filled_by(ranked.size, rank => Finding {
+    problem: ranked[rank],
+    errors: ranks.count_errors(rank),
+    rows: ranks.count_rows(rank),
+    rows_in_scope: rows.count(row => ranked[rank].is_in_scope(row)),
+    contradicting_rows: rows.count(row => ranked[rank].is_contradicted_by(row)),
+    frees_alone: ranks.count_freed(rank, rank),
+    frees_with_above: ranks.count_freed(0, rank),
+    examples: pick_examples(sorted, ranks.by_row, rank, options.max_examples),
+  })
 
-  // For each error of each row, the rank of the finding that counts it. The remainder ranks last.
-  ranks = rows.map(row => row.errors.map(error => rank_of(ranked, row, error)))
+  prove findings.map(finding => finding.problem) == ranked
+  proof counts.all_ranks_add_up(rows, ranked, findings.map(finding => finding.errors))
+  prove every rank, finding in findings {
+    finding.frees_alone
+      <= finding.frees_with_above
+      <= rows.count(row => row.errors.size > 0) - counts.rows_at(rows, ranked, ranked.size)
+  } by {
+    counts.blocked_rows_stay(rows, ranked, rank)
+  }
 
   Digest {
     rows: rows.size,
-    failed_rows: rows.count(row => not row.errors.is_empty()),
+    failed_rows: rows.count(row => row.errors.size > 0),
     errors: rows.sum(row => row.errors.size),
-    findings: List.filled_by(ranked.size, rank => Finding {
-      problem: ranked[rank],
-      errors: count_errors(ranks, rank),
-      rows: count_rows(ranks, rank),
-      rows_in_scope: rows.count(row => ranked[rank].is_in_scope(row)),
-      contradicting_rows: rows.count(row => ranked[rank].is_contradicted_by(row)),
-      frees_alone: count_freed(ranks, rank, rank),
-      frees_with_above: count_freed(ranks, 0, rank),
-      examples: pick_examples(sorted, ranks, rank, options.max_examples),
-    }),
+    findings,
     remainder: Remainder {
-      errors: count_errors(ranks, ranked.size),
-      rows: count_rows(ranks, ranked.size),
+      errors: ranks.count_errors(ranked.size),
+      rows: ranks.count_rows(ranked.size),
     },
   }
-}
-
-fn rank_of(ranked: [Problem], row: Row, error: RowError) -> Int {
-  ranked.find_where(problem => problem.covers(row, error)) else ranked.size
-}
-
-fn count_errors(ranks: [List<Int>], rank: Int) -> Int {
-  ranks.sum(row => row.count(each => each == rank))
-}
-
-fn count_rows(ranks: [List<Int>], rank: Int) -> Int { ranks.count(row => row.has(rank)) }
-
-// Counts the rows that would be freed by fixing the findings from rank `first` to rank `last`.
-fn count_freed(ranks: [List<Int>], first: Int, last: Int) -> Int {
-  ranks.count(row => not row.is_empty() and row.all(rank => first <= rank <= last))
 }
 
 fn pick_examples(
@@ -108,4 +121,26 @@ fn pick_examples(
     at = ranks[index].find(rank) else panic("the row was chosen for having this rank")
     Example { file: row.file, number: row.number, error: row.errors[at] }
   })
+}
+
+spec fn problems_of(found: Digest) -> List<Problem> {
+  found.findings.map(finding => finding.problem)
+}
+
+// Whether every number in a digest is true of the rows.
+spec fn is_exact(found: Digest, rows: [Row]) -> Bool {
+  ranked = problems_of(found)
+  found.rows == rows.size
+    and found.failed_rows == rows.count(row => row.errors.size > 0)
+    and found.errors == rows.sum(row => row.errors.size)
+    and found.remainder.errors == counts.errors_at(rows, ranked, ranked.size)
+    and found.remainder.rows == counts.rows_at(rows, ranked, ranked.size)
+    and every rank, finding in found.findings {
+      finding.errors == counts.errors_at(rows, ranked, rank)
+        and finding.rows == counts.rows_at(rows, ranked, rank)
+        and finding.frees_alone == counts.rows_freed(rows, ranked, rank, rank)
+        and finding.frees_with_above == counts.rows_freed(rows, ranked, 0, rank)
+        and finding.rows_in_scope == rows.count(row => finding.problem.is_in_scope(row))
+        and finding.contradicting_rows == rows.count(row => finding.problem.is_contradicted_by(row))
+    }
 }

@@ -11,6 +11,8 @@ pub type Scope =
   | stretch(file: Text, first: Int, last: Int)  // These are row numbers, and both are included.
 
 pub fn Scope.includes(self, row: Row) -> Bool {
+  claim result == is_inside(self, row)
+
   match self {
     :all_rows => true
     :file(file) => row.file == file
@@ -46,6 +48,16 @@ pub fn Problem.matches(self, error: RowError) -> Bool {
 
 // Whether fixing this problem would address an error of a row.
 pub fn Problem.covers(self, row: Row, error: RowError) -> Bool {
+  claim result
+    == (error.cause == @cause
+      and paths.path_pattern(error.path) == @path_pattern
+      and (if @pattern is some(:every_row(scope) | :only_in(scope)) {
+        is_inside(scope, row)
+      } else {
+        true
+      })
+      and every scope in @excluded { not is_inside(scope, row) })
+
   @matches(error) and @is_in_scope(row) and not @excluded.any(scope => scope.includes(row))
 }
 
@@ -56,9 +68,33 @@ pub fn Problem.is_in_scope(self, row: Row) -> Bool {
 // Whether a row shows that the pattern isn't strictly true. Any matching error counts, whichever
 // finding it's counted in.
 pub fn Problem.is_contradicted_by(self, row: Row) -> Bool {
+  claim result == (@pattern is some(pattern) and not is_true_of(self, pattern, row))
+
   match @pattern {
     some(:every_row(scope)) => scope.includes(row) and not row.errors.any(error => @matches(error))
     some(:only_in(scope)) => not scope.includes(row) and row.errors.any(error => @matches(error))
     none => false
+  }
+}
+
+// What each pattern says about one row.
+spec fn is_true_of(problem: Problem, pattern: Pattern, row: Row) -> Bool {
+  has_error = any error in row.errors {
+    error.cause == problem.cause and paths.path_pattern(error.path) == problem.path_pattern
+  }
+
+  match pattern {
+    :every_row(scope) => if is_inside(scope, row) { has_error } else { true }
+    :only_in(scope) => if has_error { is_inside(scope, row) } else { true }
+  }
+}
+
+spec fn is_inside(scope: Scope, row: Row) -> Bool {
+  match scope {
+    :all_rows => true
+    :file(file) => row.file == file
+    :field(name, value) => row.fields.has((name, value))
+    :stretch(file, first, last) =>
+      row.file == file and not (row.number < first or row.number > last)
   }
 }

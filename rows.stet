@@ -30,6 +30,8 @@ pub DuplicateRow is Shown {
 pub type SortedRows { pub readonly rows: [Row], pub readonly order: List<Int> }
 
 pub fn SortedRows.new(rows: [Row]) -> SortedRows fails DuplicateRow {
+  claim fails == has_duplicate(rows)
+
   order = rows.sorted_indexes(comes_before)
   for position in 1..order.size {
     row = rows[order[position]]
@@ -46,3 +48,11 @@ pub fn SortedRows.count(self) -> Size { @order.size }
 pub fn SortedRows.at(self, position: Int) -> read Row { @rows[@order[position]] }
 
 fn comes_before(a: Row, b: Row) -> Bool { (a.file[..], a.number) < (b.file[..], b.number) }
+
+pub spec fn has_duplicate(rows: [Row]) -> Bool {
+  any i in 0..rows.size {
+    any j in 0..i {
+      rows[i].file == rows[j].file and rows[i].number == rows[j].number
+    }
+  }
+}
