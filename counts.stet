@@ -74,11 +74,6 @@ spec fn errors_before(rows: [Row], problems: [Problem], rank: Int) -> Int {
   rows.sum(row => row.errors.count(error => rank_of(problems, row, error) < rank))
 }
 
-proof fn one_more_rank(rows: [Row], problems: [Problem], rank: Int) {
-  claim errors_before(rows, problems, rank + 1)
-    == errors_before(rows, problems, rank) + errors_at(rows, problems, rank)
-}
-
 // The first few ranks' errors add up, if `counts` has the number for each.
 proof fn first_ranks_add_up(rows: [Row], problems: [Problem], counts: [Int]) {
   require every rank, count in counts { count == errors_at(rows, problems, rank) }
@@ -86,19 +81,19 @@ proof fn first_ranks_add_up(rows: [Row], problems: [Problem], counts: [Int]) {
 
   if counts.size > 0 {
     first_ranks_add_up(rows, problems, counts[..counts.size - 1])
-    one_more_rank(rows, problems, counts.size - 1)
   }
 }
 
+// The problems' errors and the remainder's are all the errors.
 pub proof fn all_ranks_add_up(rows: [Row], problems: [Problem], counts: [Int]) {
   require counts.size == problems.size
   require every rank, count in counts { count == errors_at(rows, problems, rank) }
   claim counts.sum() + errors_at(rows, problems, problems.size) == rows.sum(row => row.errors.size)
 
   first_ranks_add_up(rows, problems, counts)
-  one_more_rank(rows, problems, problems.size)
 }
 
+// More fixes free no fewer rows, and none frees a row that has an error in the remainder.
 pub proof fn blocked_rows_stay(rows: [Row], problems: [Problem], rank: Int) {
   require 0 <= rank < problems.size
   claim rows_freed(rows, problems, rank, rank) <= rows_freed(rows, problems, 0, rank)

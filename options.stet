@@ -12,6 +12,6 @@ pub data Options {
 }
 
 // Whether so few rows contradict a statement that it may be claimed.
-pub fn Options.tolerates(self, contradicting: Int, agreeing: Int) -> Bool {
+internal fn Options.tolerates(self, contradicting: Int, agreeing: Int) -> Bool {
   contradicting * 100 <= @tolerance_percent * (contradicting + agreeing)
 }

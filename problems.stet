@@ -61,7 +61,13 @@ pub fn Problem.covers(self, row: Row, error: RowError) -> Bool {
   @matches(error) and @is_in_scope(row) and not @excluded.any(scope => scope.includes(row))
 }
 
+// Whether the pattern names a row. With no pattern, every row is in scope.
 pub fn Problem.is_in_scope(self, row: Row) -> Bool {
+  claim result == match @pattern {
+    some(:every_row(scope) | :only_in(scope)) => is_inside(scope, row)
+    none => true
+  }
+
   if @pattern is some(pattern) { pattern.scope().includes(row) } else { true }
 }
 
