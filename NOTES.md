@@ -12,3 +12,16 @@
 4. An error is only counted in a finding that describes it, and every example is a real error of its finding.
 5. A problem is never left in the remainder while a smaller one is shown.
 6. The same rows give the same digest, in whatever order they arrive.
+
+## Other rules
+- A narrower pattern is claimed only if luck is an unlikely reason for it, so very small imports get few.
+- A stretch stays within one file, and has to be worse than the rows around it. It speaks only of the rows that were given, so gaps in the numbering don't contradict it.
+- A stretch may span a short run of good rows, which then count as contradicting it.
+- A field value or file is named in place of a stretch that has the same rows.
+- A whole-column failure gives way to narrower patterns only if they're wrong about fewer than half as many rows.
+- A scope isn't blamed if the other rows fail nearly as often, or just because it holds most of the rows.
+- Where two patterns of one error overlap, the one with better evidence counts the shared rows, and the other lists its scope in `excluded`. Those rows contradict neither.
+- Findings that block equally many rows are ordered by path pattern and then by cause.
+- A path that's only a number names a column, and is kept. Any other part of a path that's only digits is an index, even a year, as in `sales.2024`. Quoting it, as in `sales["2024"]`, keeps it.
+- Field names and values are compared exactly. A row may have several values for one name.
+- The printed report escapes control characters, and cuts each of the caller's texts at 200 bytes. The digest's data keeps them whole.

@@ -1,3 +1,102 @@
 # importdigest
 
-Condenses a flood of row errors from an import into a few ranked findings.
+A Stet package that condenses a flood of row errors from an import into a few ranked findings. It
+groups errors by path pattern and cause, looks for the column, stretch of rows, file or field value
+that accounts for each group, and says how many rows each fix would free.
+
+## Use it
+
+Add it to your project with `stet add PATH/TO/THIS/FOLDER local/importdigest`. Then give it a result
+for every row. **Include the rows that passed,** or a common error will look like a broken column.
+
+```stet
+import local/importdigest { Options, Row, RowError, digest }
+
+fn main() {
+  var rows = List<Row>()
+  for number in 1..=1000 {
+    supplier = if number % 4 == 0 { "Acme" } else { "Bolt" }
+    var row = Row { file: "may.csv", number, fields: [("supplier", supplier)] }
+    if supplier == "Acme" and number != 400 {
+      path = "items[{number % 3}].price"
+      row.errors.push(RowError { path, cause: "not a number", message: "found '9,50'" })
+    }
+
+    if 601 <= number <= 700 { row.errors.push(RowError { path: "name", cause: "missing" }) }
+    if number == 13 { row.errors.push(RowError { path: "weight", cause: "negative" }) }
+    rows.push(row)
+  }
+
+  Console.print("{digest(rows, Options { max_findings: 2, max_examples: 1 })}")
+}
+```
+```text
+350 errors in 325 of 1,000 rows.
+
+1. items[*].price: not a number (249 errors in 249 rows)
+   Every row whose supplier is "Acme" (250 rows) has this error. Contradicted by 1 row.
+   Fixing this alone frees 224 rows.
+   - row 4 of may.csv, items[1].price: found '9,50'
+
+2. name: missing (100 errors in 100 rows)
+   Every row from 601 to 700 of may.csv (100 rows) has this error. Contradicted by 0 rows.
+   Fixing this alone frees 75 rows. With the fixes above, 324 in all.
+   - row 601 of may.csv, name
+
+Remainder: 1 error in 1 row.
+```
+
+- A `cause` is compared exactly, so put what varies, such as the bad value, in the `message`.
+- List indexes in a `path` become stars, in `items[3].price`, `items.3.price` or `/items/3/price`.
+- Rows may come in any order. `digest` fails with `DuplicateRow` if two share a file and a number.
+
+demo/main.stet digests 200,000 rows: `stet build demo/main.stet -o tmp/demo && tmp/demo`.
+
+## What you get
+
+A `Digest` prints as above, and is plain data too (see importdigest.stet). Its findings are ranked
+by the rows that they block. A finding's `problem.pattern` is none, or one of these:
+
+| Pattern | It says | A row contradicts it if |
+|-|-|-|
+| `every_row(scope)` | Every row in the scope has the error | it's in the scope, and doesn't have the error |
+| `only_in(scope)` | Only rows in the scope have the error | it's outside the scope, and has the error |
+
+A scope is `all_rows` (a whole-column failure), a `file`, a `field` value or a `stretch` of rows.
+One error can have several findings, each with its own rows. To get from a finding back to your
+data, use `found.finding_of(row, error)` and `finding.problem.is_contradicted_by(row)`.
+
+| Option | Default | Meaning |
+|-|-|-|
+| `max_findings` | 10 | Smaller problems go in the remainder. |
+| `max_examples` | 3 | For each finding. |
+| `max_patterns_per_error` | 3 | The error's other rows share one finding with no pattern. |
+| `min_pattern_rows` | 5 | The fewest rows that a pattern may account for. |
+| `tolerance_percent` | 10 | The share that may contradict a pattern, up to 49: of the scope's rows for `every_row`, and of the rows with the error for `only_in`. |
+
+A pattern names one scope. So an error that hits some rows of two suppliers, or half of a stretch
+and many rows elsewhere, may get no pattern at the default tolerance.
+
+All the rows are held in memory. The demo takes about 0.4 seconds and 100 MB, and 5 million rows
+take about 3 seconds and 1.5 GB. Each finding shown costs a pass over the rows, so a thousand
+findings for 200,000 rows take about 4 seconds.
+
+## What's proved
+
+For every call of `digest` that returns:
+- Every error is counted in exactly one finding or in the remainder. It's the first finding whose
+  cause, path pattern and rows fit it, which is the one that `finding_of` names.
+- The rows that a fix frees, alone or with those above it, are exactly the failed rows whose errors
+  are all counted in those findings. A row with an error in the remainder is never counted as freed.
+- Each pattern's count of contradicting rows is exact, and so are the digest's other counts.
+- The input is refused only if a row is repeated, and then always.
+
+## What's only tested
+
+- Turning a path into its pattern, which the proofs take as given.
+- Which patterns are found, that they're within the tolerance, and that random errors seldom get one.
+- The ranking, the examples, the printed report, and that the order of the rows doesn't matter.
+- That `digest` doesn't panic. Its indexes and sums are checked at run time.
+
+The tests include generated imports that are checked against a plain model, and four imports of
+200,000 rows.
