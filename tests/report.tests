@@ -1,4 +1,4 @@
-import importdigest { Options, Row, RowError, digest }
+import importdigest { Digest, Finding, Options, Pattern, Problem, Remainder, Row, RowError, digest }
 import ./helpers { row }
 
 test "a digest reads as a short report" {
@@ -39,4 +39,109 @@ test "imported text can't forge a line, control the terminal or flood the report
     .map(line => Text(line))
   expect lines[2] == `1. a\u{a}b: \u{1b}[2J (1 error in 1 row)`
   expect lines[4] == `   - row 1 of x\u{d}y, a\u{a}b: ` + "é".repeat(100) + "…"
+}
+
+// No two of its numbers are alike, so one that's printed in another's place shows.
+fn finding_from(base: Int, pattern: Pattern?) -> Finding {
+  Finding {
+    problem: Problem { path_pattern: "price", cause: "invalid", pattern },
+    errors: base + 310,
+    rows: base + 200,
+    rows_in_scope: base + 430,
+    contradicting_rows: base + 7,
+    frees_alone: base + 50,
+    frees_with_above: base + 160,
+    examples: [],
+  }
+}
+
+fn digest_with(findings: [Finding]) -> Digest {
+  remainder = Remainder { errors: 6_001, rows: 5_002 }
+  Digest { rows: 90_000, failed_rows: 70_000, errors: 80_000, findings, remainder }
+}
+
+test "each number is printed in its own place" {
+  var leftover = finding_from(3000, none)
+  leftover.problem.excluded.push(:file("may.csv"))
+  findings = [
+    finding_from(1000, :every_row(:file("may.csv"))),
+    finding_from(2000, :only_in(:field("supplier", "Acme"))),
+    leftover,
+  ]
+
+  expect digest_with(findings).text() == """
+    80,000 errors in 70,000 of 90,000 rows.
+
+    1. price: invalid (1,310 errors in 1,200 rows)
+       Every row of may.csv (1,430 rows) has this error. Contradicted by 1,007 rows.
+       Fixing this alone frees 1,050 rows.
+
+    2. price: invalid (2,310 errors in 2,200 rows)
+       Only rows whose supplier is "Acme" (2,430 rows) have this error. Contradicted by 2,007 rows.
+       Fixing this alone frees 2,050 rows. With the fixes above, 2,160 in all.
+
+    3. price: invalid (3,310 errors in 3,200 rows)
+       These are the rows left over from this error's patterns.
+       Fixing this alone frees 3,050 rows. With the fixes above, 3,160 in all.
+
+    Remainder: 6,001 errors in 5,002 rows.
+    """
+}
+
+test "errors are reported even if no finding is shown" {
+  expect digest([row(1, ["a", "b"]), row(2, [])], Options { max_findings: 0 }).text()
+    == "2 errors in 1 of 2 rows.\n\nRemainder: 2 errors in 1 row."
+}
+
+test "a pattern's sentence names its whole scope" {
+  (scope, words): (importdigest.Scope, Text) = each(
+    (:all_rows, ""),
+    (:file("may.csv"), " of may.csv"),
+    (:field("supplier", "Acme"), ` whose supplier is "Acme"`),
+    (:field("supplier", ""), ` whose supplier is ""`),
+    (:stretch("", -3, 1200), " from -3 to 1200"),
+    (:stretch("may.csv", 601, 700), " from 601 to 700 of may.csv"),
+  )
+
+  expect digest_with([finding_from(0, :every_row(scope))]).text().lines()[3]
+    == "   Every row{words} (430 rows) has this error. Contradicted by 7 rows."
+  expect digest_with([finding_from(0, :only_in(scope))]).text().lines()[3]
+    == "   Only rows{words} (430 rows) have this error. Contradicted by 7 rows."
+}
+
+// The report of a digest that has the given text in all nine places where a caller's is printed.
+fn report_quoting(text: Str) -> Text {
+  var findings: List<Finding> = [
+    finding_from(0, :every_row(:file(text))),
+    finding_from(0, :every_row(:field(text, text))),
+    finding_from(0, :only_in(:stretch(text, 1, 9))),
+  ]
+
+  findings[0].problem.path_pattern = text
+  findings[0].problem.cause = text
+  error = RowError { path: text, cause: text, message: text }
+  findings[0].examples.push(importdigest.Example { file: text, number: 1, error })
+  digest_with(findings).text()
+}
+
+test "each of the caller's texts is escaped, and cut at 200 bytes" {
+  (raw, shown): (Text, Text) = each(
+    ("a\n\t\u{1b}[2J\u{7f}", `a\u{a}\u{9}\u{1b}[2J\u{7f}`),
+    ("\u{85}\u{2028}\u{202e}é", `\u{85}\u{2028}\u{202e}é`),
+    ("x".repeat(200), "x".repeat(200)),
+    ("x".repeat(201), "x".repeat(200) + "…"),
+    ("x".repeat(199) + "é", "x".repeat(199) + "…"),
+    ("\n".repeat(201), `\u{a}`.repeat(200) + "…"),
+  )
+
+  expect report_quoting("@").count("@") == 9
+  expect report_quoting(raw) == report_quoting("@").replace("@", shown)
+}
+
+test "the digest's data keeps the caller's texts whole" {
+  long = "a\n".repeat(300)
+  error = RowError { path: long, cause: long, message: long }
+  finding = digest([Row { number: 1, file: long, errors: [error] }]).findings[0]
+  expect finding.problem == Problem { path_pattern: long, cause: long }
+  expect finding.examples == [importdigest.Example { file: long, number: 1, error }]
 }
