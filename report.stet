@@ -63,7 +63,8 @@ fn freed_text(rank: Int, finding: Finding) -> Text {
 
 fn example_text(example: Example) -> Text {
   place = "row {example.number}{of_file(example.file)}"
-  "- {place}, {labeled(example.error.path, example.error.message)}".trim_suffix(", ")
+  detail = labeled(example.error.path, example.error.message)
+  if detail.is_empty() { "- {place}" } else { "- {place}, {detail}" }
 }
 
 // Joins a path to what's said about it. Either may be empty.

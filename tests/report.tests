@@ -145,3 +145,15 @@ test "the digest's data keeps the caller's texts whole" {
   expect finding.problem == Problem { path_pattern: long, cause: long }
   expect finding.examples == [importdigest.Example { file: long, number: 1, error }]
 }
+
+test "an example's path and message are printed as they were given" {
+  (path, message, shown): (Text, Text, Text) = each(
+    ("tags", "found a, b, ", ", tags: found a, b, "),
+    ("city, ", "", ", city, "),
+    ("", "too short", ", too short"),
+    ("", "", ""),
+  )
+
+  found = digest([Row { number: 1, errors: [RowError { path, cause: "invalid", message }] }])
+  expect found.text().lines()[4] == "   - row 1{shown}"
+}
