@@ -43,7 +43,11 @@ pub data Digest {
 }
 
 pub Digest is Shown {
-  fn text(self) -> Text { report.text(self) }
+  fn text(self) -> Text {
+    claim result == report.report_words(self)
+
+    report.text(self)
+  }
 }
 
 // Returns the index of the finding that counts an error of a row, or none if the remainder does.

@@ -1,25 +1,37 @@
 // Writes a digest for a person to read.
 
+part wording
+
 import ./importdigest { Digest, Example, Finding, Pattern, Scope }
 
 // Imported data can hold anything, and one huge cell shouldn't bury the report.
 const max_shown_bytes = 200
 
 pub fn text(digest: Digest) -> Text {
+  claim result == report_words(digest)
+
   if digest.errors == 0 { return "No errors in {rows(digest.rows)}." }
 
   var paragraphs: List<Text> = [
     "{errors(digest.errors)} in {digest.failed_rows.with_commas()} of {rows(digest.rows)}.",
   ]
 
-  for rank, finding in digest.findings { paragraphs.push(finding_text(rank, finding)) }
+  for rank, finding in digest.findings {
+    invariant paragraphs.size == rank + 1 and paragraphs[0] == summary_words(digest)
+    invariant every at in 0..rank { paragraphs[at + 1] == finding_words(at, digest.findings[at]) }
+
+    paragraphs.push(finding_text(rank, finding))
+  }
 
   remainder = digest.remainder
   paragraphs.push("Remainder: {errors(remainder.errors)} in {rows(remainder.rows)}.")
+  prove paragraphs == paragraph_words(digest)
   paragraphs.join("\n\n")
 }
 
 fn finding_text(rank: Int, finding: Finding) -> Text {
+  claim result == finding_words(rank, finding)
+
   problem = finding.problem
   title = labeled(problem.path_pattern, problem.cause)
   var lines: List<Text> = ["{rank + 1}. {title} ({errors(finding.errors)} in {rows(finding.rows)})"]
@@ -36,6 +48,8 @@ fn finding_text(rank: Int, finding: Finding) -> Text {
 }
 
 fn pattern_text(pattern: Pattern, finding: Finding) -> Text {
+  claim result == pattern_words(pattern, finding)
+
   size = rows(finding.rows_in_scope)
   statement = match pattern {
     :every_row(scope) => "Every row{scope_text(scope)} ({size}) has this error."
@@ -47,6 +61,8 @@ fn pattern_text(pattern: Pattern, finding: Finding) -> Text {
 
 // The words that follow "row" or "rows".
 fn scope_text(scope: Scope) -> Text {
+  claim result == scope_words(scope)
+
   match scope {
     :all_rows => ""
     :file(file) => of_file(file)
@@ -56,12 +72,16 @@ fn scope_text(scope: Scope) -> Text {
 }
 
 fn freed_text(rank: Int, finding: Finding) -> Text {
+  claim result == freed_words(rank, finding)
+
   alone = "Fixing this alone frees {rows(finding.frees_alone)}."
   if rank == 0 { return alone }
   "{alone} With the fixes above, {finding.frees_with_above.with_commas()} in all."
 }
 
 fn example_text(example: Example) -> Text {
+  claim result == example_words(example)
+
   place = "row {example.number}{of_file(example.file)}"
   detail = labeled(example.error.path, example.error.message)
   if detail.is_empty() { "- {place}" } else { "- {place}, {detail}" }
@@ -82,13 +102,24 @@ fn rows(count: Int) -> Text { counted(count, "row") }
 fn errors(count: Int) -> Text { counted(count, "error") }
 
 fn counted(count: Int, noun: Str) -> Text {
+  claim result == amount(count, noun)
+
   if count == 1 { "1 {noun}" } else { "{count.with_commas()} {noun}s" }
 }
 
 // Shortens the caller's text, and escapes what could forge a line or control a terminal.
 fn printable(raw: Str) -> Text {
+  claim never panics
+  claim is_harmless(result)
+  claim if raw.size <= 200 and is_harmless(raw) { result == raw }
+
   var shown = ""
   for char in raw.first_bytes(max_shown_bytes).chars {
+    invariant is_harmless(shown)
+    invariant if raw.size <= 200 and is_harmless(raw) {
+      shown + _rest == raw and is_harmless(_rest)
+    }
+
     if char.is_unsafe_to_print() {
       shown.add("\\u\{{Int(char).hex(1)}}")
     } else {
@@ -98,4 +129,8 @@ fn printable(raw: Str) -> Text {
 
   if raw.size > max_shown_bytes { shown.add("…") }
   shown
+}
+
+spec fn is_harmless(text: Str) -> Bool {
+  every char in text.chars { not char.is_unsafe_to_print() }
 }

@@ -1,0 +1,90 @@
+// What the report has to say, for its claims. This ties each printed number to the digest's.
+
+part of report
+
+pub spec fn report_words(digest: Digest) -> [u8] {
+  if digest.errors == 0 { return "No errors in " + amount(digest.rows, "row") + "." }
+  paragraph_words(digest).join("\n\n")
+}
+
+spec fn paragraph_words(digest: Digest) -> List<List<u8>> {
+  findings = range_list(0, digest.findings.size).map(at => finding_words(at, digest.findings[at]))
+  remainder = "Remainder: " + errors_in_rows(digest.remainder.errors, digest.remainder.rows) + "."
+  [summary_words(digest)] + findings + [remainder]
+}
+
+spec fn summary_words(digest: Digest) -> [u8] {
+  failed = decimal_with_commas(digest.failed_rows)
+  amount(digest.errors, "error") + " in " + failed + " of " + amount(digest.rows, "row") + "."
+}
+
+spec fn finding_words(rank: Int, finding: Finding) -> [u8] {
+  problem = finding.problem
+  title = signed_decimal(rank + 1) + ". " + label_words(problem.path_pattern, problem.cause)
+  heading = title + " (" + errors_in_rows(finding.errors, finding.rows) + ")"
+  about_rows: List<List<u8>> = match problem.pattern {
+    some(pattern) => [pattern_words(pattern, finding)]
+    none if problem.excluded.size > 0 => [
+      "These are the rows left over from this error's patterns.",
+    ]
+    none => []
+  }
+
+  examples = finding.examples.map(example => example_words(example))
+  ([heading] + about_rows + [freed_words(rank, finding)] + examples).join("\n   ")
+}
+
+spec fn pattern_words(pattern: Pattern, finding: Finding) -> [u8] {
+  size = " (" + amount(finding.rows_in_scope, "row") + ")"
+  against = " Contradicted by " + amount(finding.contradicting_rows, "row") + "."
+  match pattern {
+    :every_row(scope) => "Every row" + scope_words(scope) + size + " has this error." + against
+    :only_in(scope) => "Only rows" + scope_words(scope) + size + " have this error." + against
+  }
+}
+
+spec fn scope_words(scope: Scope) -> [u8] {
+  match scope {
+    :all_rows => ""
+    :file(file) => file_words(file)
+    :field(name, value) => " whose " + quoted(name) + " is \"" + quoted(value) + "\""
+    :stretch(file, first, last) =>
+      " from " + signed_decimal(first) + " to " + signed_decimal(last) + file_words(file)
+  }
+}
+
+spec fn freed_words(rank: Int, finding: Finding) -> [u8] {
+  in_all = " With the fixes above, " + decimal_with_commas(finding.frees_with_above) + " in all."
+  "Fixing this alone frees "
+    + amount(finding.frees_alone, "row")
+    + "."
+    + if rank == 0 { "" } else { in_all }
+}
+
+spec fn example_words(example: Example) -> [u8] {
+  place = "- row " + signed_decimal(example.number) + file_words(example.file)
+  detail = label_words(example.error.path, example.error.message)
+  if detail.size == 0 { place } else { place + ", " + detail }
+}
+
+spec fn label_words(path: Str, words: Str) -> [u8] {
+  if path.size > 0 and words.size > 0 {
+    quoted(path) + ": " + quoted(words)
+  } else {
+    quoted(path) + quoted(words)
+  }
+}
+
+spec fn file_words(file: Str) -> [u8] {
+  if file.size == 0 { "" } else { " of " + quoted(file) }
+}
+
+spec fn errors_in_rows(error_count: Int, row_count: Int) -> [u8] {
+  amount(error_count, "error") + " in " + amount(row_count, "row")
+}
+
+spec fn amount(count: Int, noun: [u8]) -> [u8] {
+  decimal_with_commas(count) + " " + noun + if count == 1 { "" } else { "s" }
+}
+
+spec fn quoted(raw: Str) -> [u8] { printable(raw).bytes }
