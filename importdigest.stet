@@ -60,6 +60,7 @@ pub fn Digest.finding_of(self, row: Row, error: RowError) -> Int? {
 // Digests the results of an import. Pass the accepted rows too. They may come in any order.
 pub fn digest(rows: [Row], options: Options = Options {}) -> Digest fails DuplicateRow {
   claim fails == input.has_duplicate(rows)
+  claim if fails DuplicateRow { file, number } { input.is_repeated(rows, file, number) }
   claim if succeeds { is_exact(result, rows) }
 
   // No error is lost, or counted twice.

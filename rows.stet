@@ -31,6 +31,7 @@ pub type SortedRows { pub readonly rows: [Row], pub readonly order: List<Int> }
 
 pub fn SortedRows.new(rows: [Row]) -> SortedRows fails DuplicateRow {
   claim fails == has_duplicate(rows)
+  claim if fails DuplicateRow { file, number } { is_repeated(rows, file, number) }
 
   order = rows.sorted_indexes(comes_before)
   for position in 1..order.size {
@@ -53,6 +54,17 @@ pub spec fn has_duplicate(rows: [Row]) -> Bool {
   any i in 0..rows.size {
     any j in 0..i {
       rows[i].file == rows[j].file and rows[i].number == rows[j].number
+    }
+  }
+}
+
+pub spec fn is_repeated(rows: [Row], file: Str, number: Int) -> Bool {
+  any i in 0..rows.size {
+    any j in 0..i {
+      rows[i].file == file
+        and rows[i].number == number
+        and rows[j].file == file
+        and rows[j].number == number
     }
   }
 }

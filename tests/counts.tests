@@ -35,6 +35,27 @@ test "a row is refused if it's given twice, but files may share numbers" {
   expect digest([Row { number: 7, file: "a" }, Row { number: 7, file: "b" }]).rows == 2
 }
 
+test "a refusal names the repeated row, whatever comes before or after it" {
+  rows = [
+    Row { file: "c", number: 7 },
+    Row { file: "b", number: 7 },
+    Row { file: "a", number: 7 },
+    Row { file: "b", number: 1 },
+    Row { file: "b", number: 7, fields: [("supplier", "Acme")] },
+    Row { file: "b", number: 9 },
+  ]
+
+  start = each(0..6)
+  expect digest(rows[start..] + rows[..start]) fails DuplicateRow { file: "b", number: 7 }
+}
+
+test "a refusal reads as one line" {
+  expect "{DuplicateRow { file: "may.csv", number: 7 }}" == "row 7 of may.csv was given twice"
+  expect "{DuplicateRow { file: "a\nb", number: 7 }}" == `row 7 of "a\x0ab" was given twice`
+  expect "{DuplicateRow { file: "", number: 7 }}"
+    == "row 7 was given twice (if rows come from several files, set each row's file)"
+}
+
 test "a row is freed only when all its errors are fixed" {
   rows = [
     row(1, ["a"]),

@@ -164,6 +164,24 @@ test "the order of the rows doesn't matter" (faults: Faults, seed: u8) {
   expect digest(shuffled) == digest(rows)
 }
 
+test "the refusal names the first repeated row, in whatever order they arrive" (
+  places: List<(Few, Few)>,
+) {
+  rows = places.map(((file, number)) => Row { file: "{file}.csv", number })
+  repeated = places.filter(place => places.count(other => other == place) > 1)
+  if repeated.min() is some((file, number)) {
+    refusal = importdigest.DuplicateRow { file: "{file}.csv", number }
+    _ = digest(rows) catch e {
+      expect e == refusal
+      return
+    }
+
+    panic("a repeated row was accepted")
+  }
+
+  expect digest(rows).rows == rows.size
+}
+
 test "any rows and options are digested, unless a row is repeated" (
   rows: List<Row>,
   options: Options,
