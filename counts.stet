@@ -5,7 +5,11 @@ import ./problems { Problem }
 import ./rows { Row, RowError }
 
 // For each error of each row, the rank of the problem that counts it.
-pub type Ranks { rows: [Row], problems: [Problem], pub readonly by_row: List<List<Int>> }
+pub type Ranks {
+  pub readonly rows: [Row],
+  pub readonly problems: [Problem],
+  pub readonly by_row: List<List<Int>>,
+}
   claim @by_row == @rows.map(row => row_ranks(@problems, row))
 
 pub fn Ranks.new(rows: [Row], problems: [Problem]) -> Ranks {

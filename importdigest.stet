@@ -76,6 +76,13 @@ pub fn digest(rows: [Row], options: Options = Options {}) -> Digest fails Duplic
     }
   }
 
+  claim if succeeds {
+    every rank, finding in result.findings {
+      finding.examples.size == min(options.max_examples, finding.rows)
+        and are_examples_of(finding.examples, rows, problems_of(result), rank)
+    }
+  }
+
   sorted = input.SortedRows.new(rows)
   ranked = search.largest_problems(sorted, options)
   ranks = counts.Ranks.new(rows, ranked)
@@ -87,7 +94,7 @@ pub fn digest(rows: [Row], options: Options = Options {}) -> Digest fails Duplic
     contradicting_rows: rows.count(row => ranked[rank].is_contradicted_by(row)),
     frees_alone: ranks.count_freed(rank, rank),
     frees_with_above: ranks.count_freed(0, rank),
-    examples: pick_examples(sorted, ranks.by_row, rank, options.max_examples),
+    examples: pick_examples(sorted, ranks, rank, options.max_examples),
   })
 
   prove findings.map(finding => finding.problem) == ranked
@@ -114,22 +121,49 @@ pub fn digest(rows: [Row], options: Options = Options {}) -> Digest fails Duplic
 
 fn pick_examples(
   sorted: input.SortedRows,
-  ranks: [List<Int>],
+  ranks: counts.Ranks,
   rank: Int,
   max_examples: Size,
 ) -> List<Example> {
-  indexes = sorted.order.filter(index => ranks[index].has(rank))
+  proved require identical(sorted.rows, ranks.rows)
+  claim result.size == min(max_examples, counts.rows_at(ranks.rows, ranks.problems, rank))
+  claim are_examples_of(result, ranks.rows, ranks.problems, rank)
+
+  indexes = sorted.order.filter(index => ranks.by_row[index].has(rank))
+  prove indexes.size == range_list(0, ranks.rows.size).count(index => ranks.by_row[index].has(rank))
+  prove indexes.size == ranks.by_row.count(each => each.has(rank))
+  prove indexes.size == counts.rows_at(ranks.rows, ranks.problems, rank)
   count = min(max_examples, indexes.size)
   List.filled_by(count, nth => {
     index = indexes[if nth == 0 { 0 } else { nth * (indexes.size - 1) / (count - 1) }]
     row = sorted.rows[index]
-    at = ranks[index].find(rank) else panic("the row was chosen for having this rank")
+    at = ranks.by_row[index].find(rank) else panic("the row was chosen for having this rank")
     Example { file: row.file, number: row.number, error: row.errors[at] }
   })
 }
 
 spec fn problems_of(found: Digest) -> List<Problem> {
   found.findings.map(finding => finding.problem)
+}
+
+// Whether each example is a real error that's counted at this rank, from a later row than the last.
+spec fn are_examples_of(examples: [Example], rows: [Row], ranked: [Problem], rank: Int) -> Bool {
+  every example in examples {
+    any row in rows {
+      row.file == example.file
+        and row.number == example.number
+        and row.errors.has(example.error)
+        and counts.rank_of(ranked, row, example.error) == rank
+    }
+  }
+    and every i in 1..examples.size {
+      input.is_earlier(
+        examples[i - 1].file,
+        examples[i - 1].number,
+        examples[i].file,
+        examples[i].number,
+      )
+    }
 }
 
 // Whether every number in a digest is true of the rows.

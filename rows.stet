@@ -28,12 +28,26 @@ pub DuplicateRow is Shown {
 
 // The rows, sorted by file and then by number. A row's index in this order is its position.
 pub type SortedRows { pub readonly rows: [Row], pub readonly order: List<Int> }
+  claim @order.size == @rows.size and every index in @order { 0 <= index < @rows.size }
+  claim is_permutation(@order, range_list(0, @rows.size))
+  claim every i in 0..@order.size {
+    every j in 0..i {
+      is_earlier(
+        @rows[@order[j]].file,
+        @rows[@order[j]].number,
+        @rows[@order[i]].file,
+        @rows[@order[i]].number,
+      )
+    }
+  }
 
 pub fn SortedRows.new(rows: [Row]) -> SortedRows fails DuplicateRow {
   claim fails == has_duplicate(rows)
   claim if fails DuplicateRow { file, number } { is_repeated(rows, file, number) }
+  claim if succeeds { identical(result.rows, rows) }
 
   order = rows.sorted_indexes(comes_before)
+  proof has_each_index_once(order)
   for position in 1..order.size {
     row = rows[order[position]]
     if not comes_before(rows[order[position - 1]], row) {
@@ -49,6 +63,10 @@ pub fn SortedRows.count(self) -> Size { @order.size }
 pub fn SortedRows.at(self, position: Int) -> read Row { @rows[@order[position]] }
 
 fn comes_before(a: Row, b: Row) -> Bool { (a.file[..], a.number) < (b.file[..], b.number) }
+
+pub spec fn is_earlier(file: Str, number: Int, other_file: Str, other_number: Int) -> Bool {
+  file < other_file or (file == other_file and number < other_number)
+}
 
 pub spec fn has_duplicate(rows: [Row]) -> Bool {
   any i in 0..rows.size {
@@ -67,4 +85,25 @@ pub spec fn is_repeated(rows: [Row], file: Str, number: Int) -> Bool {
         and rows[j].number == number
     }
   }
+}
+
+proof fn has_each_index_once(order: [Int]) {
+  require order.all_distinct(index => index)
+  require every index in order { 0 <= index < order.size }
+  require every index in 0..order.size { order.has(index) }
+  claim is_permutation(order, range_list(0, order.size))
+
+  prove every x in order + range_list(0, order.size) {
+    order.count_of(x) == range_list(0, order.size).count_of(x)
+  } by {
+    appears_once(order, x)
+    appears_once(range_list(0, order.size), x)
+  }
+}
+
+proof fn appears_once(numbers: [Int], number: Int) {
+  require numbers.all_distinct(each => each)
+  claim numbers.count_of(number) == Int(numbers.has(number))
+
+  if numbers.size > 0 { appears_once(numbers[..numbers.size - 1], number) }
 }
