@@ -11,6 +11,21 @@ test "digits in a name are kept" {
   expect path_pattern(path) == path
 }
 
+test "only a dot, a slash or a bracket ends a part" {
+  for byte in 0..128 {
+    mark = "{Char(u8(byte))}"
+    if not mark.bytes[0].is_digit() {
+      expect path_pattern("a.1{mark}2")
+        == if "./[]".contains(mark) { "a.*{mark}*" } else { "a.1{mark}2" }
+    }
+  }
+}
+
+test "a year is an index, and so is a whole part between quotes" {
+  expect path_pattern("sales.2024") == "sales.*"
+  expect path_pattern(`hosts["10.0.0.1"]`) == `hosts["10.*.*.1"]`
+}
+
 test "two items of a list share a pattern" (list: Text, a: u32, b: u32, member: Text) {
   expect path_pattern("{list}[{a}].{member}") == path_pattern("{list}[{b}].{member}")
 }
