@@ -9,7 +9,7 @@ import ./rows { SortedRows }
 pub type Categories {
   sizes: Map<Scope, Int>,
   ids_by_position: List<List<Int>>,
-  large_count: Int,  // How many have enough rows to be a pattern.
+  pub readonly large_count: Int,  // How many have enough rows to be a pattern.
 }
 
 pub fn Categories.new(rows: SortedRows, min_pattern_rows: Size) -> Categories {

@@ -84,7 +84,7 @@ fn Finder.add_solid_patterns(self, edit explanation: Explanation) {
 
 fn Finder.candidates(self, errors: Errors) -> List<Candidate> {
   found = @categories.candidates(errors, @options.min_pattern_rows)
-    + stretches.candidates(@rows, errors, @options)
+    + stretches.candidates(@rows, errors, @options, @categories.large_count)
   found.filter(each => each.evidence > 0.0)
 }
 

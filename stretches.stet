@@ -12,7 +12,12 @@ const min_neighbors = 100
 type Span { first: Int, last: Int }
 
 // Returns the best stretch at each of several densities, since the real one's isn't known.
-pub fn candidates(rows: SortedRows, errors: Errors, options: Options) -> List<Candidate> {
+pub fn candidates(
+  rows: SortedRows,
+  errors: Errors,
+  options: Options,
+  category_count: Int,
+) -> List<Candidate> {
   if errors.open.hits == 0 { return [] }
 
   var spans = List<Span>()
@@ -22,7 +27,7 @@ pub fn candidates(rows: SortedRows, errors: Errors, options: Options) -> List<Ca
 
   spans
     .filter(span => stands_out_nearby(rows.count(), errors.hits, span))
-    .map(span => candidate(rows, errors, span))
+    .map(span => candidate(rows, errors, span, category_count))
     .filter(each => each.open_hits >= options.min_pattern_rows)
 }
 
@@ -82,18 +87,19 @@ fn tally(hits: [Int], span: Span) -> Tally {
   Tally { hits: count, misses: hits[span.last] - hits[span.first] + 1 - count }
 }
 
-fn candidate(rows: SortedRows, errors: Errors, span: Span) -> Candidate {
+fn candidate(rows: SortedRows, errors: Errors, span: Span, category_count: Int) -> Candidate {
   first = rows.at(errors.hits[span.first])
   last = rows.at(errors.hits[span.last])
   all = tally(errors.hits, span)
   open_hits = errors.is_open[span.first..span.last + 1].count(is_open => is_open)
 
-  // Every pair of rows was tried, so a category with the same rows has better evidence.
-  pairs = F64(rows.count()) * F64(rows.count()) / 2.0
+  // Every pair of rows was tried, and the categories too. So a category with the same rows has
+  // better evidence, however many there are.
+  tried = F64(rows.count()) * F64(rows.count()) / 2.0 + F64(category_count)
   Candidate {
     scope: :stretch(first.file, first.number, last.number),
     all,
     open_hits,
-    evidence: chance.evidence(Tally { hits: open_hits, misses: all.misses }, errors.open, pairs),
+    evidence: chance.evidence(Tally { hits: open_hits, misses: all.misses }, errors.open, tried),
   }
 }

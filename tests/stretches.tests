@@ -45,6 +45,17 @@ test "a supplier is named in place of the stretch that its rows fill" {
   expect summary(digest(rows)) == [(:every_row(supplier(1)), 100, 0)]
 }
 
+test "a supplier is named in place of its stretch, even with more field values than pairs of rows" {
+  other_fields = each(0, 300, 3000)
+  var rows = rows_where(24, n => n <= 12)
+  for edit row in rows {
+    row.fields = List.filled_by(other_fields, i => ("column {i}", ""))
+    row.fields.push(("supplier", "s{(row.number - 1) / 12}"))
+  }
+
+  expect summary(digest(rows)) == [(:every_row(supplier(0)), 12, 0)]
+}
+
 test "a stretch and a supplier can share an error" {
   rows = from_suppliers(5, rows_where(2000, n => n % 5 == 0 or 1001 <= n <= 1099))
   expect summary(digest(rows))
