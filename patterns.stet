@@ -57,29 +57,42 @@ pub fn Finder.explain(self, hits: [Int]) -> List<Part> {
   best.parts
 }
 
-// Starts from the best scope that holds nearly all the errors, however many of its rows pass.
+// Uses the best scope that holds nearly all the errors, however many of its rows pass. Solid scopes
+// with better evidence go before it, so that they count the rows that they share with it.
 fn Finder.explain_as_confined(self, errors: Errors) -> Explanation? {
-  confining = @candidates(errors).filter(each => @is_confining(each, errors))
-  best = try confining.max_by(each => each.evidence)
-  pattern: Pattern = if @is_solid(best, errors) {
-    :every_row(best.scope)
-  } else {
-    :only_in(best.scope)
+  var explanation = Explanation { errors }
+  for _ in 0..@options.max_patterns_per_error {
+    found = @candidates(explanation.errors)
+    best = try found.filter(each => @is_confining(each, errors)).max_by(each => each.evidence)
+    if @best_solid(found, explanation.errors) is some(solid) and solid.evidence > best.evidence {
+      @add(edit explanation, :every_row(solid.scope), solid)
+      continue
+    }
+
+    pattern: Pattern = if @is_solid(best, explanation.errors) {
+      :every_row(best.scope)
+    } else {
+      :only_in(best.scope)
+    }
+
+    @add(edit explanation, pattern, best)
+    @add_solid_patterns(edit explanation)
+    return explanation
   }
 
-  var explanation = Explanation { errors }
-  @add(edit explanation, pattern, best)
-  @add_solid_patterns(edit explanation)
-  explanation
+  none
 }
 
 // Adds the scopes in which nearly every row has the error, best first.
 fn Finder.add_solid_patterns(self, edit explanation: Explanation) {
   for _ in explanation.parts.size..@options.max_patterns_per_error {
-    solid = @candidates(explanation.errors).filter(each => @is_solid(each, explanation.errors))
-    best = solid.max_by(each => each.evidence) else return
+    best = @best_solid(@candidates(explanation.errors), explanation.errors) else return
     @add(edit explanation, :every_row(best.scope), best)
   }
+}
+
+fn Finder.best_solid(self, found: [Candidate], errors: Errors) -> Candidate? {
+  found.filter(each => @is_solid(each, errors)).max_by(each => each.evidence)
 }
 
 fn Finder.candidates(self, errors: Errors) -> List<Candidate> {

@@ -35,6 +35,13 @@ test "a stretch is still found among the errors outside the supplier" {
     == [(:only_in(supplier(1)), 503, 15), (:every_row(stretch(3002, 3020)), 15, 0)]
 }
 
+test "a stretch with better evidence than the supplier counts the rows that they share" {
+  found = digest(from_suppliers(2, rows_where(40_000, n => n % 100 == 1 or 5002 <= n <= 5080)))
+  expect summary(found)
+    == [(:only_in(supplier(1)), 399, 40), (:every_row(stretch(5001, 5080)), 80, 0)]
+  expect found.findings.map(finding => finding.problem.excluded.size) == [1, 0]
+}
+
 test "a supplier isn't blamed for having most of the rows" {
   // s1 has 95% of the rows, and they fail twice as often as the others.
   var rows = rows_where(20_000, n => if n % 20 == 0 { n % 80 == 0 } else { n % 2 == 1 })
