@@ -1,5 +1,5 @@
 import importdigest { Options, Row, digest }
-import ./helpers { from_suppliers, rows_where, summary, supplier }
+import ./helpers { from_suppliers, is_spread, rows_where, summary, supplier }
 
 test "a supplier whose rows fail is named, and stray errors are kept apart" {
   found = digest(from_suppliers(4, rows_where(400, n => (n % 4 == 1 and n != 201) or n % 150 == 0)))
@@ -55,4 +55,76 @@ test "a supplier that's barely worse than the others isn't blamed" {
   // Of s0's rows 90% fail, and of s1's 85%.
   rows = rows_where(8000, n => (n / 2) % 20 >= if n % 2 == 0 { 2 } else { 3 })
   expect summary(digest(from_suppliers(2, rows))) == [(none, 7000, 0)]
+}
+
+test "a supplier is blamed only if the other rows pass twice as often" {
+  // Of s0's rows 10% pass, and of s1's either 19% or 21%.
+  passing = each(19, 21)
+  rows = rows_where(8000, n => not is_spread(n / 2, if n % 2 == 0 { 10 } else { passing }, 100))
+  expect summary(digest(from_suppliers(2, rows)))
+    == if passing == 19 {
+      [(none, 6840, 0)]
+    } else {
+      [(:every_row(supplier(0)), 3600, 400), (none, 3160, 0)]
+    }
+}
+
+test "a supplier needs five rows with the error" {
+  expect summary(digest(from_suppliers(20, rows_where(80, n => n % 20 == 3)))) == [(none, 4, 0)]
+  expect summary(digest(from_suppliers(20, rows_where(100, n => n % 20 == 3))))
+    == [(:every_row(supplier(3)), 5, 0)]
+}
+
+test "the more field values could have been blamed, the more is put down to luck" {
+  // Two suppliers of five rows are told apart by luck once in 2^10 tries, and each value is a try.
+  // A value that only one row has could never be blamed, so it isn't one.
+  other_values = each(8, 9)
+  var rows = from_suppliers(2, rows_where(10, n => n % 2 == 1))
+  for edit row in rows {
+    row.fields += List.filled_by(other_values, i => ("column {i}", ""))
+    row.fields.push(("sku", "{row.number}"))
+  }
+
+  expect summary(digest(rows))
+    == if other_values == 8 { [(:every_row(supplier(1)), 5, 0)] } else { [(none, 5, 0)] }
+}
+
+test "the better evidence counts the shared rows, and not the larger scope" {
+  var rows = from_suppliers(4, rows_where(2000, n => (n % 4 == 0 and n % 44 != 0) or n % 5 == 0))
+  for edit row in rows { row.fields.push(("depot", "d{row.number % 5}")) }
+  found = digest(rows)
+  expect summary(found)
+    == [(:every_row(:field("depot", "d0")), 400, 0), (:every_row(supplier(0)), 364, 36)]
+  expect found.findings.map(finding => finding.problem.excluded) == [[], [:field("depot", "d0")]]
+}
+
+test "a row with several values for one name is in each of them, once" {
+  var rows = rows_where(400, n => n % 4 == 1)
+  for edit row in rows {
+    own: (Text, Text) = ("supplier", "s{row.number % 4}")
+    row.fields = if row.number % 8 == 1 {
+      [own, ("supplier", "other"), own]
+    } else {
+      [("supplier", "other"), own]
+    }
+  }
+
+  expect summary(digest(rows)) == [(:every_row(supplier(1)), 100, 0)]
+}
+
+test "field names and values are compared exactly" {
+  near_miss: (Text, Text) =
+    each(("supplier", "S1"), ("supplier", "s1 "), ("Supplier", "s1"), ("suppliers", "1"))
+  var rows = rows_where(400, n => n % 2 == 1)
+  for edit row in rows {
+    row.fields = [if row.number % 2 == 1 { ("supplier", "s1") } else { near_miss }]
+  }
+
+  expect summary(digest(rows)) == [(:every_row(supplier(1)), 200, 0)]
+}
+
+test "rows with no file aren't blamed as a file, since that would read as every row" {
+  rows = rows_where(400, n => n <= 100)
+    .map(row => Row { ..row, file: if row.number <= 100 { "" } else { "may.csv" } })
+  expect summary(digest(rows)) == [(:every_row(:stretch("", 1, 100)), 100, 0)]
 }

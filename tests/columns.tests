@@ -1,5 +1,5 @@
-import importdigest { Options, digest }
-import ./helpers { rows_where, summary }
+import importdigest { Options, Row, digest }
+import ./helpers { is_spread, rows_where, summary, supplier, with_suppliers }
 
 test "a column that fails in every row" {
   expect summary(digest(rows_where(100, _ => true))) == [(:every_row(:all_rows), 100, 0)]
@@ -21,4 +21,39 @@ test "a pattern isn't claimed beyond the tolerance" {
 test "a pattern isn't claimed from too few rows" {
   expect summary(digest(rows_where(4, _ => true))) == [(none, 4, 0)]
   expect summary(digest(rows_where(5, _ => true))) == [(:every_row(:all_rows), 5, 0)]
+}
+
+// Of 1,000 rows, s0 has every twentieth. `failing` of its 50 fail, and `passing` of the others
+// pass.
+fn nearly_whole_column(failing: Int, passing: Int) -> List<Row> {
+  rows = rows_where(1000, n => {
+    if n % 20 == 10 { return is_spread(n / 20, failing, 50) }
+    not (n % 20 == 5 + n / 20 % 2 and is_spread(n / 20, passing, 50))
+  })
+
+  with_suppliers(rows, n => if n % 20 == 10 { 0 } else { 1 })
+}
+
+test "a whole column gives way to a supplier that's wrong about fewer than half as many rows" {
+  expect summary(digest(nearly_whole_column(0, 49))) == [(:every_row(supplier(1)), 901, 49)]
+  expect summary(digest(nearly_whole_column(0, 50))) == [(:every_row(:all_rows), 900, 100)]
+}
+
+test "errors that the supplier leaves unexplained are rows that it's wrong about" {
+  expect summary(digest(nearly_whole_column(16, 0)))
+    == [(:every_row(supplier(1)), 950, 0), (none, 16, 0)]
+  expect summary(digest(nearly_whole_column(17, 0))) == [(:every_row(:all_rows), 967, 33)]
+}
+
+test "the rows that two suppliers are wrong about add up" {
+  supplier_of_row = List.filled_by(1001, n => if n % 20 == 10 { 0 } else { 1 + n % 2 })
+  expect summary(digest(with_suppliers(nearly_whole_column(0, 49), n => supplier_of_row[n])))
+    == [(:every_row(supplier(2)), 475, 25), (:every_row(supplier(1)), 426, 24)]
+  expect summary(digest(with_suppliers(nearly_whole_column(0, 50), n => supplier_of_row[n])))
+    == [(:every_row(:all_rows), 900, 100)]
+}
+
+test "a whole column isn't claimed if patterns are turned off" {
+  expect summary(digest(rows_where(100, _ => true), Options { max_patterns_per_error: 0 }))
+    == [(none, 100, 0)]
 }

@@ -1,6 +1,8 @@
-import importdigest { digest }
+import importdigest { Options, digest }
 import random
-import ./helpers { from_suppliers, rows_where, stretch, summary, supplier }
+import ./helpers {
+  from_suppliers, is_spread, rows_where, stretch, summary, supplier, with_suppliers,
+}
 
 test "an error that only one supplier has, in some of its rows" {
   found = digest(from_suppliers(4, rows_where(1200, n => n % 12 == 1 or n == 2 or n == 700)))
@@ -50,4 +52,27 @@ test "a supplier isn't blamed for having most of the rows" {
   }
 
   expect summary(digest(rows)) == [(none, 10_250, 0)]
+}
+
+test "an error is confined to a supplier only if it's ten times as rare outside it" {
+  // s1 has 90% of the rows, and half of them fail. Of s0's 1,000 rows, about a twentieth do.
+  strays = each(49, 51)
+  rows = rows_where(10_000, n => if n % 10 == 0 {
+    is_spread(n / 10, strays, 1000)
+  } else {
+    n / 10 % 2 == 0
+  })
+
+  expect summary(digest(with_suppliers(rows, n => if n % 10 == 0 { 0 } else { 1 })))
+    == if strays == 49 {
+      [(:only_in(supplier(1)), 4500, 49), (none, 49, 0)]
+    } else {
+      [(none, 4551, 0)]
+    }
+}
+
+test "a confined pattern counts toward an error's limit" {
+  rows = from_suppliers(4, rows_where(6000, n => n % 12 == 1 or 3002 <= n <= 3020))
+  expect summary(digest(rows, Options { max_patterns_per_error: 1 }))
+    == [(:only_in(supplier(1)), 503, 15), (none, 15, 0)]
 }

@@ -25,6 +25,17 @@ test "the problems that block the fewest rows go in the remainder" {
   expect digest(rows, Options { max_findings: 0 }).remainder == Remainder { errors: 8, rows: 3 }
 }
 
+test "causes are compared exactly, and ties go by path and then by cause" {
+  kinds: List<(Text, Text)> = [("a", "x"), ("a", "x "), ("b", " x"), ("b", "X"), ("b", "x")]
+  rows = List.filled_by(5, i => Row {
+    number: -i,
+    errors: [RowError { path: kinds[i].0, cause: kinds[i].1 }],
+  })
+
+  expect digest(rows).findings.map(finding => (finding.problem.path_pattern, finding.problem.cause))
+    == kinds
+}
+
 test "an import with no errors has no findings" {
   expect digest([]).findings.is_empty()
   expect digest([row(1, []), row(2, [])]).findings.is_empty()

@@ -23,3 +23,12 @@ pub fn from_suppliers(count: Int, rows: [Row]) -> List<Row> {
 pub fn supplier(n: Int) -> Scope { :field("supplier", "s{n}") }
 
 pub fn stretch(first: Int, last: Int) -> Scope { :stretch("", first, last) }
+
+// Gives each row to the supplier whose number `supplier_of` returns for the row's.
+pub fn with_suppliers(rows: [Row], supplier_of: fn(Int) -> Int) -> List<Row> {
+  rows.map(each => Row { ..each, fields: [("supplier", "s{supplier_of(each.number)}")] })
+}
+
+// Whether the nth of some things, counting from 0, is one of `count` that are spread evenly over
+// each `total` of them.
+pub fn is_spread(nth: Int, count: Int, total: Int) -> Bool { nth * count % total < count }

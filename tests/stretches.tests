@@ -78,3 +78,21 @@ test "errors that strike at random get no pattern" {
   rows = rows_where(5000, _ => rng.chance(rate))
   expect digest(from_suppliers(50, rows)).findings.all(finding => finding.problem.pattern is none)
 }
+
+test "a stretch needs five rows with the error" {
+  expect summary(digest(rows_where(1000, n => 501 <= n <= 504))) == [(none, 4, 0)]
+  expect summary(digest(rows_where(1000, n => 501 <= n <= 505)))
+    == [(:every_row(stretch(501, 505)), 5, 0)]
+}
+
+test "a short run in a small import is put down to luck" {
+  expect summary(digest(rows_where(14, n => n <= 5))) == [(none, 5, 0)]
+  expect summary(digest(rows_where(15, n => n <= 5))) == [(:every_row(stretch(1, 5)), 5, 0)]
+}
+
+test "a run isn't a stretch if the rows around it are nearly as bad" {
+  // Two regions fail at 80%, so neither holds most of the errors. The first has a run of 39.
+  rows =
+    rows_where(10_000, n => (n / 1000 == 2 or n / 1000 == 7) and (n % 5 != 0 or 2500 < n < 2540))
+  expect summary(digest(rows)) == [(none, 1607, 0)]
+}
