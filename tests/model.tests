@@ -150,10 +150,85 @@ test "a digest agrees with the model" (
   expect found.findings.size <= options.max_findings
 }
 
+fn has_error(problem: Problem, row: Row) -> Bool {
+  row.errors.any(error => is_same_error(problem, error))
+}
+
+// Checks the findings of one error, against the rules in NOTES.md for choosing patterns.
+fn check_choice(rows: [Row], problems: [Problem], options: Options) {
+  passing = rows.count(row => not has_error(problems[0], row))
+  patterns = problems.filter_map(problem => problem.pattern)
+  scopes = patterns.map(pattern => match pattern {
+    :every_row(scope) | :only_in(scope) => scope
+  })
+
+  expect patterns.size <= options.max_patterns_per_error and problems.size <= patterns.size + 1
+
+  // Each finding leaves out the scopes of those that were chosen before it.
+  expect problems.map(problem => problem.excluded.size).sorted()
+    == List.filled_by(problems.size, i => i)
+  expect problems.all(problem => problem.excluded.all(scope => scopes.has(scope)))
+
+  if patterns == [:every_row(:all_rows)] { return }
+
+  is_whole_column = passing * 100 <= options.tolerance_percent * rows.size
+  if is_whole_column and options.max_patterns_per_error > 0 {
+    wrong =
+      rows.count(row => has_error(problems[0], row) != scopes.any(scope => is_inside(scope, row)))
+    expect wrong * 2 < passing
+  }
+
+  for scope in scopes {
+    if scope is :stretch(file, first, last) { check_stretch(rows, problems[0], file, first, last) }
+  }
+}
+
+fn check_stretch(rows: [Row], problem: Problem, file: Str, first: Int, last: Int) {
+  start =
+    rows.find_where(row => row.file == file and row.number == first) else panic("no first row")
+  end = 1
+    + (rows.find_where(row => row.file == file and row.number == last) else panic("no last row"))
+  inside = rows[start..end]
+  expect has_error(problem, rows[start]) and has_error(problem, rows[end - 1])
+
+  // It's worse than the rows around it.
+  reach = max(inside.size, 100)
+  around = rows[max(start - reach, 0)..start] + rows[end..min(end + reach, rows.size)]
+  expect inside.count(row => has_error(problem, row)) * around.size
+    > around.count(row => has_error(problem, row)) * inside.size
+
+  // No file or field value has the same rows.
+  var categories: List<Scope> = [:file(file)]
+  for (name, value) in rows[start].fields { categories.push(:field(name, value)) }
+  expect categories.all(category => rows.filter(row => is_inside(category, row)) != inside)
+}
+
+test "patterns are chosen by the rules" (
+  faults: Faults,
+  seed: u8,
+  tolerance: Tolerance,
+  fewer_patterns: Few,
+) {
+  rows = broken_import(255, faults, seed)
+  options = Options {
+    max_findings: 100,
+    max_patterns_per_error: 3 - fewer_patterns,
+    tolerance_percent: tolerance,
+  }
+
+  problems = digest(rows, options).findings.map(finding => finding.problem)
+  for _, same_error in problems.group_by(problem => (problem.path_pattern, problem.cause)) {
+    check_choice(rows, same_error, options)
+  }
+}
+
 test "a short digest is the top of the full one" (faults: Faults, seed: u8, limit: Few) {
   rows = broken_import(200, faults, seed)
   full = digest(rows, Options { max_findings: 100 })
-  expect full.remainder.errors == 0 and full.findings.is_sorted_by(finding => -finding.rows)
+  expect full.remainder.errors == 0
+  expect full.findings.is_sorted_by(
+    each => (-each.rows, each.problem.path_pattern[..], each.problem.cause[..])
+  )
   expect digest(rows, Options { max_findings: limit }).findings == full.findings.first_items(limit)
 }
 
