@@ -1,7 +1,7 @@
 // Counts what each finding accounts for. This is exact for any list of problems, even ones that
 // overlap, so nothing here relies on the search that chose them.
 
-import ./problems { Problem }
+import ./problems { Problem, describes }
 import ./rows { Row, RowError }
 
 // For each error of each row, the rank of the problem that counts it.
@@ -51,7 +51,7 @@ pub fn Ranks.count_freed(self, first: Int, last: Int) -> Int {
 pub spec fn rank_of(problems: [Problem], row: Row, error: RowError) -> Int {
   claim 0 <= result <= problems.size
 
-  problems.find_where(problem => problem.covers(row, error)) else problems.size
+  problems.find_where(problem => describes(problem, row, error)) else problems.size
 }
 
 spec fn row_ranks(problems: [Problem], row: Row) -> List<Int> {

@@ -84,7 +84,8 @@ pub fn digest(rows: [Row], options: Options = Options {}) -> Digest fails Duplic
   }
 
   sorted = input.SortedRows.new(rows)
-  ranked = search.largest_problems(sorted, options)
+  leads = search.ranked_leads(sorted, options)
+  ranked = leads.first_items(options.max_findings).map(lead => lead.problem)
   ranks = counts.Ranks.new(rows, ranked)
   findings = List.filled_by(ranked.size, rank => Finding {
     problem: ranked[rank],

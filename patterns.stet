@@ -17,12 +17,9 @@ pub data Errors {
 // A scope that might account for some open errors.
 pub data Candidate { scope: Scope, all: Tally, open_hits: Int, evidence: F64 }
 
-// A pattern, and how many rows it accounts for that the patterns before it don't.
-pub data Part { pattern: Pattern, rows: Int }
-
 type Explanation {
   errors: Errors,
-  parts: List<Part> = [],
+  patterns: List<Pattern> = [],
   misses_in_scopes: Int = 0,
   evidence: F64 = 0.0,
 }
@@ -34,7 +31,7 @@ pub fn Finder.new(rows: read SortedRows, options: Options) -> Finder {
 }
 
 // The hits are the positions of the rows that have the error, in rising order.
-pub fn Finder.explain(self, hits: [Int]) -> List<Part> {
+pub fn Finder.explain(self, hits: [Int]) -> List<Pattern> {
   if hits.size < @options.min_pattern_rows or @options.max_patterns_per_error == 0 { return [] }
 
   all = Tally { hits: hits.size, misses: @rows.count() - hits.size }
@@ -51,10 +48,10 @@ pub fn Finder.explain(self, hits: [Int]) -> List<Part> {
   // A whole-column failure is the simplest story, so others have to be far more exact.
   wrong_rows = best.errors.open.hits + best.misses_in_scopes
   if @options.tolerates(all.misses, all.hits) and wrong_rows * 2 >= all.misses {
-    return [Part { pattern: :every_row(:all_rows), rows: hits.size }]
+    return [:every_row(:all_rows)]
   }
 
-  best.parts
+  best.patterns
 }
 
 // Uses the best scope that holds nearly all the errors, however many of its rows pass. Solid scopes
@@ -85,7 +82,7 @@ fn Finder.explain_as_confined(self, errors: Errors) -> Explanation? {
 
 // Adds the scopes in which nearly every row has the error, best first.
 fn Finder.add_solid_patterns(self, edit explanation: Explanation) {
-  for _ in explanation.parts.size..@options.max_patterns_per_error {
+  for _ in explanation.patterns.size..@options.max_patterns_per_error {
     best = @best_solid(@candidates(explanation.errors), explanation.errors) else return
     @add(edit explanation, :every_row(best.scope), best)
   }
@@ -125,5 +122,5 @@ fn Finder.add(self, edit explanation: Explanation, pattern: Pattern, candidate: 
   explanation.errors.open.hits -= candidate.open_hits
   explanation.misses_in_scopes += candidate.all.misses
   explanation.evidence += candidate.evidence
-  explanation.parts.push(Part { pattern, rows: candidate.open_hits })
+  explanation.patterns.push(pattern)
 }

@@ -43,22 +43,24 @@ pub data Problem {
 
 // Whether an error has this problem's cause and path pattern.
 pub fn Problem.matches(self, error: RowError) -> Bool {
+  claim result == is_of_kind(error, @path_pattern, @cause)
+
   error.cause == @cause and paths.path_pattern(error.path) == @path_pattern
 }
 
 // Whether fixing this problem would address an error of a row.
 pub fn Problem.covers(self, row: Row, error: RowError) -> Bool {
-  claim result
-    == (error.cause == @cause
-      and paths.path_pattern(error.path) == @path_pattern
-      and (if @pattern is some(:every_row(scope) | :only_in(scope)) {
-        is_inside(scope, row)
-      } else {
-        true
-      })
-      and every scope in @excluded { not is_inside(scope, row) })
+  claim result == describes(self, row, error)
 
-  @matches(error) and @is_in_scope(row) and not @excluded.any(scope => scope.includes(row))
+  @matches(error) and @applies_to(row)
+}
+
+// Whether a row's matching errors belong to this problem, and not to another part of the same
+// error.
+internal fn Problem.applies_to(self, row: Row) -> Bool {
+  claim result == is_about(self, row)
+
+  @is_in_scope(row) and not @excluded.any(scope => scope.includes(row))
 }
 
 // Whether the pattern names a row. With no pattern, every row is in scope.
@@ -83,15 +85,33 @@ pub fn Problem.is_contradicted_by(self, row: Row) -> Bool {
   }
 }
 
-// What each pattern says about one row.
-spec fn is_true_of(problem: Problem, pattern: Pattern, row: Row) -> Bool {
-  has_error = any error in row.errors {
-    error.cause == problem.cause and paths.path_pattern(error.path) == problem.path_pattern
+pub spec fn describes(problem: Problem, row: Row, error: RowError) -> Bool {
+  is_of_kind(error, problem.path_pattern, problem.cause) and is_about(problem, row)
+}
+
+pub spec fn is_of_kind(error: RowError, path_pattern: Str, cause: Str) -> Bool {
+  error.cause == cause and paths.pattern_of(error.path) == path_pattern
+}
+
+pub spec fn has_error(row: Row, path_pattern: Str, cause: Str) -> Bool {
+  any error in row.errors { is_of_kind(error, path_pattern, cause) }
+}
+
+pub spec fn is_about(problem: Problem, row: Row) -> Bool {
+  is_named = match problem.pattern {
+    some(:every_row(scope) | :only_in(scope)) => is_inside(scope, row)
+    none => true
   }
 
+  is_named and every scope in problem.excluded { not is_inside(scope, row) }
+}
+
+// What each pattern says about one row.
+spec fn is_true_of(problem: Problem, pattern: Pattern, row: Row) -> Bool {
+  is_failed = has_error(row, problem.path_pattern, problem.cause)
   match pattern {
-    :every_row(scope) => if is_inside(scope, row) { has_error } else { true }
-    :only_in(scope) => if has_error { is_inside(scope, row) } else { true }
+    :every_row(scope) => if is_inside(scope, row) { is_failed } else { true }
+    :only_in(scope) => if is_failed { is_inside(scope, row) } else { true }
   }
 }
 

@@ -1,24 +1,26 @@
-// Chooses the problems to show. The numbers that a digest reports are counted separately, so a poor
-// choice here can't make one of them wrong.
+// Splits the errors into problems, and ranks them. Rows are counted apart from the search for
+// patterns, so a poor choice of pattern can't make a number or the ranking wrong.
 
 import ./options { Options }
 import ./paths
 import ./patterns
-import ./problems { Problem }
+import ./problems { Pattern, Problem }
 import ./rows { SortedRows }
 
 // The errors that share a path pattern and a cause. The hits are the positions of the rows that
 // have one, in rising order.
 type Group { path_pattern: Text, cause: Text, hits: List<Int> }
 
-type Lead { problem: Problem, rows: Int }
+// A problem, and how many rows it blocks.
+pub data Lead { problem: Problem, rows: Int }
 
-// Returns the problems that block the most rows, largest first. Ties go by path and then by cause.
-pub fn largest_problems(rows: SortedRows, options: Options) -> List<Problem> {
+// Returns every problem, largest first. Ties go by path and then by cause.
+pub fn ranked_leads(rows: SortedRows, options: Options) -> List<Lead> {
   finder = patterns.Finder.new(rows, options)
-  var leads = group_errors(rows).flat_map(group => split(group, finder.explain(group.hits)))
+  var leads = List<Lead>()
+  for group in group_errors(rows) { leads.append(split(rows, group, finder.explain(group.hits))) }
   leads.sort_by(lead => (-lead.rows, lead.problem.path_pattern[..], lead.problem.cause[..]))
-  leads.first_items(options.max_findings).map(lead => lead.problem)
+  leads
 }
 
 fn group_errors(rows: SortedRows) -> List<Group> {
@@ -34,15 +36,20 @@ fn group_errors(rows: SortedRows) -> List<Group> {
 }
 
 // Makes a lead for each pattern, and one for the group's other errors. No two of them overlap.
-fn split(group: Group, parts: [patterns.Part]) -> List<Lead> {
-  var leads = List<Lead>(), rows_left = group.hits.size
+fn split(rows: SortedRows, group: Group, chosen: [Pattern]) -> List<Lead> {
+  var leads = List<Lead>()
   var rest = Problem { path_pattern: group.path_pattern, cause: group.cause }
-  for part in parts {
-    leads.push(Lead { problem: Problem { ..rest, pattern: part.pattern }, rows: part.rows })
-    rest.excluded.push(part.pattern.scope())
-    rows_left -= part.rows
+  for pattern in chosen {
+    add_lead(edit leads, rows, group.hits, Problem { ..rest, pattern })
+    rest.excluded.push(pattern.scope())
   }
 
-  if rows_left > 0 { leads.push(Lead { problem: rest, rows: rows_left }) }
+  add_lead(edit leads, rows, group.hits, rest)
   leads
+}
+
+// Adds a problem, unless it blocks no row. The hits are those of its group.
+fn add_lead(edit leads: List<Lead>, rows: SortedRows, hits: [Int], take problem: Problem) {
+  blocked = hits.count(position => problem.applies_to(rows.at(position)))
+  if blocked > 0 { leads.push(Lead { problem, rows: blocked }) }
 }
