@@ -1,7 +1,7 @@
 // Counts what each finding accounts for. This is exact for any list of problems, even ones that
 // overlap, so nothing here relies on the search that chose them.
 
-import ./problems { Problem, describes }
+import ./problems { Problem, describes, rows_blocked }
 import ./rows { Row, RowError }
 
 // For each error of each row, the rank of the problem that counts it.
@@ -103,4 +103,22 @@ pub proof fn blocked_rows_stay(rows: [Row], problems: [Problem], rank: Int) {
   claim rows_freed(rows, problems, rank, rank) <= rows_freed(rows, problems, 0, rank)
   claim rows_freed(rows, problems, 0, rank) + rows_at(rows, problems, problems.size)
     <= rows.count(row => row.errors.size > 0)
+}
+
+// Where no two problems describe the same error, each one counts all the rows that it blocks.
+pub proof fn sole_problem_counts_all(rows: [Row], problems: [Problem], rank: Int) {
+  require 0 <= rank < problems.size
+  require every row in rows {
+    every error in row.errors {
+      problems.count(problem => describes(problem, row, error)) <= 1
+    }
+  }
+
+  claim rows_at(rows, problems, rank) == rows_blocked(rows, problems[rank])
+
+  prove every row in rows {
+    every error in row.errors {
+      (rank_of(problems, row, error) == rank) == describes(problems[rank], row, error)
+    }
+  }
 }

@@ -76,6 +76,25 @@ pub fn digest(rows: [Row], options: Options = Options {}) -> Digest fails Duplic
     }
   }
 
+  // The findings are the largest of all the problems, in order, and they don't overlap.
+  claim if succeeds and input.SortedRows.new(rows) returns sorted_rows {
+    is_top_of(result.findings, search.ranked_leads(sorted_rows, options), options.max_findings)
+  }
+
+  claim if succeeds {
+    every i, finding in result.findings {
+      finding.rows > 0 and every j in 0..i { result.findings[j].rows >= finding.rows }
+    }
+  }
+
+  claim if succeeds {
+    every row in rows {
+      every error in row.errors {
+        problems_of(result).count(problem => problems.describes(problem, row, error)) <= 1
+      }
+    }
+  }
+
   claim if succeeds {
     every rank, finding in result.findings {
       finding.examples.size == min(options.max_examples, finding.rows)
@@ -86,6 +105,18 @@ pub fn digest(rows: [Row], options: Options = Options {}) -> Digest fails Duplic
   sorted = input.SortedRows.new(rows)
   leads = search.ranked_leads(sorted, options)
   ranked = leads.first_items(options.max_findings).map(lead => lead.problem)
+  prove every row in rows {
+    every error in row.errors {
+      ranked.count(problem => problems.describes(problem, row, error)) <= 1
+    }
+  }
+
+  prove every rank, problem in ranked {
+    counts.rows_at(rows, ranked, rank) == problems.rows_blocked(rows, problem)
+  } by {
+    counts.sole_problem_counts_all(rows, ranked, rank)
+  }
+
   ranks = counts.Ranks.new(rows, ranked)
   findings = List.filled_by(ranked.size, rank => Finding {
     problem: ranked[rank],
@@ -145,6 +176,12 @@ fn pick_examples(
 
 spec fn problems_of(found: Digest) -> List<Problem> {
   found.findings.map(finding => finding.problem)
+}
+
+spec fn is_top_of(findings: [Finding], leads: [search.Lead], max_findings: Int) -> Bool {
+  findings.size == min(max_findings, leads.size) and every rank, finding in findings {
+    finding.problem == leads[rank].problem and finding.rows == leads[rank].rows
+  }
 }
 
 // Whether each example is a real error that's counted at this rank, from a later row than the last.

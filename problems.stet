@@ -89,6 +89,11 @@ pub spec fn describes(problem: Problem, row: Row, error: RowError) -> Bool {
   is_of_kind(error, problem.path_pattern, problem.cause) and is_about(problem, row)
 }
 
+// The rows that have an error which the problem describes.
+pub spec fn rows_blocked(rows: [Row], problem: Problem) -> Int {
+  rows.count(row => any error in row.errors { describes(problem, row, error) })
+}
+
 pub spec fn is_of_kind(error: RowError, path_pattern: Str, cause: Str) -> Bool {
   error.cause == cause and paths.pattern_of(error.path) == path_pattern
 }

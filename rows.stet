@@ -60,7 +60,20 @@ pub fn SortedRows.new(rows: [Row]) -> SortedRows fails DuplicateRow {
 
 pub fn SortedRows.count(self) -> Size { @order.size }
 
-pub fn SortedRows.at(self, position: Int) -> read Row { @rows[@order[position]] }
+pub fn SortedRows.at(self, position: Int) -> read Row {
+  claim 0 <= position < @order.size and result == @list()[position]
+
+  @rows[@order[position]]
+}
+
+pub spec fn SortedRows.list(self) -> List<Row> {
+  claim result.size == @order.size and is_permutation(result, @rows) by {
+    permutation_map(@order, range_list(0, @rows.size), index => @rows[index])
+    prove range_list(0, @rows.size).map(index => @rows[index]) == @rows
+  }
+
+  @order.map(index => @rows[index])
+}
 
 fn comes_before(a: Row, b: Row) -> Bool { (a.file[..], a.number) < (b.file[..], b.number) }
 
