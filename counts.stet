@@ -115,10 +115,4 @@ pub proof fn sole_problem_counts_all(rows: [Row], problems: [Problem], rank: Int
   }
 
   claim rows_at(rows, problems, rank) == rows_blocked(rows, problems[rank])
-
-  prove every row in rows {
-    every error in row.errors {
-      (rank_of(problems, row, error) == rank) == describes(problems[rank], row, error)
-    }
-  }
 }

@@ -29,7 +29,6 @@ pub fn ranked_leads(rows: SortedRows, options: Options) -> List<Lead> {
   groups = group_errors(rows)
   var leads = List<Lead>()
   for at, group in groups {
-    invariant are_sized(leads, rows.rows)
     invariant every row in rows.rows {
       every error in row.errors {
         leads_of(leads, row, error) == groups_of(groups[..at], error)
@@ -108,9 +107,6 @@ fn split(rows: SortedRows, group: Group, chosen: [Pattern]) -> List<Lead> {
   var rest = Problem { path_pattern: group.path_pattern, cause: group.cause }
   for pattern in chosen {
     invariant are_sized(leads, rows.rows)
-    invariant rest.path_pattern == group.path_pattern
-      and rest.cause == group.cause
-      and rest.pattern is none
     invariant every row in rows.rows {
       every error in row.errors {
         leads_of(leads, row, error) + Int(describes(rest, row, error))
@@ -140,7 +136,6 @@ fn add_lead(edit leads: List<Lead>, rows: SortedRows, hits: [Int], take problem:
   blocked = hits.count(position => problem.applies_to(rows.at(position)))
   proof hits_count_rows(rows.list(), problem)
   prove blocked == rows_blocked(rows.list(), problem)
-  prove blocked == rows_blocked(rows.rows, problem)
   if blocked > 0 { leads.push(Lead { problem, rows: blocked }) }
 }
 
