@@ -74,6 +74,15 @@ pub spec fn rows_freed(rows: [Row], problems: [Problem], first: Int, last: Int) 
   )
 }
 
+// Whether no two of the problems describe the same error.
+pub spec fn are_disjoint(problems: [Problem], rows: [Row]) -> Bool {
+  every row in rows {
+    every error in row.errors {
+      problems.count(problem => describes(problem, row, error)) <= 1
+    }
+  }
+}
+
 spec fn errors_before(rows: [Row], problems: [Problem], rank: Int) -> Int {
   rows.sum(row => row.errors.count(error => rank_of(problems, row, error) < rank))
 }
@@ -108,11 +117,6 @@ pub proof fn blocked_rows_stay(rows: [Row], problems: [Problem], rank: Int) {
 // Where no two problems describe the same error, each one counts all the rows that it blocks.
 pub proof fn sole_problem_counts_all(rows: [Row], problems: [Problem], rank: Int) {
   require 0 <= rank < problems.size
-  require every row in rows {
-    every error in row.errors {
-      problems.count(problem => describes(problem, row, error)) <= 1
-    }
-  }
-
+  require are_disjoint(problems, rows)
   claim rows_at(rows, problems, rank) == rows_blocked(rows, problems[rank])
 }

@@ -76,7 +76,7 @@ pub fn digest(rows: [Row], options: Options = Options {}) -> Digest fails Duplic
     }
   }
 
-  // The findings are the largest of all the problems, in order, and they don't overlap.
+  // The findings are the largest of all the problems, in order.
   claim if succeeds and input.SortedRows.new(rows) returns sorted_rows {
     is_top_of(result.findings, search.ranked_leads(sorted_rows, options), options.max_findings)
   }
@@ -87,14 +87,10 @@ pub fn digest(rows: [Row], options: Options = Options {}) -> Digest fails Duplic
     }
   }
 
-  claim if succeeds {
-    every row in rows {
-      every error in row.errors {
-        problems_of(result).count(problem => problems.describes(problem, row, error)) <= 1
-      }
-    }
-  }
+  // No two findings describe the same error.
+  claim if succeeds { counts.are_disjoint(problems_of(result), rows) }
 
+  // A finding has as many examples as it may, and they're real.
   claim if succeeds {
     every rank, finding in result.findings {
       finding.examples.size == min(options.max_examples, finding.rows)
@@ -105,12 +101,7 @@ pub fn digest(rows: [Row], options: Options = Options {}) -> Digest fails Duplic
   sorted = input.SortedRows.new(rows)
   leads = search.ranked_leads(sorted, options)
   ranked = leads.first_items(options.max_findings).map(lead => lead.problem)
-  prove every row in rows {
-    every error in row.errors {
-      ranked.count(problem => problems.describes(problem, row, error)) <= 1
-    }
-  }
-
+  prove counts.are_disjoint(ranked, rows)
   prove every rank, problem in ranked {
     counts.rows_at(rows, ranked, rank) == problems.rows_blocked(rows, problem)
   } by {

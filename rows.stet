@@ -66,6 +66,7 @@ pub fn SortedRows.at(self, position: Int) -> read Row {
   @rows[@order[position]]
 }
 
+// The rows, by position.
 pub spec fn SortedRows.list(self) -> List<Row> {
   claim result.size == @order.size and is_permutation(result, @rows) by {
     permutation_map(@order, range_list(0, @rows.size), index => @rows[index])
@@ -89,6 +90,7 @@ pub spec fn has_duplicate(rows: [Row]) -> Bool {
   }
 }
 
+// Whether two of the rows have this file and number.
 pub spec fn is_repeated(rows: [Row], file: Str, number: Int) -> Bool {
   any i in 0..rows.size {
     any j in 0..i {

@@ -1,0 +1,77 @@
+// Groups errors by path pattern and cause.
+
+import ./paths
+import ./problems { Problem, has_error, is_about, is_of_kind, rows_blocked }
+import ./rows { Row, RowError, SortedRows }
+
+// The errors that share a path pattern and a cause. The hits are the positions of the rows that
+// have one, in rising order.
+pub data Group { path_pattern: Text, cause: Text, hits: List<Int> }
+
+type Kind = (Text, Text)  // A path pattern and a cause.
+
+pub fn group_errors(rows: SortedRows) -> List<Group> {
+  claim every group in result {
+    group.hits == hits_of(rows.list(), group.path_pattern, group.cause)
+  }
+
+  claim every row in rows.rows {
+    every error in row.errors { groups_of(result, error) == 1 }
+  }
+
+  var hits_by_kind = Map<Kind, List<Int>>()
+  for position in 0..rows.count() {
+    invariant has_hits(hits_by_kind, rows.list()[..position], [])
+    invariant every row in rows.list()[..position] { has_kinds(hits_by_kind, row.errors) }
+
+    errors = rows.at(position).errors
+    for at, error in errors {
+      invariant has_hits(hits_by_kind, rows.list()[..position], errors[..at])
+      invariant every row in rows.list()[..position] { has_kinds(hits_by_kind, row.errors) }
+      invariant has_kinds(hits_by_kind, errors[..at])
+
+      edit hits = hits_by_kind.get_or_insert((paths.path_pattern(error.path), error.cause), [])
+      if hits.last() != position { hits.push(position) }
+    }
+  }
+
+  hits_by_kind.map(((path_pattern, cause), hits) => Group { path_pattern, cause, hits })
+}
+
+// How many of the groups an error belongs to.
+pub spec fn groups_of(groups: [Group], error: RowError) -> Int {
+  groups.count(group => is_of_kind(error, group.path_pattern, group.cause))
+}
+
+// The positions of the rows that have an error of this kind, in rising order.
+pub spec fn hits_of(rows: [Row], path_pattern: Str, cause: Str) -> [Int] {
+  claim every hit in result { 0 <= hit < rows.size }
+
+  last = rows.last() else return []
+  before = hits_of(rows[..rows.size - 1], path_pattern, cause)
+  if has_error(last, path_pattern, cause) { before + [rows.size - 1] } else { before }
+}
+
+// Whether the map has the hits of some rows, and of the given errors of the row after them.
+spec fn has_hits(hits_by_kind: Map<Kind, List<Int>>, rows: [Row], next_errors: [RowError]) -> Bool {
+  every kind: Kind {
+    is_next = any error in next_errors { is_of_kind(error, kind.0, kind.1) }
+    (hits_by_kind.get(kind) else [])
+      == hits_of(rows, kind.0, kind.1) + if is_next { [rows.size] } else { [] }
+  }
+}
+
+spec fn has_kinds(hits_by_kind: Map<Kind, List<Int>>, errors: [RowError]) -> Bool {
+  every error in errors {
+    any kind, _ in hits_by_kind { is_of_kind(error, kind.0, kind.1) }
+  }
+}
+
+// The rows that a problem blocks can be counted among its group's hits.
+pub proof fn hits_count_rows(rows: [Row], problem: Problem) {
+  spec hits = hits_of(rows, problem.path_pattern, problem.cause)
+
+  claim hits.count(hit => is_about(problem, rows[hit])) == rows_blocked(rows, problem)
+
+  if rows.size > 0 { hits_count_rows(rows[..rows.size - 1], problem) }
+}
