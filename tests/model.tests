@@ -150,6 +150,21 @@ test "a digest agrees with the model" (
   expect found.findings.size <= options.max_findings
 }
 
+// Generated rows seldom have a pattern, so the search meets extreme options here.
+test "any options work on an import that has patterns" (
+  faults: Faults,
+  seed: u8,
+  options: Options,
+) {
+  rows = broken_import(255, faults, seed)
+  found = digest(rows, options)
+  check_counts(rows, found)
+  for finding in found.findings {
+    check_pattern(rows, finding, options)
+    expect finding.examples.size == min(options.max_examples, finding.rows)
+  }
+}
+
 fn has_error(problem: Problem, row: Row) -> Bool {
   row.errors.any(error => is_same_error(problem, error))
 }
