@@ -4,6 +4,7 @@
 - **What contradicts a pattern?** Each pattern is one sentence. "Every row of X has this error" is contradicted by a row of X without it, and "only rows of X have it" by a row outside X with it.
 - **What ranks a finding?** The rows that it blocks, and not the rows that it frees. Two broken columns in the same rows each free nothing alone, and would otherwise drop out of sight.
 - **What is a cause?** The caller's own code or phrase, compared exactly. It isn't guessed from the message.
+- **Do quotes in a path hide its dots?** No. A path is split at every `.`, `/`, `[` and `]`, so `hosts["10.0.0.1"]` becomes `hosts["10.*.*.1"]`. Otherwise a stray quote in a column's name would hide the indexes after it.
 
 ## Rules that must always hold
 1. Every error is counted in exactly one finding, or in the remainder.
@@ -17,10 +18,12 @@
 - A narrower pattern is claimed only if luck is an unlikely reason for it, so very small imports get few.
 - A stretch stays within one file, and has to be worse than the rows around it. It speaks only of the rows that were given, so gaps in the numbering don't contradict it.
 - A stretch may span a short run of good rows, which then count as contradicting it.
+- Rows with no file count as one file, which is never blamed as a whole. A stretch that's printed with no file speaks only of those rows.
 - A field value or file is named in place of a stretch that has the same rows.
 - A whole-column failure gives way to narrower patterns only if they're wrong about fewer than half as many rows.
 - A scope isn't blamed if the other rows fail nearly as often, or just because it holds most of the rows.
 - Where two patterns of one error overlap, the one with better evidence counts the shared rows, and the other lists its scope in `excluded`. Those rows contradict neither.
+- If several rows are repeated, the refusal names the first by file and then by number.
 - Findings that block equally many rows are ordered by path pattern and then by cause.
 - A path that's only a number names a column, and is kept. Any other part of a path that's only digits is an index, even a year, as in `sales.2024`. Quoting it, as in `sales["2024"]`, keeps it.
 - Field names and values are compared exactly. A row may have several values for one name.

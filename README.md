@@ -84,19 +84,37 @@ findings for 200,000 rows take about 4 seconds.
 ## What's proved
 
 For every call of `digest` that returns:
-- Every error is counted in exactly one finding or in the remainder. It's the first finding whose
-  cause, path pattern and rows fit it, which is the one that `finding_of` names.
+- Every error is counted in exactly one finding or in the remainder. At most one finding's cause,
+  path pattern and rows fit it. That one counts it, and `finding_of` names it.
 - The rows that a fix frees, alone or with those above it, are exactly the failed rows whose errors
   are all counted in those findings. A row with an error in the remainder is never counted as freed.
 - Each pattern's count of contradicting rows is exact, and so are the digest's other counts.
-- The input is refused only if a row is repeated, and then always.
+- The errors are split into problems, and the findings are the `max_findings` problems that block
+  the most rows. They're in that order, with ties by path pattern and then by cause, and none is
+  empty. How one error's rows are split among patterns is only tested.
+- Every example is a real error of its finding. A finding has `max_examples` of them, or one for
+  each of its rows if that's fewer, from different rows and in order.
+- A path's pattern is the path with a star for each index, and no other change.
+- The input is refused only if a row is repeated, and then always. The refusal holds the file and
+  the number of a repeated row.
+
+For every report that's printed:
+- Each number is the digest's own, in its own sentence, and each pattern's sentence gives its whole
+  scope. wording.stet has the sentences.
+- No control character in the caller's texts reaches it, and a text of up to 200 bytes that has none
+  is printed as it was given. What's printed for any other text is only tested.
+
+The proofs assume the claims of Stet's standard library.
 
 ## What's only tested
 
-- Turning a path into its pattern, which the proofs take as given.
-- Which patterns are found, that they're within the tolerance, and that random errors seldom get one.
-- The ranking, the examples, the printed report, and that the order of the rows doesn't matter.
-- That `digest` doesn't panic. Its indexes and sums are checked at run time.
+- Which patterns are found: that they're within `tolerance_percent`, `min_pattern_rows` and
+  `max_patterns_per_error`, that they follow the rules in NOTES.md, and that random errors seldom
+  get one.
+- That the order of the rows doesn't matter.
+- That examples are spread from a finding's first row to its last.
+- How the report spells an escape, that it cuts a text at 200 bytes, and the words of a refusal.
+- That `digest` and printing end, and don't panic. Their indexes and sums are checked at run time.
 
-The tests include generated imports that are checked against a plain model, and four imports of
-200,000 rows.
+The tests include generated imports that are checked against a plain model, cases on both sides of
+the limits for choosing a pattern, and four imports of 200,000 rows.
