@@ -52,6 +52,11 @@ pub spec fn hits_of(rows: [Row], path_pattern: Str, cause: Str) -> [Int] {
   if has_error(last, path_pattern, cause) { before + [rows.size - 1] } else { before }
 }
 
+// How many of the hits are in rows that a problem is about.
+pub spec fn hits_about(rows: [Row], hits: [Int], problem: Problem) -> Int {
+  hits.count(hit => 0 <= hit < rows.size and is_about(problem, rows[hit]))
+}
+
 // Whether the map has the hits of some rows, and of the given errors of the row after them.
 spec fn has_hits(hits_by_kind: Map<Kind, List<Int>>, rows: [Row], next_errors: [RowError]) -> Bool {
   every kind: Kind {
@@ -71,7 +76,7 @@ spec fn has_kinds(hits_by_kind: Map<Kind, List<Int>>, errors: [RowError]) -> Boo
 pub proof fn hits_count_rows(rows: [Row], problem: Problem) {
   spec hits = hits_of(rows, problem.path_pattern, problem.cause)
 
-  claim hits.count(hit => is_about(problem, rows[hit])) == rows_blocked(rows, problem)
+  claim hits_about(rows, hits, problem) == rows_blocked(rows, problem)
 
   if rows.size > 0 { hits_count_rows(rows[..rows.size - 1], problem) }
 }

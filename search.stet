@@ -1,7 +1,7 @@
 // Splits the errors into problems, and ranks them. Rows are counted apart from the search for
 // patterns, so a poor choice of pattern can't make a number or the ranking wrong.
 
-import ./groups { Group, group_errors, groups_of, hits_count_rows, hits_of }
+import ./groups { Group, group_errors, groups_of, hits_about, hits_count_rows, hits_of }
 import ./options { Options }
 import ./patterns
 import ./problems { Pattern, Problem, describes, is_of_kind, rows_blocked }
@@ -50,10 +50,11 @@ fn split(rows: SortedRows, group: Group, chosen: [Pattern]) -> List<Lead> {
     }
   }
 
-  var leads = List<Lead>()
+  var leads = List<Lead>(), rows_left = group.hits.size
   var rest = Problem { path_pattern: group.path_pattern, cause: group.cause }
   for pattern in chosen {
     invariant are_sized(leads, rows.rows)
+    invariant rows_left == hits_about(rows.list(), group.hits, rest)
     invariant every row in rows.rows {
       every error in row.errors {
         leads_of(leads, row, error) + Int(describes(rest, row, error))
@@ -61,29 +62,32 @@ fn split(rows: SortedRows, group: Group, chosen: [Pattern]) -> List<Lead> {
       }
     }
 
-    add_lead(edit leads, rows, group.hits, Problem { ..rest, pattern })
+    problem = Problem { ..rest, pattern }
+    blocked = group.hits.count(position => problem.applies_to(rows.at(position)))
+    add_lead(edit leads, rows, group.hits, Lead { problem, rows: blocked })
     rest.excluded.push(pattern.scope())
+    rows_left -= blocked
   }
 
-  add_lead(edit leads, rows, group.hits, rest)
+  add_lead(edit leads, rows, group.hits, Lead { problem: rest, rows: rows_left })
   leads
 }
 
-// Adds a problem, unless it blocks no row. The hits are those of its group.
-fn add_lead(edit leads: List<Lead>, rows: SortedRows, hits: [Int], take problem: Problem) {
-  proved require hits == hits_of(rows.list(), problem.path_pattern, problem.cause)
+// Adds a lead, unless it blocks no row. Its rows were counted among its group's hits.
+fn add_lead(edit leads: List<Lead>, rows: SortedRows, hits: [Int], take lead: Lead) {
+  proved require hits == hits_of(rows.list(), lead.problem.path_pattern, lead.problem.cause)
+  proved require lead.rows == hits_about(rows.list(), hits, lead.problem)
   claim if are_sized(old leads, rows.rows) { are_sized(leads, rows.rows) }
   claim every row in rows.rows {
     every error in row.errors {
       leads_of(leads, row, error)
-        == leads_of(old leads, row, error) + Int(describes(problem, row, error))
+        == leads_of(old leads, row, error) + Int(describes(lead.problem, row, error))
     }
   }
 
-  blocked = hits.count(position => problem.applies_to(rows.at(position)))
-  proof hits_count_rows(rows.list(), problem)
-  prove blocked == rows_blocked(rows.list(), problem)
-  if blocked > 0 { leads.push(Lead { problem, rows: blocked }) }
+  proof hits_count_rows(rows.list(), lead.problem)
+  prove lead.rows == rows_blocked(rows.list(), lead.problem)
+  if lead.rows > 0 { leads.push(lead) }
 }
 
 // Whether each lead blocks some rows, and says how many.
