@@ -1,5 +1,6 @@
 import importdigest { Options, Row, digest }
-import ./helpers { from_suppliers, is_spread, rows_where, summary, supplier }
+import random
+import ./helpers { from_suppliers, is_spread, rows_where, summary, supplier, with_suppliers }
 
 test "a supplier whose rows fail is named, and stray errors are kept apart" {
   found = digest(from_suppliers(4, rows_where(400, n => (n % 4 == 1 and n != 201) or n % 150 == 0)))
@@ -127,4 +128,23 @@ test "rows with no file aren't blamed as a file, since that would read as every 
   rows = rows_where(400, n => n <= 100)
     .map(row => Row { ..row, file: if row.number <= 100 { "" } else { "may.csv" } })
   expect summary(digest(rows)) == [(:every_row(:stretch("", 1, 100)), 100, 0)]
+}
+
+test "a supplier that's barely worse than the others isn't blamed after a worse one is" {
+  // Of s0's rows 93% fail, of s1's 90% and of s2's 84%.
+  supplier_of_nth = List.filled(10, 0) + [1] + List.filled(9, 2)
+  rows = rows_where(40_000, n => {
+    is_spread(n / 20 + n % 20 * 5, [93, 90, 84][supplier_of_nth[n % 20]], 100)
+  })
+
+  expect summary(digest(with_suppliers(rows, n => supplier_of_nth[n % 20])))
+    == [(:every_row(supplier(0)), 18_600, 1400), (none, 16_920, 0)]
+}
+
+test "small suppliers aren't blamed for their luck after a large one is blamed" {
+  // s0 has nine rows in ten. Thirty others share the rest, and fail at random.
+  var rng = random.new(1)
+  rows = rows_where(3000, n => if n % 10 == 0 { rng.chance(0.7) } else { n % 11 != 0 })
+  found = digest(with_suppliers(rows, n => if n % 10 == 0 { 1 + n / 10 % 30 } else { 0 }))
+  expect found.findings.map(finding => finding.problem.pattern) == [:every_row(supplier(0)), none]
 }
