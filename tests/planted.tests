@@ -1,0 +1,37 @@
+// Plants faults in generated imports. A real one has to be named, and luck mustn't be.
+
+import importdigest { Digest, Options, Pattern, Row, Scope, digest }
+import random
+import ./helpers { is_spread, rows_where, supplier, with_suppliers }
+
+const roomy = Options { max_findings: 100, max_patterns_per_error: 100 }
+
+fn patterns_of(found: Digest) -> List<Pattern> {
+  found.findings.filter_map(finding => finding.problem.pattern)
+}
+
+type SupplierCount = Int where 10 <= it <= 50
+type CommonPercent = Int where 40 <= it <= 70
+
+test "the rows of a blamed scope are no evidence against any other" (
+  is_file: Bool,
+  suppliers: SupplierCount,
+  percent: CommonPercent,
+  seed: u8,
+) {
+  // Nine rows in ten are in the bad scope, and the others fail at random.
+  var rng = random.new(Int(seed))
+  rows = rows_where(3000, n => {
+    if n % 10 == 0 { rng.below(100) < percent } else { is_spread(n / 10 + n % 10, 91, 100) }
+  })
+
+  others = with_suppliers(rows.filter(row => row.number % 10 == 0), n => 1 + n / 10 % suppliers)
+  bad = rows.filter(row => row.number % 10 != 0).map(row => {
+    if is_file { Row { ..row, file: "bad" } } else { Row { ..row, fields: [("supplier", "s0")] } }
+  })
+
+  bad_scope: Scope = if is_file { :file("bad") } else { supplier(0) }
+  blamed_alone = patterns_of(digest(others, roomy))
+  expect patterns_of(digest(bad + others, roomy)).filter(pattern => not blamed_alone.has(pattern))
+    == [:every_row(bad_scope)]
+}
