@@ -21,7 +21,7 @@
 - Rows with no file count as one file, which is never blamed as a whole. A stretch that's printed with no file speaks only of those rows.
 - A field value or file is named in place of a stretch that has the same rows.
 - A whole-column failure gives way to narrower patterns only if they're wrong about fewer than half as many rows.
-- A scope isn't blamed if the other rows fail nearly as often, or just because it holds most of the rows.
+- A scope isn't blamed if the other rows fail nearly as often, or just because it holds most of the rows. The rows of a scope that's already blamed aren't among those others.
 - Where two patterns of one error overlap, the one with better evidence counts the shared rows, and the other lists its scope in `excluded`. Those rows contradict neither.
 - If several rows are repeated, the refusal names the first by file and then by number.
 - Findings that block equally many rows are ordered by path pattern and then by cause.

@@ -43,11 +43,12 @@ pub fn Categories.candidates(self, errors: Errors, min_rows: Size) -> List<Candi
   open_hits.filter_map((id, open) => {
     if open < min_rows { return none }
     misses = @sizes.value_at(id) - all_hits[id]
+    part = Tally { hits: open, misses }
     Candidate {
       scope: @sizes.key_at(id),
       all: Tally { hits: all_hits[id], misses },
       open_hits: open,
-      evidence: chance.evidence(Tally { hits: open, misses }, errors.open, F64(@large_count)),
+      evidence: chance.evidence(part, errors.open_outside(part), F64(@large_count)),
     }
   })
 }

@@ -8,8 +8,8 @@ const odds_against_luck = 100.0
 
 pub fn Tally.rows(self) -> Int { @hits + @misses }
 
-pub fn Tally.without(self, part: Tally) -> Tally {
-  Tally { hits: @hits - part.hits, misses: @misses - part.misses }
+pub fn Tally.plus(self, other: Tally) -> Tally {
+  Tally { hits: @hits + other.hits, misses: @misses + other.misses }
 }
 
 // The share of the rows that have the error, or 0 if there are no rows.
@@ -17,12 +17,11 @@ pub fn Tally.rate(self) -> F64 {
   if @hits == 0 { 0.0 } else { F64(@hits) / F64(@rows()) }
 }
 
-// How much better the errors are explained if `part` has a higher rate than the rest of `whole`, as
-// a log-likelihood ratio. The more parts were tried, the better the best looks by luck, so that's
+// How much better the errors are explained if `part` has a higher rate than `rest`, as a
+// log-likelihood ratio. The more parts were tried, the better the best looks by luck, so that's
 // taken off. A result above 0 is worth claiming, and results for separate parts add up.
-pub fn evidence(part: Tally, whole: Tally, parts_tried: F64) -> F64 {
-  rest = whole.without(part)
-  gain = if part.rate() > rest.rate() { fit(part) + fit(rest) - fit(whole) } else { 0.0 }
+pub fn evidence(part: Tally, rest: Tally, parts_tried: F64) -> F64 {
+  gain = if part.rate() > rest.rate() { fit(part) + fit(rest) - fit(part.plus(rest)) } else { 0.0 }
   gain - (parts_tried * odds_against_luck).ln()
 }
 

@@ -11,11 +11,21 @@ import ./stretches
 pub data Errors {
   hits: [Int],          // The positions of the rows that have the error, in rising order.
   is_open: List<Bool>,  // For each hit.
-  open: Tally,          // The open hits, and all the rows without the error.
+  open: Tally,          // The rows that are in no pattern's scope yet.
+}
+
+// The open rows outside a scope. Misses that it shares with an earlier scope come off twice, since
+// finding them would cost each error a pass over the rows. That makes the other rows look worse,
+// so it can only count against blaming the scope.
+pub fn Errors.open_outside(self, part: Tally) -> Tally {
+  Tally { hits: @open.hits - part.hits, misses: max(@open.misses - part.misses, 0) }
 }
 
 // A scope that might account for some open errors.
 pub data Candidate { scope: Scope, all: Tally, open_hits: Int, evidence: F64 }
+
+// Its open hits, and all its misses.
+fn Candidate.open(self) -> Tally { Tally { hits: @open_hits, misses: @all.misses } }
 
 type Explanation {
   errors: Errors,
@@ -101,7 +111,7 @@ fn Finder.candidates(self, errors: Errors) -> List<Candidate> {
 // A scope where 91% fail isn't worth naming if 88% fail elsewhere, so rows have to pass at least
 // twice as often outside it.
 fn Finder.is_solid(self, candidate: Candidate, errors: Errors) -> Bool {
-  outside = errors.open.without(Tally { hits: candidate.open_hits, misses: candidate.all.misses })
+  outside = errors.open_outside(candidate.open())
   @options.tolerates(candidate.all.misses, candidate.all.hits)
     and 1.0 - outside.rate() >= 2.0 * (1.0 - candidate.all.rate())
 }
@@ -109,7 +119,7 @@ fn Finder.is_solid(self, candidate: Candidate, errors: Errors) -> Bool {
 // A scope that has nearly all the rows has nearly all the errors anyway, so the error has to be
 // rare outside it too.
 fn Finder.is_confining(self, candidate: Candidate, errors: Errors) -> Bool {
-  outside = errors.open.without(candidate.all)
+  outside = errors.open_outside(candidate.all)
   @options.tolerates(outside.hits, candidate.all.hits)
     and outside.rate() * 100.0 <= F64(@options.tolerance_percent) * candidate.all.rate()
 }
@@ -119,7 +129,7 @@ fn Finder.add(self, edit explanation: Explanation, pattern: Pattern, candidate: 
     if candidate.scope.includes(@rows.at(position)) { explanation.errors.is_open[at] = false }
   }
 
-  explanation.errors.open.hits -= candidate.open_hits
+  explanation.errors.open = explanation.errors.open_outside(candidate.open())
   explanation.misses_in_scopes += candidate.all.misses
   explanation.evidence += candidate.evidence
   explanation.patterns.push(pattern)

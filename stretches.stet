@@ -77,8 +77,9 @@ fn stands_out_nearby(row_count: Size, hits: [Int], span: Span) -> Bool {
   reach = max(inside.rows(), min_neighbors)
   start = max(hits[span.first] - reach, 0)
   end = min(hits[span.last] + 1 + reach, row_count)
-  nearby_hits = hits.partition_point(hit => hit < end) - hits.partition_point(hit => hit < start)
-  nearby = Tally { hits: nearby_hits, misses: end - start - nearby_hits }
+  nearby_hits =
+    hits.partition_point(hit => hit < end) - hits.partition_point(hit => hit < start) - inside.hits
+  nearby = Tally { hits: nearby_hits, misses: end - start - inside.rows() - nearby_hits }
   chance.evidence(inside, nearby, F64(row_count)) > 0.0
 }
 
@@ -92,6 +93,7 @@ fn candidate(rows: SortedRows, errors: Errors, span: Span, category_count: Int) 
   last = rows.at(errors.hits[span.last])
   all = tally(errors.hits, span)
   open_hits = errors.is_open[span.first..span.last + 1].count(is_open => is_open)
+  part = Tally { hits: open_hits, misses: all.misses }
 
   // Every pair of rows was tried, and the categories too. So a category with the same rows has
   // better evidence, however many there are.
@@ -100,6 +102,6 @@ fn candidate(rows: SortedRows, errors: Errors, span: Span, category_count: Int) 
     scope: :stretch(first.file, first.number, last.number),
     all,
     open_hits,
-    evidence: chance.evidence(Tally { hits: open_hits, misses: all.misses }, errors.open, tried),
+    evidence: chance.evidence(part, errors.open_outside(part), tried),
   }
 }
