@@ -96,3 +96,12 @@ test "a run isn't a stretch if the rows around it are nearly as bad" {
     rows_where(10_000, n => (n / 1000 == 2 or n / 1000 == 7) and (n % 5 != 0 or 2500 < n < 2540))
   expect summary(digest(rows)) == [(none, 1607, 0)]
 }
+
+test "a run isn't a stretch at the edge of such a region either" {
+  first = each(2000, 2960)
+  rows = rows_where(10_000, n => {
+    (n / 1000 == 2 or n / 1000 == 7) and (n % 5 != 0 or first < n < first + 40)
+  })
+
+  expect summary(digest(rows)) == [(none, 1607, 0)]
+}
