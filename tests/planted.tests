@@ -35,3 +35,23 @@ test "the rows of a blamed scope are no evidence against any other" (
   expect patterns_of(digest(bad + others, roomy)).filter(pattern => not blamed_alone.has(pattern))
     == [:every_row(bad_scope)]
 }
+
+type HighPercent = Int where 70 <= it <= 85
+type PatchSize = Int where 200 <= it <= 500
+type Percent = Int where 0 <= it <= 100
+
+test "a run that luck would give a bad patch isn't a stretch, wherever in the patch it is" (
+  percent: HighPercent,
+  size: PatchSize,
+  percent_along: Percent,
+) {
+  // A patch of this size has a run this long about once.
+  run = (F64(size).ln() / -(F64(percent) / 100.0).ln()).to_int_clamped(1, size)
+  first = 1000 + (size - run) * percent_along / 100
+  rows = rows_where(4000, n => {
+    is_in_patch = 1000 <= n < 1000 + size or n > 4000 - size
+    first <= n < first + run or (is_in_patch and is_spread(n, percent, 100))
+  })
+
+  expect patterns_of(digest(rows, roomy)).all(pattern => pattern is :only_in(_))
+}
