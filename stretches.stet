@@ -8,6 +8,9 @@ import ./rows { SortedRows }
 // Fewer neighbors than this on each side would say too little about the local error rate.
 const min_neighbors = 100
 
+// The fewest rows beside a stretch that show whether it's only the edge of a bad patch.
+const min_beside = 25
+
 // The first and last hits of a stretch, as indexes into the group's hits.
 type Span { first: Int, last: Int }
 
@@ -26,7 +29,7 @@ pub fn candidates(
   }
 
   spans
-    .filter(span => stands_out_nearby(rows.count(), errors.hits, span))
+    .filter(span => stands_out_nearby(rows, errors, span))
     .map(span => candidate(rows, errors, span, category_count))
     .filter(each => each.open_hits >= options.min_pattern_rows)
 }
@@ -71,16 +74,38 @@ fn best_span(rows: SortedRows, errors: Errors, miss_cost: F64) -> Span? {
 }
 
 // Where most rows fail, long runs of failures happen by luck, though they'd look remarkable against
-// the whole import. So a stretch has to be worse than its neighbors too.
-fn stands_out_nearby(row_count: Size, hits: [Int], span: Span) -> Bool {
-  inside = tally(hits, span)
+// the whole import. So a stretch has to be worse than its neighbors too. At the edge of a bad patch
+// half of those are clean, so they're taken to be as bad as the rows on the stretch's worse side.
+fn stands_out_nearby(rows: SortedRows, errors: Errors, span: Span) -> Bool {
+  inside = tally(errors.hits, span)
   reach = max(inside.rows(), min_neighbors)
-  start = max(hits[span.first] - reach, 0)
-  end = min(hits[span.last] + 1 + reach, row_count)
-  nearby_hits =
-    hits.partition_point(hit => hit < end) - hits.partition_point(hit => hit < start) - inside.hits
-  nearby = Tally { hits: nearby_hits, misses: end - start - inside.rows() - nearby_hits }
-  chance.evidence(inside, nearby, F64(row_count)) > 0.0
+  start = max(errors.hits[span.first] - reach, 0)
+  end = min(errors.hits[span.last] + 1 + reach, rows.count())
+  neighbors = end - start - inside.rows()
+  hits_around = hits_before(errors, end) - hits_before(errors, start) - inside.hits
+
+  width = max(inside.rows(), min_beside)
+  hits = max(hits_around, neighbors * hits_on_worse_side(rows, errors, span, width) / width)
+  chance.evidence(inside, Tally { hits, misses: neighbors - hits }, F64(rows.count())) > 0.0
+}
+
+// Counts the open hits in the `width` rows on each side of a span, and returns the larger count.
+// Another file's are left out, since a stretch that runs on into it has to be claimed in two parts.
+fn hits_on_worse_side(rows: SortedRows, errors: Errors, span: Span, width: Int) -> Int {
+  (first, last) = (errors.hits[span.first], errors.hits[span.last])
+  var before = 0, after = 0
+  for at in hits_before(errors, first - width)..hits_before(errors, last + 1 + width) {
+    if errors.is_open[at] and rows.at(errors.hits[at]).file == rows.at(first).file {
+      if at < span.first { before += 1 }
+      if at > span.last { after += 1 }
+    }
+  }
+
+  max(before, after)
+}
+
+fn hits_before(errors: Errors, position: Int) -> Int {
+  errors.hits.partition_point(hit => hit < position)
 }
 
 fn tally(hits: [Int], span: Span) -> Tally {

@@ -1,6 +1,6 @@
 import importdigest { Options, Row, digest }
 import random
-import ./helpers { from_suppliers, rows_where, stretch, summary, supplier }
+import ./helpers { from_suppliers, rows_where, stretch, summary, supplier, with_suppliers }
 
 test "a bad stretch is found among stray errors" {
   found = digest(rows_where(1000, n => (301 <= n <= 400 and n != 303) or n % 170 == 50 and n > 500))
@@ -104,4 +104,20 @@ test "a run isn't a stretch at the edge of such a region either" {
   })
 
   expect summary(digest(rows)) == [(none, 1607, 0)]
+}
+
+test "bad rows in the next file don't count against a stretch that ends its own" {
+  rows = rows_where(2000, n => 901 <= n <= 1100)
+    .map(row => Row { ..row, file: if row.number <= 1000 { "a" } else { "b" } })
+
+  expect Set.of(summary(digest(rows))) == Set.of([
+    (:every_row(:stretch("a", 901, 1000)), 100, 0),
+    (:every_row(:stretch("b", 1001, 1100)), 100, 0),
+  ])
+}
+
+test "a blamed supplier's rows don't count against the stretch beside them" {
+  rows =
+    with_suppliers(rows_where(5000, n => 1001 <= n <= 1050 or n % 1000 > 500), n => n / 500 % 2)
+  expect summary(digest(rows)).has((:every_row(stretch(1001, 1050)), 50, 0))
 }
