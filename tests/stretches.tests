@@ -121,3 +121,12 @@ test "a blamed supplier's rows don't count against the stretch beside them" {
     with_suppliers(rows_where(5000, n => 1001 <= n <= 1050 or n % 1000 > 500), n => n / 500 % 2)
   expect summary(digest(rows)).has((:every_row(stretch(1001, 1050)), 50, 0))
 }
+
+test "a longer lucky run elsewhere doesn't hide a stretch" {
+  rows = rows_where(10_000, n => {
+    is_in_region = n / 1000 == 2 or n / 1000 == 7
+    4001 <= n <= 4020 or (is_in_region and (n % 5 != 0 or 2500 < n < 2540))
+  })
+
+  expect summary(digest(rows)) == [(none, 1607, 0), (:every_row(stretch(4001, 4020)), 20, 0)]
+}
