@@ -2,7 +2,7 @@
 
 import importdigest { Digest, Options, Pattern, Row, Scope, digest }
 import random
-import ./helpers { is_spread, rows_where, supplier, with_suppliers }
+import ./helpers { is_spread, rows_where, stretch, supplier, with_suppliers }
 
 const roomy = Options { max_findings: 100, max_patterns_per_error: 100 }
 
@@ -54,4 +54,23 @@ test "a run that luck would give a bad patch isn't a stretch, wherever in the pa
   })
 
   expect patterns_of(digest(rows, roomy)).all(pattern => pattern is :only_in(_))
+}
+
+type PatchPercent = Int where 50 <= it <= 88
+type RunSize = Int where 30 <= it <= 60
+
+test "a stretch among good rows is named, whatever bad patches its error has elsewhere" (
+  percent: PatchPercent,
+  size: PatchSize,
+  run: RunSize,
+  percent_along: Percent,
+  seed: u8,
+) {
+  var rng = random.new(Int(seed))
+  first = 600 + 17 * percent_along
+  rows = rows_where(3000, n => {
+    first <= n < first + run or ((n <= size or n > 3000 - size) and rng.below(100) < percent)
+  })
+
+  expect patterns_of(digest(rows, roomy)).has(:every_row(stretch(first, first + run - 1)))
 }
