@@ -14,7 +14,7 @@ const min_beside = 25
 // The first and last hits of a stretch, as indexes into the group's hits.
 type Span { first: Int, last: Int }
 
-// Returns the best stretch at each of several densities, since the real one's isn't known.
+// Returns the stretches at each of several densities, since the real one's isn't known.
 pub fn candidates(
   rows: SortedRows,
   errors: Errors,
@@ -25,7 +25,8 @@ pub fn candidates(
 
   var spans = List<Span>()
   for miss_cost in miss_costs(errors.open, options) {
-    if best_span(rows, errors, miss_cost) is some(span) { spans.push_unique(span) }
+    found = dense_spans(rows, errors, miss_cost)
+    spans += found.filter(span => tally(errors.hits, span).hits >= options.min_pattern_rows)
   }
 
   spans
@@ -53,24 +54,44 @@ fn miss_costs(open: Tally, options: Options) -> List<F64> {
   costs
 }
 
-// Finds the span with the highest score, where an open hit scores 1 and a row without the error
-// loses `miss_cost`. This is Kadane's algorithm, stepping from hit to hit. A span stays in one
-// file.
-fn best_span(rows: SortedRows, errors: Errors, miss_cost: F64) -> Span? {
-  var best: Span? = none, best_score = 0.0, first = 0, score = 0.0
+// A span, with the running score before its first hit and after its last.
+type Climb { span: Span, low: F64, high: F64 }
+
+// Finds every span that would score no higher if it grew, and lower if it shrank. An open hit
+// scores 1, and a row without the error loses `miss_cost`. A span stays in one file. This is Ruzzo
+// and Tompa's algorithm, stepping from hit to hit.
+fn dense_spans(rows: SortedRows, errors: Errors, miss_cost: F64) -> List<Span> {
+  var climbs = List<Climb>(), score = 0.0
+  var growing = List<Int>()  // The climbs that a later hit could still extend, lowest first.
   for at, position in errors.hits {
     if at > 0 {
       previous = errors.hits[at - 1]
       score -= miss_cost * F64(position - previous - 1)
-      if rows.at(previous).file != rows.at(position).file { score = 0.0 }
+      if rows.at(previous).file != rows.at(position).file { growing.clear() }
     }
 
-    if score <= 0.0 { (first, score) = (at, 0.0) }
-    if errors.is_open[at] { score += 1.0 }
-    if score > best_score { (best, best_score) = (Span { first, last: at }, score) }
+    if not errors.is_open[at] { continue }
+    var climb = Climb { span: Span { first: at, last: at }, low: score, high: score + 1.0 }
+    score = climb.high
+
+    // It joins an earlier climb that starts lower and ends lower, and all those in between.
+    while growing.last() is some(earlier) {
+      decreases growing.size
+
+      if climbs[earlier].low < climb.low {
+        if climbs[earlier].high >= climb.high { break }
+        (climb.span.first, climb.low) = (climbs[earlier].span.first, climbs[earlier].low)
+        climbs.truncate(earlier)
+      }
+
+      _ = growing.pop()
+    }
+
+    growing.push(climbs.size)
+    climbs.push(climb)
   }
 
-  best
+  climbs.map(climb => climb.span)
 }
 
 // Where most rows fail, long runs of failures happen by luck, though they'd look remarkable against
