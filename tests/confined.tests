@@ -76,3 +76,9 @@ test "a confined pattern counts toward an error's limit" {
   expect summary(digest(rows, Options { max_patterns_per_error: 1 }))
     == [(:only_in(supplier(1)), 503, 15), (none, 15, 0)]
 }
+
+test "a solid stretch isn't lost inside a thin one" {
+  rows = rows_where(20_000, n => (n <= 4000 and n % 3 == 0) or 1002 <= n <= 1200)
+  expect summary(digest(rows))
+    == [(:only_in(stretch(3, 3999)), 1266, 0), (:every_row(stretch(1002, 1200)), 199, 0)]
+}
