@@ -74,3 +74,29 @@ test "a stretch among good rows is named, whatever bad patches its error has els
 
   expect patterns_of(digest(rows, roomy)).has(:every_row(stretch(first, first + run - 1)))
 }
+
+type ThinScope = supplier | file | stretch
+type LowPercent = Int where 5 <= it <= 50
+type SolidSize = Int where 40 <= it <= 200
+
+test "a solid scope is named inside one that the error is confined to" (
+  thin: ThinScope,
+  percent: LowPercent,
+  is_depot: Bool,
+  size: SolidSize,
+) {
+  // The error is confined to the first 1,000 rows, and the solid rows are among them.
+  solid = List.filled_by(size, i => 100 + if is_depot { 4 * i } else { i })
+  var rows = rows_where(5000, n => n <= 1000 and (is_spread(n, percent, 100) or solid.has(n)))
+  for edit row in rows[..1000] {
+    if thin == :supplier { row.fields.push(("supplier", "s0")) }
+    if thin == :file { row.file = "may.csv" }
+    if is_depot and solid.has(row.number) { row.fields.push(("depot", "d0")) }
+  }
+
+  found = digest(rows)
+  rank = found.finding_of(rows[99], rows[99].errors[0]) else panic("it's in the remainder")
+  expect found.findings[rank].problem.pattern is some(:every_row(_))
+  expect solid.all(n => found.finding_of(rows[n - 1], rows[n - 1].errors[0]) == rank)
+  expect patterns_of(found).size == 2 and patterns_of(found).any(each => each is :only_in(_))
+}
