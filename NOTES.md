@@ -22,7 +22,7 @@
 - A field value or file is named in place of a stretch that has the same rows.
 - A whole-column failure gives way to narrower patterns only if they're wrong about fewer than half as many rows.
 - A scope isn't blamed if the other rows fail nearly as often, or just because it holds most of the rows. The rows of a scope that's already blamed aren't among those others.
-- Where two patterns of one error overlap, the one with better evidence counts the shared rows, and the other lists its scope in `excluded`. Those rows contradict neither.
+- Where two patterns of one error overlap, the one with better evidence counts the shared rows, and the other lists its scope in `excluded`. Those rows contradict neither. But an `every_row` scope takes them from an `only_in` one if it's clearly worse than that scope as a whole, and `max_patterns_per_error` has room for both.
 - If several rows are repeated, the refusal names the first by file and then by number.
 - Findings that block equally many rows are ordered by path pattern and then by cause.
 - A path that's only a number names a column, and is kept. Any other part of a path that's only digits is an index, even a year, as in `sales.2024`. Quoting it, as in `sales["2024"]`, keeps it.

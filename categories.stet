@@ -48,6 +48,7 @@ pub fn Categories.candidates(self, errors: Errors, min_rows: Size) -> List<Candi
       scope: @sizes.key_at(id),
       all: Tally { hits: all_hits[id], misses },
       open_hits: open,
+      tried: F64(@large_count),
       evidence: chance.evidence(part, errors.open_outside(part), F64(@large_count)),
     }
   })

@@ -22,7 +22,13 @@ pub fn Errors.open_outside(self, part: Tally) -> Tally {
 }
 
 // A scope that might account for some open errors.
-pub data Candidate { scope: Scope, all: Tally, open_hits: Int, evidence: F64 }
+pub data Candidate {
+  scope: Scope,
+  all: Tally,
+  open_hits: Int,
+  tried: F64,  // How many scopes like it were tried.
+  evidence: F64,
+}
 
 // Its open hits, and all its misses.
 fn Candidate.open(self) -> Tally { Tally { hits: @open_hits, misses: @all.misses } }
@@ -64,24 +70,25 @@ pub fn Finder.explain(self, hits: [Int]) -> List<Pattern> {
   best.patterns
 }
 
-// Uses the best scope that holds nearly all the errors, however many of its rows pass. Solid scopes
-// with better evidence go before it, so that they count the rows that they share with it.
+// Uses the best scope that holds nearly all the errors, however many of its rows pass. It would
+// take the rows of any solid scope inside it, so those go first if they have better evidence, or if
+// they stand out from it and leave it a place.
 fn Finder.explain_as_confined(self, errors: Errors) -> Explanation? {
   var explanation = Explanation { errors }
-  for _ in 0..@options.max_patterns_per_error {
+  for places_after in reverse 0..@options.max_patterns_per_error {
     found = @candidates(explanation.errors)
     best = try found.filter(each => @is_confining(each, errors)).max_by(each => each.evidence)
-    if @best_solid(found, explanation.errors) is some(solid) and solid.evidence > best.evidence {
+    is_thin = not @is_solid(best, explanation.errors)
+    earlier = found.filter(each => {
+      each.evidence > best.evidence or (is_thin and places_after > 0 and each.stands_out_from(best))
+    })
+
+    if @best_solid(earlier, explanation.errors) is some(solid) {
       @add(edit explanation, :every_row(solid.scope), solid)
       continue
     }
 
-    pattern: Pattern = if @is_solid(best, explanation.errors) {
-      :every_row(best.scope)
-    } else {
-      :only_in(best.scope)
-    }
-
+    pattern: Pattern = if is_thin { :only_in(best.scope) } else { :every_row(best.scope) }
     @add(edit explanation, pattern, best)
     @add_solid_patterns(edit explanation)
     return explanation
@@ -108,12 +115,20 @@ fn Finder.candidates(self, errors: Errors) -> List<Candidate> {
   found.filter(each => each.evidence > 0.0)
 }
 
-// A scope where 91% fail isn't worth naming if 88% fail elsewhere, so rows have to pass at least
-// twice as often outside it.
 fn Finder.is_solid(self, candidate: Candidate, errors: Errors) -> Bool {
-  outside = errors.open_outside(candidate.open())
   @options.tolerates(candidate.all.misses, candidate.all.hits)
-    and 1.0 - outside.rate() >= 2.0 * (1.0 - candidate.all.rate())
+    and candidate.is_much_worse_than(errors.open_outside(candidate.open()))
+}
+
+// A scope where 91% fail isn't worth naming if 88% fail elsewhere, so the other rows have to pass
+// at least twice as often.
+fn Candidate.is_much_worse_than(self, others: Tally) -> Bool {
+  1.0 - others.rate() >= 2.0 * (1.0 - @all.rate())
+}
+
+// Whether this scope would be worth naming if all other rows failed as often as that one's.
+fn Candidate.stands_out_from(self, other: Candidate) -> Bool {
+  @is_much_worse_than(other.open()) and chance.evidence(@open(), other.open(), @tried) > 0.0
 }
 
 // A scope that has nearly all the rows has nearly all the errors anyway, so the error has to be

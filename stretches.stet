@@ -148,6 +148,7 @@ fn candidate(rows: SortedRows, errors: Errors, span: Span, category_count: Int) 
     scope: :stretch(first.file, first.number, last.number),
     all,
     open_hits,
+    tried,
     evidence: chance.evidence(part, errors.open_outside(part), tried),
   }
 }

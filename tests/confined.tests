@@ -32,9 +32,15 @@ test "lucky runs inside a bad supplier aren't called stretches" {
 }
 
 test "a stretch is still found among the errors outside the supplier" {
+  rows = from_suppliers(4, rows_where(6000, n => n % 12 == 1 or 3003 <= n <= 3020))
+  expect summary(digest(rows))
+    == [(:only_in(supplier(1)), 503, 14), (:every_row(stretch(3003, 3020)), 14, 0)]
+}
+
+test "a stretch that's too long to be the supplier's luck counts the rows that they share" {
   rows = from_suppliers(4, rows_where(6000, n => n % 12 == 1 or 3002 <= n <= 3020))
   expect summary(digest(rows))
-    == [(:only_in(supplier(1)), 503, 15), (:every_row(stretch(3002, 3020)), 15, 0)]
+    == [(:only_in(supplier(1)), 498, 15), (:every_row(stretch(3001, 3020)), 20, 0)]
 }
 
 test "a stretch with better evidence than the supplier counts the rows that they share" {
@@ -81,4 +87,23 @@ test "a solid stretch isn't lost inside a thin one" {
   rows = rows_where(20_000, n => (n <= 4000 and n % 3 == 0) or 1002 <= n <= 1200)
   expect summary(digest(rows))
     == [(:only_in(stretch(3, 3999)), 1266, 0), (:every_row(stretch(1002, 1200)), 199, 0)]
+}
+
+test "a depot inside a confined supplier is blamed only if the supplier passes twice as often" {
+  // Of the depot's rows 10% pass, and of all the supplier's either 18% or 22%.
+  passing = each(20, 25)
+  var rows = rows_where(20_000, n => {
+    n % 2 == 1 and not is_spread(n / 10, if n % 10 == 1 { 10 } else { passing }, 100)
+  })
+
+  for edit row in rows {
+    row.fields = [("supplier", "s{row.number % 2}"), ("depot", "d{Int(row.number % 10 == 1)}")]
+  }
+
+  expect digest(rows).findings.map(finding => finding.problem.pattern)
+    == if passing == 20 {
+      [:only_in(supplier(1))]
+    } else {
+      [:only_in(supplier(1)), :every_row(:field("depot", "d1"))]
+    }
 }

@@ -86,7 +86,7 @@ test "a solid scope is named inside one that the error is confined to" (
   size: SolidSize,
 ) {
   // The error is confined to the first 1,000 rows, and the solid rows are among them.
-  solid = List.filled_by(size, i => 100 + if is_depot { 4 * i } else { i })
+  solid = List.filled_by(size, i => 101 + if is_depot { 4 * i } else { i })
   var rows = rows_where(5000, n => n <= 1000 and (is_spread(n, percent, 100) or solid.has(n)))
   for edit row in rows[..1000] {
     if thin == :supplier { row.fields.push(("supplier", "s0")) }
@@ -95,7 +95,7 @@ test "a solid scope is named inside one that the error is confined to" (
   }
 
   found = digest(rows)
-  rank = found.finding_of(rows[99], rows[99].errors[0]) else panic("it's in the remainder")
+  rank = found.finding_of(rows[100], rows[100].errors[0]) else panic("it's in the remainder")
   expect found.findings[rank].problem.pattern is some(:every_row(_))
   expect solid.all(n => found.finding_of(rows[n - 1], rows[n - 1].errors[0]) == rank)
   expect patterns_of(found).size == 2 and patterns_of(found).any(each => each is :only_in(_))
