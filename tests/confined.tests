@@ -107,3 +107,8 @@ test "a depot inside a confined supplier is blamed only if the supplier passes t
       [:only_in(supplier(1)), :every_row(:field("depot", "d1"))]
     }
 }
+
+test "an error that starts halfway through the import is confined to the second half" {
+  rows = rows_where(10_000, n => n > 5000 and n % 7 == 0)
+  expect summary(digest(rows)) == [(:only_in(stretch(5005, 9996)), 714, 0)]
+}
