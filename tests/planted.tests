@@ -2,7 +2,7 @@
 
 import importdigest { Digest, Options, Pattern, Row, Scope, digest }
 import random
-import ./helpers { is_spread, rows_where, stretch, supplier, with_suppliers }
+import ./helpers { is_spread, rows_where, stretch, summary, supplier, with_suppliers }
 
 const roomy = Options { max_findings: 100, max_patterns_per_error: 100 }
 
@@ -99,4 +99,21 @@ test "a solid scope is named inside one that the error is confined to" (
   expect found.findings[rank].problem.pattern is some(:every_row(_))
   expect solid.all(n => found.finding_of(rows[n - 1], rows[n - 1].errors[0]) == rank)
   expect patterns_of(found).size == 2 and patterns_of(found).any(each => each is :only_in(_))
+}
+
+type LongSize = Int where 1000 <= it <= 3200
+type Step = Int where 2 <= it <= 20
+
+test "a stretch that holds all of an error is named exactly, however long and thin it is" (
+  size: LongSize,
+  step: Step,
+  percent_along: Percent,
+  seed: u8,
+) {
+  // One row fails in each step of the stretch.
+  var rng = random.new(Int(seed))
+  start = 1 + (4000 - size) * percent_along / 100
+  bad = List.filled_by(size / step, i => start + i * step + rng.below(step))
+  expect summary(digest(rows_where(4000, n => bad.has(n))))
+    == [(:only_in(stretch(bad[0], bad[bad.size - 1])), bad.size, 0)]
 }
