@@ -17,7 +17,7 @@
 ## Other rules
 - A narrower pattern is claimed only if luck is an unlikely reason for it, so very small imports get few.
 - A stretch stays within one file, and has to be worse than the rows around it, and than those just beside it on either side. Errors beside it don't count against it if they're in another file, or another pattern has them. It speaks only of the rows that were given, so gaps in the numbering don't contradict it.
-- A stretch may span a short run of good rows, which then count as contradicting it.
+- An `every_row` stretch may span a run of good rows, up to the tolerance, and they count as contradicting it. An `only_in` stretch may span one that's no longer than the rows before the stretch, or than those after it.
 - Rows with no file count as one file, which is never blamed as a whole. A stretch that's printed with no file speaks only of those rows.
 - A field value or file is named in place of a stretch that has the same rows.
 - A whole-column failure gives way to narrower patterns only if they're wrong about fewer than half as many rows.

@@ -31,21 +31,23 @@ pub fn candidates(
 
   spans
     .filter(span => stands_out_nearby(rows, errors, span))
+    .filter(span => not is_hollow(rows.count(), errors.hits, span, options))
     .map(span => candidate(rows, errors, span, category_count))
     .filter(each => each.open_hits >= options.min_pattern_rows)
 }
 
 // At the first cost, a stretch breaks even when it's just within the tolerance. The others let it
-// be ever thinner, down to the error's overall rate.
+// be ever thinner. A long one is barely denser than the error's overall rate, and would lose its
+// ends if it only broke even, so the last cost is under a quarter of that rate.
 fn miss_costs(open: Tally, options: Options) -> List<F64> {
   percent = F64(options.tolerance_percent)
   var costs: List<F64> = [
     if percent == 0.0 { F64(open.rows()) } else { (100.0 - percent) / percent },
   ]
-  rows_per_hit = open.rows() / open.hits
+  max_misses_per_hit = 16 * open.rows() / open.hits
   var misses_per_hit = 1
-  while misses_per_hit <= rows_per_hit {
-    decreases rows_per_hit - misses_per_hit
+  while misses_per_hit <= max_misses_per_hit {
+    decreases max_misses_per_hit - misses_per_hit
 
     costs.push(1.0 / F64(misses_per_hit))
     misses_per_hit *= 4
@@ -127,6 +129,20 @@ fn hits_on_worse_side(rows: SortedRows, errors: Errors, span: Span, width: Int) 
 
 fn hits_before(errors: Errors, position: Int) -> Int {
   errors.hits.partition_point(hit => hit < position)
+}
+
+// Whether a thin span has a longer run of good rows than it leaves out on either side. Then it only
+// reaches from the first of some scattered patches to the last.
+fn is_hollow(row_count: Size, hits: [Int], span: Span, options: Options) -> Bool {
+  inside = tally(hits, span)
+  if options.tolerates(inside.misses, inside.hits) { return false }
+
+  left_out = max(hits[span.first], row_count - 1 - hits[span.last])
+  for at in span.first..span.last {
+    if hits[at + 1] - hits[at] - 1 > left_out { return true }
+  }
+
+  false
 }
 
 fn tally(hits: [Int], span: Span) -> Tally {

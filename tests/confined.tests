@@ -112,3 +112,21 @@ test "an error that starts halfway through the import is confined to the second 
   rows = rows_where(10_000, n => n > 5000 and n % 7 == 0)
   expect summary(digest(rows)) == [(:only_in(stretch(5005, 9996)), 714, 0)]
 }
+
+test "two patches are one stretch only if it leaves out as many rows as lie between them" {
+  between = each(2000, 2001)
+  second = 2000 + between
+  rows = rows_where(second + 3000, n => {
+    (1001 <= n <= 2000 and (n % 2 == 0 or n == 1001))
+      or (second < n <= second + 1000 and (n - second) % 3 == 1)
+  })
+
+  expect summary(digest(rows))
+    == if between == 2000 { [(:only_in(stretch(1001, 5000)), 835, 0)] } else { [(none, 835, 0)] }
+}
+
+test "a solid stretch may span more good rows than it leaves out" {
+  rows = rows_where(4000, n => n > 150 and not (2001 <= n <= 2200))
+  expect summary(digest(rows, Options { tolerance_percent: 6 }))
+    == [(:every_row(stretch(151, 4000)), 3650, 200)]
+}
