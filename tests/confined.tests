@@ -130,3 +130,12 @@ test "a solid stretch may span more good rows than it leaves out" {
   expect summary(digest(rows, Options { tolerance_percent: 6 }))
     == [(:every_row(stretch(151, 4000)), 3650, 200)]
 }
+
+test "a supplier whose rows nearly all fail isn't split up for a depot that's worse still" {
+  var rows = rows_where(8000, n => n % 2 == 1 and (n % 10 == 1 or n / 10 % 10 != 0))
+  for edit row in rows {
+    row.fields = [("supplier", "s{row.number % 2}"), ("depot", "d{Int(row.number % 10 == 1)}")]
+  }
+
+  expect summary(digest(rows)) == [(:every_row(supplier(1)), 3680, 320)]
+}

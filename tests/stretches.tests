@@ -130,3 +130,12 @@ test "a longer lucky run elsewhere doesn't hide a stretch" {
 
   expect summary(digest(rows)) == [(none, 1607, 0), (:every_row(stretch(4001, 4020)), 20, 0)]
 }
+
+test "a few good rows on each side don't make a stretch of a run in a bad region" {
+  rows = rows_where(10_000, n => {
+    if 2476 <= n <= 2545 { return 2501 <= n <= 2520 }
+    (n / 1000 == 2 or n / 1000 == 7) and n % 5 != 0
+  })
+
+  expect summary(digest(rows)) == [(none, 1564, 0)]
+}
