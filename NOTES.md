@@ -2,9 +2,13 @@
 
 ## Open questions about the spec
 - **What contradicts a pattern?** Each pattern is one sentence. "Every row of X has this error" is contradicted by a row of X without it, and "only rows of X have it" by a row outside X with it.
+- **Should an error that's in several categories, or mostly in one, get a pattern?** It doesn't, since an `only_in` pattern names one scope with 90% of the error's rows. So there's none if 30% of two suppliers' rows fail, or 60% of one's and 2% of the other four's. The alternative is a pattern that lists several values, or says "mostly".
+- **May a pattern span a long run of good rows?** Yes, up to the tolerance. Two bad stretches of 20,000 rows with 3,000 good ones between are one stretch, "contradicted by 3,000 rows", even if each is one supplier's. A column that passes in 10,000 consecutive rows of 200,000 is still a whole-column failure. The alternative is more findings, which are more exact.
+- **Who gets a row that two patterns of one error share?** Just one of them, and the report doesn't say so. It can print "Every row whose depot is "d0" (80 rows) has this error", and then that the fix frees 60 rows. If the two faults are separate, a shared row may need both fixes. The alternative is a sentence on the shared rows, or a finding of their own.
+- **Will callers ask for every finding?** It's built for a short digest. With a huge `max_findings` and a different cause in each row, 20,000 rows take 4 seconds, and twice as many take four times as long. The alternative is to count all findings in one pass, which needs new proofs of the counts.
 - **What ranks a finding?** The rows that it blocks, and not the rows that it frees. Two broken columns in the same rows each free nothing alone, and would otherwise drop out of sight.
 - **What is a cause?** The caller's own code or phrase, compared exactly. It isn't guessed from the message.
-- **Do quotes in a path hide its dots?** No. A path is split at every `.`, `/`, `[` and `]`, so `hosts["10.0.0.1"]` becomes `hosts["10.*.*.1"]`. Otherwise a stray quote in a column's name would hide the indexes after it.
+- **Can a column's name hold dots or slashes between digits?** No, even in quotes. A path is split at every `.`, `/`, `[` and `]`, so `hosts["10.0.0.1"]` becomes `hosts["10.*.*.1"]`. The columns `01/02/2024` and `01/03/2024` both become `*/*/*`, and are reported as one, which can look like a whole-column failure. The alternatives are to honor quotes, where a stray one would hide the indexes after it, or to let the caller give the pattern.
 
 ## Rules that must always hold
 1. Every error is counted in exactly one finding, or in the remainder.
@@ -15,7 +19,7 @@
 6. The same rows give the same digest, in whatever order they arrive.
 
 ## Other rules
-- A narrower pattern is claimed only if luck is an unlikely reason for it, so very small imports get few.
+- A narrower pattern is claimed only if luck is an unlikely reason for it, so very small imports get few. But in a bad patch of about 100 rows or fewer, a lucky run may be named as a stretch.
 - A stretch stays within one file, and has to be worse than the rows around it, and than those just beside it on either side. Errors beside it don't count against it if they're in another file, or another pattern has them. It speaks only of the rows that were given, so gaps in the numbering don't contradict it.
 - An `every_row` stretch may span a run of good rows, up to the tolerance, and they count as contradicting it. An `only_in` stretch may span one that's no longer than the rows before the stretch, or than those after it.
 - Rows with no file count as one file, which is never blamed as a whole. A stretch that's printed with no file speaks only of those rows.
@@ -27,4 +31,4 @@
 - Findings that block equally many rows are ordered by path pattern and then by cause.
 - A path that's only a number names a column, and is kept. Any other part of a path that's only digits is an index, even a year, as in `sales.2024`. Quoting it, as in `sales["2024"]`, keeps it.
 - Field names and values are compared exactly. A row may have several values for one name.
-- The printed report escapes control characters, and cuts each of the caller's texts at 200 bytes. The digest's data keeps them whole.
+- The printed report escapes control characters, line separators and marks of text direction, and cuts each of the caller's texts at 200 bytes. The digest's data keeps them whole.

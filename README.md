@@ -77,9 +77,11 @@ data, use `found.finding_of(row, error)` and `finding.problem.is_contradicted_by
 A pattern names one scope. So an error that hits some rows of two suppliers, or half of a stretch
 and many rows elsewhere, may get no pattern at the default tolerance.
 
-All the rows are held in memory. The demo takes about 0.4 seconds and 100 MB, and 5 million rows
-take about 3 seconds and 1.5 GB. Each finding shown costs a pass over the rows, so a thousand
-findings for 200,000 rows take about 4 seconds.
+All the rows are held in memory. The demo takes about 0.4 seconds and 240 MB, and 5 million such
+rows take about 10 seconds and 2.2 GB. Three things multiply the time:
+- Each finding shown costs a pass over the rows. A thousand for 200,000 rows take about 4 seconds.
+- Each pattern costs a pass over its error's rows. Finding 400 in 100,000 takes about 10 seconds.
+- Each error costs a pass over its row's fields, so give a few, and not every column.
 
 ## What's proved
 
@@ -99,10 +101,11 @@ For every call of `digest` that returns:
   the number of a repeated row.
 
 For every report that's printed:
-- Each number is the digest's own, in its own sentence, and each pattern's sentence gives its whole
-  scope. wording.stet has the sentences.
-- No control character in the caller's texts reaches it, and a text of up to 200 bytes that has none
-  is printed as it was given. What's printed for any other text is only tested.
+- Each number is the digest's own, in its own sentence, and each pattern's sentence gives its scope.
+  A finding's `excluded` scopes aren't printed. wording.stet has the sentences.
+- No control character, line separator or mark of text direction in the caller's texts reaches it.
+  A text of up to 200 bytes that has none of those is printed as it was given. What's printed for
+  any other text is only tested.
 
 The proofs assume the claims of Stet's standard library.
 
@@ -110,11 +113,12 @@ The proofs assume the claims of Stet's standard library.
 
 - Which patterns are found: that they're within `tolerance_percent`, `min_pattern_rows` and
   `max_patterns_per_error`, that they follow the rules in NOTES.md, and that random errors seldom
-  get one.
+  get one. The proofs would allow a digest that named no pattern, or a useless one with true counts.
 - That the order of the rows doesn't matter.
 - That examples are spread from a finding's first row to its last.
 - How the report spells an escape, that it cuts a text at 200 bytes, and the words of a refusal.
 - That `digest` and printing end, and don't panic. Their indexes and sums are checked at run time.
 
-The tests include generated imports that are checked against a plain model, cases on both sides of
-the limits for choosing a pattern, and four imports of 200,000 rows.
+The tests include generated imports that are checked against a plain model, others with planted
+faults that have to be named, cases on both sides of the limits for choosing a pattern, and four
+imports of 200,000 rows.
