@@ -21,9 +21,31 @@ test "only a dot, a slash or a bracket ends a part" {
   }
 }
 
-test "a year is an index, and so is a whole part between quotes" {
+test "a path that begins with a digit, and has only digits, dots and slashes, is kept" {
+  path = each("01/02/2024", "31.12.2024", "2024/01", "7", "1.", "1//2")
+  expect path_pattern(path) == path
+}
+
+test "text between two double quotes is kept" {
+  expect path_pattern(`"Sales 01/02/2024"`) == `"Sales 01/02/2024"`
+  expect path_pattern(`hosts["10.0.0.1"].ports[2]`) == `hosts["10.0.0.1"].ports[*]`
+  expect path_pattern(`"a.1".2."b.3"`) == `"a.1".*."b.3"`
+}
+
+test "a last quote with no partner, a backslash and a single quote are ordinary characters" {
+  expect path_pattern(`size 27".items[4]`) == `size 27".items[*]`
+  expect path_pattern(`"a.1.b".2."c.3.d`) == `"a.1.b".*."c.*.d`
+  expect path_pattern(`"a.1.\".2."`) == `"a.1.\".*."`
+  expect path_pattern("hosts['10.0.0.1']") == "hosts['10.*.*.1']"
+}
+
+test "any other part that's only digits is an index, even in a date" {
+  expect path_pattern("/17") == "/*"
+  expect path_pattern("[0][3]") == "[*][*]"
+  expect path_pattern("0[3]") == "*[*]"
+  expect path_pattern("3.price") == "*.price"
   expect path_pattern("sales.2024") == "sales.*"
-  expect path_pattern(`hosts["10.0.0.1"]`) == `hosts["10.*.*.1"]`
+  expect path_pattern("Sales 01/02/2024") == "Sales 01/*/*"
 }
 
 test "two items of a list share a pattern" (list: Text, a: u32, b: u32, member: Text) {

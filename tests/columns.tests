@@ -1,4 +1,4 @@
-import importdigest { Options, Row, digest }
+import importdigest { Options, Row, RowError, digest }
 import ./helpers { is_spread, rows_where, summary, supplier, with_suppliers }
 
 test "a column that fails in every row" {
@@ -56,4 +56,14 @@ test "the rows that two suppliers are wrong about add up" {
 test "a whole column isn't claimed if patterns are turned off" {
   expect summary(digest(rows_where(100, _ => true), Options { max_patterns_per_error: 0 }))
     == [(none, 100, 0)]
+}
+
+test "two columns that are named by dates aren't merged into one that always fails" {
+  found = digest(List.filled_by(100, i => {
+    path = if i % 2 == 0 { "01/02/2024" } else { "01/03/2024" }
+    Row { number: i + 1, errors: [RowError { path, cause: "not a number" }] }
+  }))
+
+  expect found.findings.map(finding => finding.problem.path_pattern) == ["01/02/2024", "01/03/2024"]
+  expect summary(found) == [(none, 50, 0), (none, 50, 0)]
 }
