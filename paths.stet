@@ -13,7 +13,7 @@ pub fn path_pattern(path: Str) -> Text {
   var pattern = "", rest = path
   while rest.find_in(separators) is some(end) {
     decreases rest.size
-    invariant pattern + with_stars(rest) == with_stars(path)
+    invariant pattern + with_stars(rest, 0) == with_stars(path, 0)
 
     pattern.add(part_pattern(rest[..end]))
     pattern.add(rest[end..end + 1])
@@ -32,17 +32,24 @@ fn is_number(text: Str) -> Bool {
 }
 
 pub spec fn pattern_of(path: [u8]) -> [u8] {
-  if is_index(path) { path } else { with_stars(path) }
+  if names_a_column(path) { path } else { with_stars(path, 0) }
 }
 
-// The path, with a star for each part that's an index.
-spec fn with_stars(path: [u8]) -> [u8] {
-  end = path.find_where(byte => byte is '.' | '/' | '[' | ']') else path.size
-  first = if is_index(path[..end]) { "*" } else { path[..end] }
-  if end == path.size { first } else { first + [path[end]] + with_stars(path[end + 1..]) }
+spec fn names_a_column(path: [u8]) -> Bool {
+  path.size > 0 and '0' <= path[0] <= '9' and every byte in path { byte is '0'..='9' | '.' | '/' }
 }
 
-spec fn is_index(part: [u8]) -> Bool {
+// The rest of a path, with a star for each part that's an index. Quotes pair from the left, so a
+// part is between two of them if an odd number come before it, and any comes after.
+spec fn with_stars(rest: [u8], quotes_before: Int) -> [u8] {
+  end = rest.find_where(byte => byte is '.' | '/' | '[' | ']') else rest.size
+  is_quoted = quotes_before % 2 == 1 and rest.has('"')
+  first = if is_digits(rest[..end]) and not is_quoted { "*" } else { rest[..end] }
+  if end == rest.size { return first }
+  first + [rest[end]] + with_stars(rest[end + 1..], quotes_before + rest[..end].count_of('"'))
+}
+
+spec fn is_digits(part: [u8]) -> Bool {
   part.size > 0 and every byte in part { '0' <= byte <= '9' }
 }
 
@@ -50,15 +57,15 @@ spec fn is_index(part: [u8]) -> Bool {
 pub proof fn names_are_kept(path: [u8]) {
   claim without_numbers(pattern_of(path)) == without_numbers(path)
 
-  stars_keep_names(path)
+  stars_keep_names(path, 0)
 }
 
-proof fn stars_keep_names(path: [u8]) {
-  claim without_numbers(with_stars(path)) == without_numbers(path)
+proof fn stars_keep_names(path: [u8], quotes_before: Int) {
+  claim without_numbers(with_stars(path, quotes_before)) == without_numbers(path)
 
   end = path.find_where(byte => byte is '.' | '/' | '[' | ']') else path.size
   if end < path.size {
-    stars_keep_names(path[end + 1..])
+    stars_keep_names(path[end + 1..], quotes_before + path[..end].count_of('"'))
     prove path == path[..end] + [path[end]] + path[end + 1..]
   }
 }

@@ -52,6 +52,32 @@ test "two items of a list share a pattern" (list: Text, a: u32, b: u32, member: 
   expect path_pattern("{list}[{a}].{member}") == path_pattern("{list}[{b}].{member}")
 }
 
+// A quoted name may hold anything but a quote.
+type Character = digit | dot | slash | open_bracket | close_bracket | backslash | letter
+type Step = member | quoted(List<Character>) | dotted_index(u8) | bracketed_index(u8)
+
+fn spelled(name: [Character]) -> Text {
+  name.map(each => Text(`7./[]\x`[Int(each)..][..1])).join("")
+}
+
+test "a path keeps every name, and loses every index" (steps: List<Step>, has_lone_quote: Bool) {
+  var path = "root", pattern = "root"
+  for step in steps {
+    (written, expected): (Text, Text) = match step {
+      :member => (".price", ".price")
+      :quoted(name) => ("[\"{spelled(name)}\"]", "[\"{spelled(name)}\"]")
+      :dotted_index(index) => (".{index}", ".*")
+      :bracketed_index(index) => ("[{index}]", "[*]")
+    }
+
+    path += written
+    pattern += expected
+  }
+
+  if has_lone_quote { (path, pattern) = (path + `.27"/3/4`, pattern + `.27"/*/*`) }
+  expect path_pattern(path) == pattern
+}
+
 test "a pattern is its own pattern" (path: Text) {
   expect path_pattern(path_pattern(path)) == path_pattern(path)
 }
