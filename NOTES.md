@@ -8,7 +8,6 @@
 - **Will callers ask for every finding?** It's built for a short digest. With a huge `max_findings` and a different cause in each row, 20,000 rows take 4 seconds, and twice as many take four times as long. The alternative is to count all findings in one pass, which needs new proofs of the counts.
 - **What ranks a finding?** The rows that it blocks, and not the rows that it frees. Two broken columns in the same rows each free nothing alone, and would otherwise drop out of sight.
 - **What is a cause?** The caller's own code or phrase, compared exactly. It isn't guessed from the message.
-- **Can a column's name hold dots or slashes between digits?** No, even in quotes. A path is split at every `.`, `/`, `[` and `]`, so `hosts["10.0.0.1"]` becomes `hosts["10.*.*.1"]`. The columns `01/02/2024` and `01/03/2024` both become `*/*/*`, and are reported as one, which can look like a whole-column failure. The alternatives are to honor quotes, where a stray one would hide the indexes after it, or to let the caller give the pattern.
 
 ## Rules that must always hold
 1. Every error is counted in exactly one finding, or in the remainder.
@@ -17,6 +16,7 @@
 4. An error is only counted in a finding that describes it, and every example is a real error of its finding.
 5. A problem is never left in the remainder while a smaller one is shown.
 6. The same rows give the same digest, in whatever order they arrive.
+7. A path's pattern differs from the path only by a star for each index.
 
 ## Other rules
 - A narrower pattern is claimed only if luck is an unlikely reason for it, so very small imports get few. But in a bad patch of about 100 rows or fewer, a lucky run may be named as a stretch.
@@ -29,6 +29,7 @@
 - Where two patterns of one error overlap, the one with better evidence counts the shared rows, and the other lists its scope in `excluded`. Those rows contradict neither. But an `every_row` scope takes them from an `only_in` one if it's clearly worse than that scope as a whole, and `max_patterns_per_error` has room for both.
 - If several rows are repeated, the refusal names the first by file and then by number.
 - Findings that block equally many rows are ordered by path pattern and then by cause.
-- A path that's only a number names a column, and is kept. Any other part of a path that's only digits is an index, even a year, as in `sales.2024`. Quoting it, as in `sales["2024"]`, keeps it.
+- A path is split at every `.`, `/`, `[` and `]`. A part that's only digits is an index, even a year, as in `sales.2024`, unless README.md says that it's kept.
+- Double quotes in a path pair from the left. A last one with no partner is an ordinary character, and so are backslashes and single quotes.
 - Field names and values are compared exactly. A row may have several values for one name.
 - The printed report escapes control characters, line separators and marks of text direction, and cuts each of the caller's texts at 200 bytes. The digest's data keeps them whole.

@@ -48,6 +48,9 @@ Remainder: 1 error in 1 row.
 
 - A `cause` is compared exactly, so put what varies, such as the bad value, in the `message`.
 - List indexes in a `path` become stars, in `items[3].price`, `items.3.price` or `/items/3/price`.
+- Text between two double quotes is kept, as in `hosts["10.0.0.1"]`. So is a whole path that begins
+  with a digit and has only digits, dots and slashes, such as `01/02/2024`. A name such as
+  `Sales 01/02/2024` has to be quoted, or it becomes `Sales 01/*/*`.
 - Rows may come in any order. `digest` fails with `DuplicateRow` if two share a file and a number.
 
 demo/main.stet digests 200,000 rows: `stet build demo/main.stet -o tmp/demo && tmp/demo`.

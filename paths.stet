@@ -3,20 +3,24 @@
 const separators = ascii_set("./[]")
 
 // Replaces each list index with a star, so that "items[3].price" becomes "items[*].price". An index
-// is a part of the path that has only digits. A path that's just a number is kept, since that names
-// a column.
+// is a part of the path that has only digits, and isn't between two double quotes. A path that
+// looks like a number or a date is kept, since that names a column.
 pub fn path_pattern(path: Str) -> Text {
   claim result == pattern_of(path)
 
-  if is_number(path) { return path }
+  if is_number_or_date(path) { return path }
 
-  var pattern = "", rest = path
+  quotes = count_quotes(path)
+  var pattern = "", rest = path, quotes_before = 0
   while rest.find_in(separators) is some(end) {
     decreases rest.size
-    invariant pattern + with_stars(rest, 0) == with_stars(path, 0)
+    invariant pattern + with_stars(rest, quotes_before) == with_stars(path, 0)
+    invariant quotes_before + rest.bytes.count_of('"') == quotes
 
-    pattern.add(part_pattern(rest[..end]))
+    is_quoted = quotes_before % 2 == 1 and quotes_before < quotes
+    pattern.add(if is_quoted { rest[..end] } else { part_pattern(rest[..end]) })
     pattern.add(rest[end..end + 1])
+    quotes_before += count_quotes(rest[..end])
     rest = rest[end + 1..]
   }
 
@@ -25,6 +29,12 @@ pub fn path_pattern(path: Str) -> Text {
 
 fn part_pattern(part: Str) -> Str {
   if is_number(part) { "*" } else { part }
+}
+
+fn count_quotes(text: Str) -> Int { text.bytes.count(byte => byte == '"') }
+
+fn is_number_or_date(path: Str) -> Bool {
+  path.get(0) is some('0'..='9') and path.bytes.all(byte => byte is '0'..='9' | '.' | '/')
 }
 
 fn is_number(text: Str) -> Bool {

@@ -30,6 +30,7 @@ test "text between two double quotes is kept" {
   expect path_pattern(`"Sales 01/02/2024"`) == `"Sales 01/02/2024"`
   expect path_pattern(`hosts["10.0.0.1"].ports[2]`) == `hosts["10.0.0.1"].ports[*]`
   expect path_pattern(`"a.1".2."b.3"`) == `"a.1".*."b.3"`
+  expect path_pattern(`"[1]."`) == `"[1]."`
 }
 
 test "a last quote with no partner, a backslash and a single quote are ordinary characters" {
@@ -48,8 +49,15 @@ test "any other part that's only digits is an index, even in a date" {
   expect path_pattern("Sales 01/02/2024") == "Sales 01/*/*"
 }
 
-test "two items of a list share a pattern" (list: Text, a: u32, b: u32, member: Text) {
-  expect path_pattern("{list}[{a}].{member}") == path_pattern("{list}[{b}].{member}")
+test "two items of a list share a pattern, unless the index is between quotes" (
+  list: Text,
+  a: u32,
+  b: u32,
+  member: Text,
+) {
+  is_quoted = list.count(`"`) % 2 == 1 and member.contains(`"`)
+  expect (path_pattern("{list}[{a}].{member}") == path_pattern("{list}[{b}].{member}"))
+    == (a == b or not is_quoted)
 }
 
 // A quoted name may hold anything but a quote.
