@@ -32,3 +32,12 @@ pub fn with_suppliers(rows: [Row], supplier_of: fn(Int) -> Int) -> List<Row> {
 // Whether the nth of some things, counting from 0, is one of `count` that are spread evenly over
 // each `total` of them.
 pub fn is_spread(nth: Int, count: Int, total: Int) -> Bool { nth * count % total < count }
+
+// A thousand rows, of which the bad ones have a price that's not a number.
+pub fn feed(fields_of: fn(Int) -> List<(Text, Text)>, is_bad: fn(Int) -> Bool) -> List<Row> {
+  List.filled_by(1000, i => Row {
+    number: i + 1,
+    fields: fields_of(i + 1),
+    errors: if is_bad(i + 1) { [RowError { path: "price", cause: "not a number" }] } else { [] },
+  })
+}

@@ -1,0 +1,27 @@
+import importdigest { Options, digest }
+import ./helpers { feed }
+
+test "the report says how many of a pattern's rows another pattern counts" {
+  rows = feed(
+    n => [
+      ("supplier", if n % 4 == 0 { "Acme" } else { "Bolt" }),
+      ("depot", if n % 5 == 0 { "York" } else { "Hull" }),
+    ],
+    n => n % 4 == 0 or n % 5 == 0,
+  )
+
+  expect digest(rows, Options { max_examples: 0 }).text() == """
+    400 errors in 400 of 1,000 rows.
+
+    1. price: not a number (250 errors in 250 rows)
+       Every row whose supplier is "Acme" (250 rows) has this error. Contradicted by 0 rows.
+       Fixing this alone frees 250 rows.
+
+    2. price: not a number (150 errors in 150 rows)
+       Every row whose depot is "York" (200 rows) has this error. Contradicted by 0 rows.
+       Another pattern of this error counts 50 of these rows.
+       Fixing this alone frees 150 rows. With the fixes above, 400 in all.
+
+    Remainder: 0 errors in 0 rows.
+    """
+}
