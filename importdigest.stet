@@ -26,6 +26,7 @@ pub data Finding {
   rows: Int,                // The rows that have one of those errors.
   rows_in_scope: Int,       // The rows that the pattern names, or all rows if there's no pattern.
   contradicting_rows: Int,  // The rows that contradict the pattern, or 0 if there's none.
+  shared_rows: Int = 0,     // The rows in its scope whose error another pattern counts.
   frees_alone: Int,         // The failed rows that would pass if this were the only fix.
   frees_with_above: Int,    // The same, if the findings above this one were fixed too.
   examples: List<Example>,  // From different rows, spread from the first to the last.
@@ -67,6 +68,11 @@ pub fn digest(rows: [Row], options: Options = Options {}) -> Digest fails Duplic
   claim if succeeds {
     result.findings.sum(finding => finding.errors) + result.remainder.errors
       == rows.sum(row => row.errors.size)
+  }
+
+  // No row of a pattern's scope goes missing from its finding.
+  claim if succeeds {
+    every finding in result.findings { accounts_for_scope(finding, rows) }
   }
 
   // No fix promises a row that an error in the remainder still blocks.
@@ -192,6 +198,16 @@ spec fn are_examples_of(examples: [Example], rows: [Row], ranked: [Problem], ran
         examples[i].file,
         examples[i].number,
       )
+    }
+}
+
+// Whether the rows of a pattern's scope that have its error are each either counted or shared. The
+// other rows of an `every_row` scope are those that contradict it.
+spec fn accounts_for_scope(finding: Finding, rows: [Row]) -> Bool {
+  pattern = finding.problem.pattern else return finding.shared_rows == 0
+  finding.rows + finding.shared_rows == problems.failing_in_scope(rows, finding.problem)
+    and if pattern is :every_row(_) {
+      finding.rows + finding.shared_rows + finding.contradicting_rows == finding.rows_in_scope
     }
 }
 

@@ -94,6 +94,13 @@ pub spec fn rows_blocked(rows: [Row], problem: Problem) -> Int {
   rows.count(row => any error in row.errors { describes(problem, row, error) })
 }
 
+// The rows in a problem's scope that have its error, whichever problem counts them.
+pub spec fn failing_in_scope(rows: [Row], problem: Problem) -> Int {
+  rows.count(
+    row => problem.is_in_scope(row) and has_error(row, problem.path_pattern, problem.cause)
+  )
+}
+
 pub spec fn is_of_kind(error: RowError, path_pattern: Str, cause: Str) -> Bool {
   error.cause == cause and paths.pattern_of(error.path) == path_pattern
 }

@@ -23,6 +23,10 @@ spec fn finding_words(rank: Int, finding: Finding) -> [u8] {
   title = signed_decimal(rank + 1) + ". " + label_words(problem.path_pattern, problem.cause)
   heading = title + " (" + errors_in_rows(finding.errors, finding.rows) + ")"
   about_rows: List<List<u8>> = match problem.pattern {
+    some(pattern) if finding.shared_rows > 0 => [
+      pattern_words(pattern, finding),
+      shared_words(finding),
+    ]
     some(pattern) => [pattern_words(pattern, finding)]
     none if problem.excluded.size > 0 => [
       "These are the rows left over from this error's patterns.",
@@ -41,6 +45,11 @@ spec fn pattern_words(pattern: Pattern, finding: Finding) -> [u8] {
     :every_row(scope) => "Every row" + scope_words(scope) + size + " has this error." + against
     :only_in(scope) => "Only rows" + scope_words(scope) + size + " have this error." + against
   }
+}
+
+spec fn shared_words(finding: Finding) -> [u8] {
+  shared = decimal_with_commas(finding.shared_rows)
+  "Another pattern of this error counts " + shared + " of these rows."
 }
 
 spec fn scope_words(scope: Scope) -> [u8] {

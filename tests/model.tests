@@ -101,6 +101,7 @@ fn check_pattern(rows: [Row], finding: Finding, options: Options) {
   having = rows.filter(row => row.errors.any(error => is_same_error(finding.problem, error)))
   pattern = finding.problem.pattern else {
     expect finding.contradicting_rows == 0 and finding.rows_in_scope == rows.size
+    expect finding.shared_rows == 0
     return
   }
 
@@ -234,6 +235,24 @@ test "patterns are chosen by the rules" (
   problems = digest(rows, options).findings.map(finding => finding.problem)
   for _, same_error in problems.group_by(problem => (problem.path_pattern, problem.cause)) {
     check_choice(rows, same_error, options)
+  }
+}
+
+test "a finding's shared rows are those of its scope that another pattern counts" (
+  faults: Faults,
+  seed: u8,
+) {
+  // The faults are all one error, so that their patterns overlap.
+  same_error = faults.map(fault => Fault { ..fault, is_in_list: false, is_missing: false })
+  rows = broken_import(255, same_error, seed)
+  findings = digest(rows).findings
+  for finding in findings {
+    some(:every_row(scope) | :only_in(scope)) = finding.problem.pattern else continue
+    others = findings.filter(other => other != finding and other.problem.pattern is not none)
+    expect finding.shared_rows == rows.count(row => {
+      is_inside(scope, row)
+        and others.any(other => row.errors.any(error => is_fixed(other.problem, row, error)))
+    })
   }
 }
 
