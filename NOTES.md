@@ -4,7 +4,6 @@
 - **What contradicts a pattern?** Each pattern is one sentence. "Every row of X has this error" is contradicted by a row of X without it, and "only rows of X have it" by a row outside X with it.
 - **Should an error that's in several categories, or mostly in one, get a pattern?** It doesn't, since an `only_in` pattern names one scope with 90% of the error's rows. So there's none if 30% of two suppliers' rows fail, or 60% of one's and 2% of the other four's. The alternative is a pattern that lists several values, or says "mostly".
 - **May a pattern span a long run of good rows?** Yes, up to the tolerance. Two bad stretches of 20,000 rows with 3,000 good ones between are one stretch, "contradicted by 3,000 rows", even if each is one supplier's. A column that passes in 10,000 consecutive rows of 200,000 is still a whole-column failure. The alternative is more findings, which are more exact.
-- **Who gets a row that two patterns of one error share?** Just one of them, and the report doesn't say so. It can print "Every row whose depot is "d0" (80 rows) has this error", and then that the fix frees 60 rows. If the two faults are separate, a shared row may need both fixes. The alternative is a sentence on the shared rows, or a finding of their own.
 - **Will callers ask for every finding?** It's built for a short digest. With a huge `max_findings` and a different cause in each row, 20,000 rows take 4 seconds, and twice as many take four times as long. The alternative is to count all findings in one pass, which needs new proofs of the counts.
 - **What ranks a finding?** The rows that it blocks, and not the rows that it frees. Two broken columns in the same rows each free nothing alone, and would otherwise drop out of sight.
 - **What is a cause?** The caller's own code or phrase, compared exactly. It isn't guessed from the message.
@@ -17,6 +16,7 @@
 5. A problem is never left in the remainder while a smaller one is shown.
 6. The same rows give the same digest, in whatever order they arrive.
 7. A path's pattern differs from the path only by a star for each index.
+8. For every `every_row` finding, the rows that it counts, its shared rows and its contradicting rows add up to exactly the rows in its scope.
 
 ## Other rules
 - A narrower pattern is claimed only if luck is an unlikely reason for it, so very small imports get few. But in a bad patch of about 100 rows or fewer, a lucky run may be named as a stretch.

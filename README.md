@@ -69,6 +69,11 @@ A scope is `all_rows` (a whole-column failure), a `file`, a `field` value or a `
 One error can have several findings, each with its own rows. To get from a finding back to your
 data, use `found.finding_of(row, error)` and `finding.problem.is_contradicted_by(row)`.
 
+Where two patterns of one error overlap, just one counts the rows that they share. The other gives
+their number as `shared_rows`, and prints "Another pattern of this error counts 50 of these rows."
+The one that counts them may be in the remainder. **A shared row may need both fixes,** if the two
+faults are separate, though it's counted as freed by the one.
+
 | Option | Default | Meaning |
 |-|-|-|
 | `max_findings` | 10 | Smaller problems go in the remainder. |
@@ -94,6 +99,10 @@ For every call of `digest` that returns:
 - The rows that a fix frees, alone or with those above it, are exactly the failed rows whose errors
   are all counted in those findings. A row with an error in the remainder is never counted as freed.
 - Each pattern's count of contradicting rows is exact, and so are the digest's other counts.
+- A finding's `shared_rows` are exactly the rows in its pattern's scope that have its error, and
+  that it doesn't count. With no pattern there are none. For `every_row`, the counted, shared and
+  contradicting rows add up to the rows in the scope. That it's another pattern which counts a
+  shared row, and not the error's leftovers, is only tested.
 - The errors are split into problems, and the findings are the `max_findings` problems that block
   the most rows. They're in that order, with ties by path pattern and then by cause, and none is
   empty. How one error's rows are split among patterns is only tested.

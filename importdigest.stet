@@ -121,12 +121,17 @@ pub fn digest(rows: [Row], options: Options = Options {}) -> Digest fails Duplic
     rows: ranks.count_rows(rank),
     rows_in_scope: rows.count(row => ranked[rank].is_in_scope(row)),
     contradicting_rows: rows.count(row => ranked[rank].is_contradicted_by(row)),
+    shared_rows: rows.count(row => ranked[rank].shares(row)),
     frees_alone: ranks.count_freed(rank, rank),
     frees_with_above: ranks.count_freed(0, rank),
     examples: pick_examples(sorted, ranks, rank, options.max_examples),
   })
 
   prove findings.map(finding => finding.problem) == ranked
+  prove every finding in findings { accounts_for_scope(finding, rows) } by {
+    problems.scope_adds_up(rows, finding.problem)
+  }
+
   proof counts.all_ranks_add_up(rows, ranked, findings.map(finding => finding.errors))
   prove every rank, finding in findings {
     finding.frees_alone

@@ -38,6 +38,7 @@ fn finding_text(rank: Int, finding: Finding) -> Text {
 
   if problem.pattern is some(pattern) {
     lines.push(pattern_text(pattern, finding))
+    if finding.shared_rows > 0 { lines.push(shared_text(finding)) }
   } else if not problem.excluded.is_empty() {
     lines.push("These are the rows left over from this error's patterns.")
   }
@@ -69,6 +70,12 @@ fn scope_text(scope: Scope) -> Text {
     :field(name, value) => " whose {printable(name)} is \"{printable(value)}\""
     :stretch(file, first, last) => " from {first} to {last}{of_file(file)}"
   }
+}
+
+fn shared_text(finding: Finding) -> Text {
+  claim result == shared_words(finding)
+
+  "Another pattern of this error counts {finding.shared_rows.with_commas()} of these rows."
 }
 
 fn freed_text(rank: Int, finding: Finding) -> Text {

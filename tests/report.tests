@@ -88,6 +88,15 @@ test "each number is printed in its own place" {
     """
 }
 
+test "shared rows get a line straight after the pattern's" {
+  (shared_rows, shown): (Int, Text) = each((1, "1"), (12_345, "12,345"))
+  pattern: Pattern = each(:every_row(:file("may.csv")), :only_in(:file("may.csv")))
+  finding = finding_from(0, pattern)
+  var expected = digest_with([finding]).text().lines().map(line => Text(line))
+  expected.insert(4, "   Another pattern of this error counts {shown} of these rows.")
+  expect digest_with([Finding { ..finding, shared_rows }]).text() == expected.join("\n")
+}
+
 test "errors are reported even if no finding is shown" {
   expect digest([row(1, ["a", "b"]), row(2, [])], Options { max_findings: 0 }).text()
     == "2 errors in 1 of 2 rows.\n\nRemainder: 2 errors in 1 row."

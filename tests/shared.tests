@@ -1,5 +1,5 @@
-import importdigest { Options, digest }
-import ./helpers { feed }
+import importdigest { Options, Remainder, digest }
+import ./helpers { feed, summary }
 
 test "the report says how many of a pattern's rows another pattern counts" {
   rows = feed(
@@ -24,4 +24,16 @@ test "the report says how many of a pattern's rows another pattern counts" {
 
     Remainder: 0 errors in 0 rows.
     """
+}
+
+test "rows are shared even if the pattern that counts them is in the remainder" {
+  rows = feed(
+    n => [("supplier", if n <= 500 { "Acme" } else { "Bolt" })],
+    n => 201 <= n <= 260 or (n <= 500 and n % 4 == 2),
+  )
+
+  found = digest(rows, Options { max_findings: 1 })
+  expect summary(found) == [(:only_in(:field("supplier", "Acme")), 110, 0)]
+  expect found.findings[0].shared_rows == 60
+  expect found.remainder == Remainder { errors: 60, rows: 60 }
 }
