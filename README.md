@@ -85,10 +85,17 @@ faults are separate, though it's counted as freed by the one.
 A pattern names one scope. So an error that hits some rows of two suppliers, or half of a stretch
 and many rows elsewhere, may get no pattern at the default tolerance.
 
+In a feed that's sorted by supplier, several bad suppliers can look like one stretch. They're named
+in its place if they're wrong about fewer than half as many rows, and `max_patterns_per_error` has
+room for them beside the error's other patterns. Otherwise the stretch stays, and may span good rows
+up to the tolerance.
+
 All the rows are held in memory. The demo takes about 0.4 seconds and 240 MB, and 5 million such
-rows take about 10 seconds and 2.2 GB. Three things multiply the time:
+rows take about 10 seconds and 2.2 GB. Four things multiply the time:
 - Each finding shown costs a pass over the rows. A thousand for 200,000 rows take about 4 seconds.
 - Each pattern costs a pass over its error's rows. Finding 400 in 100,000 takes about 10 seconds.
+- Looking for field values to replace a stretch can take a second in 200,000 rows, if many of them
+  overlap and `max_patterns_per_error` is large.
 - Each error costs a pass over its row's fields, so give a few, and not every column.
 
 ## What's proved
@@ -124,8 +131,9 @@ The proofs assume the claims of Stet's standard library.
 ## What's only tested
 
 - Which patterns are found: that they're within `tolerance_percent`, `min_pattern_rows` and
-  `max_patterns_per_error`, that they follow the rules in NOTES.md, and that random errors seldom
-  get one. The proofs would allow a digest that named no pattern, or a useless one with true counts.
+  `max_patterns_per_error`, that they follow the rules in NOTES.md, such as when a stretch gives way
+  to field values, and that random errors seldom get one. The proofs would allow a digest that named
+  no pattern, or a useless one with true counts.
 - That the order of the rows doesn't matter.
 - That examples are spread from a finding's first row to its last.
 - How the report spells an escape, that it cuts a text at 200 bytes, and the words of a refusal.

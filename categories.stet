@@ -1,6 +1,7 @@
 // Finds the files and field values in which a group's errors gather.
 
 import ./chance { Tally }
+import ./covers { Piece }
 import ./patterns { Candidate, Errors }
 import ./problems { Scope }
 import ./rows { SortedRows }
@@ -9,7 +10,8 @@ import ./rows { SortedRows }
 pub type Categories {
   sizes: Map<Scope, Int>,
   ids_by_position: List<List<Int>>,
-  pub readonly large_count: Int,  // How many have enough rows to be a pattern.
+  positions_by_id: List<List<Int>>,  // Empty for those with too few rows to be a pattern.
+  pub readonly large_count: Int,     // How many have enough rows to be a pattern.
 }
 
 pub fn Categories.new(rows: SortedRows, min_pattern_rows: Size) -> Categories {
@@ -26,8 +28,15 @@ pub fn Categories.new(rows: SortedRows, min_pattern_rows: Size) -> Categories {
     ids_by_position.push(ids)
   }
 
+  var positions_by_id = List.filled(sizes.size, List<Int>())
+  for position, ids in ids_by_position {
+    for id in ids {
+      if sizes.value_at(id) >= min_pattern_rows { positions_by_id[id].push(position) }
+    }
+  }
+
   large_count = sizes.count((_, size) => size >= min_pattern_rows)
-  Categories { sizes, ids_by_position, large_count }
+  Categories { sizes, ids_by_position, positions_by_id, large_count }
 }
 
 // Returns the categories that have at least `min_rows` errors that aren't explained yet.
@@ -52,4 +61,17 @@ pub fn Categories.candidates(self, errors: Errors, min_rows: Size) -> List<Candi
       evidence: chance.evidence(part, errors.open_outside(part), F64(@large_count)),
     }
   })
+}
+
+// The rows of a candidate's category. The bad ones are indexes into `hits`, and the good ones are
+// positions.
+pub fn Categories.piece(self, candidate: Candidate, hits: [Int]) -> Piece {
+  id = @sizes.position(candidate.scope) else panic("the candidate is a category")
+  var piece = Piece { bad_rows: [], good_rows: [] }
+  for position in @positions_by_id[id] {
+    at = hits.partition_point(hit => hit < position)
+    if hits.get(at) == position { piece.bad_rows.push(at) } else { piece.good_rows.push(position) }
+  }
+
+  piece
 }

@@ -1,7 +1,10 @@
 // Looks for the patterns that account for one group of errors.
 
+part giving_way
+
 import ./categories { Categories }
 import ./chance { Tally }
+import ./covers { Cover }
 import ./options { Options }
 import ./problems { Pattern, Scope }
 import ./rows { SortedRows }
@@ -33,9 +36,12 @@ pub data Candidate {
 // Its open hits, and all its misses.
 fn Candidate.open(self) -> Tally { Tally { hits: @open_hits, misses: @all.misses } }
 
+// A pattern, and all the hits in its scope, as indexes into the group's.
+type Suspect { pattern: Pattern, candidate: Candidate, hits: List<Int> }
+
 type Explanation {
   errors: Errors,
-  patterns: List<Pattern> = [],
+  blamed: List<Suspect> = [],
   misses_in_scopes: Int = 0,
   evidence: F64 = 0.0,
 }
@@ -61,13 +67,15 @@ pub fn Finder.explain(self, hits: [Int]) -> List<Pattern> {
     best = confined
   }
 
+  best = @with_field_values(errors, best.blamed)
+
   // A whole-column failure is the simplest story, so others have to be far more exact.
   wrong_rows = best.errors.open.hits + best.misses_in_scopes
   if @options.tolerates(all.misses, all.hits) and wrong_rows * 2 >= all.misses {
     return [:every_row(:all_rows)]
   }
 
-  best.patterns
+  best.blamed.map(each => each.pattern)
 }
 
 // Uses the best scope that holds nearly all the errors, however many of its rows pass. It would
@@ -84,12 +92,12 @@ fn Finder.explain_as_confined(self, errors: Errors) -> Explanation? {
     })
 
     if @best_solid(earlier, explanation.errors) is some(solid) {
-      @add(edit explanation, :every_row(solid.scope), solid)
+      explanation.add(@suspect(:every_row(solid.scope), solid, errors))
       continue
     }
 
     pattern: Pattern = if is_thin { :only_in(best.scope) } else { :every_row(best.scope) }
-    @add(edit explanation, pattern, best)
+    explanation.add(@suspect(pattern, best, errors))
     @add_solid_patterns(edit explanation)
     return explanation
   }
@@ -99,10 +107,19 @@ fn Finder.explain_as_confined(self, errors: Errors) -> Explanation? {
 
 // Adds the scopes in which nearly every row has the error, best first.
 fn Finder.add_solid_patterns(self, edit explanation: Explanation) {
-  for _ in explanation.patterns.size..@options.max_patterns_per_error {
-    best = @best_solid(@candidates(explanation.errors), explanation.errors) else return
-    @add(edit explanation, :every_row(best.scope), best)
+  for _ in 0..@room_after(explanation) {
+    best = @next_solid(explanation.errors) else return
+    explanation.add(best)
   }
+}
+
+fn Finder.room_after(self, explanation: Explanation) -> Int {
+  @options.max_patterns_per_error - explanation.blamed.size
+}
+
+fn Finder.next_solid(self, errors: Errors) -> Suspect? {
+  best = try @best_solid(@candidates(errors), errors)
+  @suspect(:every_row(best.scope), best, errors)
 }
 
 fn Finder.best_solid(self, found: [Candidate], errors: Errors) -> Candidate? {
@@ -139,13 +156,20 @@ fn Finder.is_confining(self, candidate: Candidate, errors: Errors) -> Bool {
     and outside.rate() * 100.0 <= F64(@options.tolerance_percent) * candidate.all.rate()
 }
 
-fn Finder.add(self, edit explanation: Explanation, pattern: Pattern, candidate: Candidate) {
-  for at, position in explanation.errors.hits {
-    if candidate.scope.includes(@rows.at(position)) { explanation.errors.is_open[at] = false }
+fn Finder.suspect(self, pattern: Pattern, candidate: Candidate, errors: Errors) -> Suspect {
+  var hits = List<Int>()
+  for at, position in errors.hits {
+    if candidate.scope.includes(@rows.at(position)) { hits.push(at) }
   }
 
-  explanation.errors.open = explanation.errors.open_outside(candidate.open())
-  explanation.misses_in_scopes += candidate.all.misses
-  explanation.evidence += candidate.evidence
-  explanation.patterns.push(pattern)
+  Suspect { pattern, candidate, hits }
+}
+
+fn Explanation.add(edit self, take suspect: Suspect) {
+  for at in suspect.hits { @errors.is_open[at] = false }
+
+  @errors.open = @errors.open_outside(suspect.candidate.open())
+  @misses_in_scopes += suspect.candidate.all.misses
+  @evidence += suspect.candidate.evidence
+  @blamed.push(suspect)
 }

@@ -2,10 +2,11 @@
 
 import importdigest { Options, Row, Scope, digest }
 import random
-import ./helpers { feed, stretch, summary }
+import ./helpers { feed, rows_where, stretch, summary, supplier, with_suppliers }
 
 const acme: Scope = :field("supplier", "Acme")
 const cord: Scope = :field("supplier", "Cord")
+const york: Scope = :field("depot", "York")
 
 fn supplier_of(number: Int) -> Text {
   match number {
@@ -37,6 +38,197 @@ test "the stretch stays if there's no room for both suppliers, or the rows have 
 test "the stretch stays if the suppliers would be wrong about as many rows" {
   expect summary(digest(sorted_feed(n => n <= 430 and n != 100)))
     == [(:every_row(stretch(1, 430)), 429, 1)]
+}
+
+// Gives the rows to s0, s1 and so on in order, with each one's last row number.
+fn in_blocks(rows: [Row], lasts: [Int]) -> List<Row> {
+  with_suppliers(rows, n => lasts.count(last => n > last))
+}
+
+// The sorted feed with another field, which only some rows have.
+fn with_york(is_york: fn(Int) -> Bool, is_bad: fn(Int) -> Bool) -> List<Row> {
+  var rows = sorted_feed(is_bad)
+  for edit row in rows {
+    if is_york(row.number) { row.fields.push(("depot", "York")) }
+  }
+
+  rows
+}
+
+test "the suppliers' good rows have to be under half of the stretch's" {
+  // The stretch has Bolt's 30 good rows. Acme has 14 or 15 more, far from it.
+  passing = each(14, 15)
+  rows = feed(
+    n => [("supplier", if n > 1000 - passing { "Acme" } else { supplier_of(n) })],
+    is_acme_or_cord,
+  )
+  expect summary(digest(rows))
+    == if passing == 14 {
+      [(:every_row(acme), 220, 14), (:every_row(cord), 180, 0)]
+    } else {
+      [(:every_row(stretch(1, 430)), 400, 30)]
+    }
+}
+
+test "the bad rows that the suppliers leave out count against them too" {
+  // Of the stretch's last rows, 14 or 15 each have a supplier of their own.
+  strays = each(14, 15)
+  rows = feed(
+    n => [("supplier", if 430 - strays < n <= 430 { "{n}" } else { supplier_of(n) })],
+    is_acme_or_cord,
+  )
+  expect summary(digest(rows))
+    == if strays == 14 {
+      [(:every_row(acme), 220, 0), (:every_row(cord), 166, 0), (none, 14, 0)]
+    } else {
+      [(:every_row(stretch(1, 430)), 400, 30)]
+    }
+}
+
+test "a small supplier that the stretch could do without is named too" {
+  rows = feed(
+    n => [("supplier", if 421 <= n <= 430 { "Eden" } else { supplier_of(n) })],
+    is_acme_or_cord,
+  )
+  eden: Scope = :field("supplier", "Eden")
+  expect summary(digest(rows))
+    == [(:every_row(acme), 220, 0), (:every_row(cord), 170, 0), (:every_row(eden), 10, 0)]
+}
+
+test "each supplier has to be within the tolerance" {
+  // s3 has the stretch's last 40 rows, and 4 or 5 good ones after it.
+  passing = each(4, 5)
+  rows = rows_where(1000, n => n <= 400 and not (201 <= n <= 220))
+  expect summary(digest(in_blocks(rows, [200, 220, 360, 400 + passing])))
+    == if passing == 4 {
+      [
+        (:every_row(supplier(0)), 200, 0),
+        (:every_row(supplier(2)), 140, 0),
+        (:every_row(supplier(3)), 40, 4),
+      ]
+    } else {
+      [(:every_row(stretch(1, 400)), 380, 20)]
+    }
+}
+
+test "each supplier needs the fewest rows that a pattern may have" {
+  min_pattern_rows = each(180, 181)
+  expect digest(sorted_feed(is_acme_or_cord), Options { min_pattern_rows }).findings.size
+    == if min_pattern_rows == 180 { 2 } else { 1 }
+}
+
+test "a supplier that could be luck doesn't replace part of a stretch" {
+  // Half of the other rows fail. The stretch has one good row, and ends with s3's 6 or 30.
+  last = each(307, 331)
+  rows = rows_where(3000, n => if n <= last { n != 151 } else { n > last + 9 and n % 2 == 0 })
+  found = digest(in_blocks(rows, [150, 151, 301, last]))
+  expect found.findings.filter_map(finding => finding.problem.pattern)
+    == if last == 307 {
+      [:every_row(stretch(1, 307))]
+    } else {
+      [:every_row(supplier(0)), :every_row(supplier(2)), :every_row(supplier(3))]
+    }
+}
+
+test "the suppliers don't take the place of another pattern, smaller or larger" {
+  (size, max_patterns_per_error) = (each(50, 500), each(2, 3))
+  rows = rows_where(4000, n => is_acme_or_cord(n) or 2000 < n <= 2000 + size)
+  found = digest(in_blocks(rows, [220, 250, 430]), Options { max_patterns_per_error })
+  expect summary(found).has((:every_row(stretch(2001, 2000 + size)), size, 0))
+  expect summary(found).filter(each => each.1 != size)
+    == if max_patterns_per_error == 2 {
+      [(:every_row(stretch(1, 430)), 400, 30)]
+    } else {
+      [(:every_row(supplier(0)), 220, 0), (:every_row(supplier(2)), 180, 0)]
+    }
+}
+
+test "two stretches of the same three suppliers need only three places" {
+  // Each stretch has more rows than any supplier. The second ends with 6 stray rows.
+  bad = rows_where(3000, n => (n <= 340 or 1001 <= n <= 1326) and not (101 <= n % 1000 <= 120))
+  rows = with_suppliers(bad, n => match n {
+    1..=340 | 1001..=1320 => [100, 120, 220].count(last => n % 1000 > last)
+    else => 4
+  })
+
+  expect summary(digest(rows)) == [
+    (:every_row(supplier(3)), 220, 0),
+    (:every_row(supplier(0)), 200, 0),
+    (:every_row(supplier(2)), 200, 0),
+    (none, 6, 0),
+  ]
+}
+
+test "a depot that's larger than either supplier doesn't hide them" {
+  (is_exact, max_patterns_per_error) = (each(true, false), each(2, 3))
+  rows = with_york(n => 61 <= n <= 390 and (is_acme_or_cord(n) or not is_exact), is_acme_or_cord)
+  expect summary(digest(rows, Options { max_patterns_per_error }))
+    == [(:every_row(acme), 220, 0), (:every_row(cord), 180, 0)]
+}
+
+test "the values may be of different fields" {
+  rows = with_york(n => supplier_of(n) == "Cord", is_acme_or_cord)
+    .map(row => Row { ..row, fields: row.fields.filter(field => field.1 != "Cord") })
+  expect summary(digest(rows)) == [(:every_row(acme), 220, 0), (:every_row(york), 180, 0)]
+}
+
+test "a depot with better evidence than the suppliers counts the rows that it shares with them" {
+  rows = with_york(n => n % 4 == 0, n => is_acme_or_cord(n) or n % 4 == 0)
+  found = digest(rows)
+  expect summary(found)
+    == [(:every_row(york), 250, 0), (:every_row(acme), 165, 0), (:every_row(cord), 135, 0)]
+  expect found.findings.map(finding => finding.shared_rows) == [0, 55, 45]
+
+  interleaved = rows.map(row => Row { ..row, number: row.number * 389 % 1000 })
+  expect summary(digest(interleaved)) == summary(found)
+}
+
+test "suppliers are named inside a file that the error is confined to, if it keeps its place" {
+  max_patterns_per_error = each(2, 3)
+  rows = rows_where(20_000, n => if n <= 430 {
+    is_acme_or_cord(n)
+  } else {
+    500 < n <= 5000 and n % 4 == 0
+  })
+    .map(row => Row {
+      ..row,
+      file: if row.number <= 5000 { "may.csv" } else { "june.csv" },
+      fields: if row.number <= 430 { [("supplier", supplier_of(row.number))] } else { [] },
+    })
+
+  found = summary(digest(rows, Options { max_patterns_per_error }))
+  expect found[0] == (:only_in(:file("may.csv")), 1125, 0)
+  expect found[1..]
+    == if max_patterns_per_error == 2 {
+      [(:every_row(:stretch("may.csv", 1, 430)), 400, 30)]
+    } else {
+      [(:every_row(acme), 220, 0), (:every_row(cord), 180, 0)]
+    }
+}
+
+test "a supplier isn't named if its run could be the luck of the thin scope around it" {
+  // Of the file's other rows, 60% fail. The stretch has one good row, and ends with s3's 8 or 30.
+  last = each(309, 331)
+  rows = rows_where(20_000, n => if n <= last {
+    n != 151
+  } else {
+    last + 9 < n <= 3000 and n % 5 < 3
+  }).map(row => Row { ..row, file: if row.number <= 3000 { "may.csv" } else { "june.csv" } })
+
+  found = digest(in_blocks(rows, [150, 151, 301, last]), Options { max_patterns_per_error: 4 })
+  expect found.findings.filter_map(finding => finding.problem.pattern)[1..]
+    == if last == 309 {
+      [:every_row(:stretch("may.csv", 1, 309))]
+    } else {
+      [:every_row(supplier(0)), :every_row(supplier(2)), :every_row(supplier(3))]
+    }
+}
+
+test "a whole column gives way to the suppliers, though it wouldn't to their stretch" {
+  rows = rows_where(1000, n => n <= 500 or 531 <= n <= 970)
+  expect summary(digest(rows)) == [(:every_row(:all_rows), 940, 60)]
+  expect summary(digest(in_blocks(rows, [500, 530, 970])))
+    == [(:every_row(supplier(0)), 500, 0), (:every_row(supplier(2)), 440, 0)]
 }
 
 type Few = Int where 0 <= it <= 3
