@@ -140,5 +140,5 @@ The proofs assume the claims of Stet's standard library.
 - That `digest` and printing end, and don't panic. Their indexes and sums are checked at run time.
 
 The tests include generated imports that are checked against a plain model, others with planted
-faults that have to be named, cases on both sides of the limits for choosing a pattern, and four
+faults that have to be named, cases on both sides of the limits for choosing a pattern, and six
 imports of 200,000 rows.

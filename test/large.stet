@@ -1,6 +1,6 @@
 // Digests large imports of the shapes that are most likely to be slow.
 
-import importdigest { Digest, Row, RowError, digest }
+import importdigest { Digest, Options, Row, RowError, digest }
 
 const row_count = 200_000
 
@@ -12,8 +12,12 @@ fn digest_of(name: Str, errors_of: fn(Int) -> List<RowError>) -> Digest {
     Row { number, fields, errors: errors_of(number) }
   })
 
+  timed_digest(name, rows, Options {})
+}
+
+fn timed_digest(name: Str, rows: [Row], options: Options) -> Digest {
   start = Clock.monotonic()
-  found = digest(rows)
+  found = digest(rows, options)
   Console.print("{name}: {found.errors.with_commas()} errors in {Clock.monotonic() - start}")
 
   counted = found.findings.sum(finding => finding.errors) + found.remainder.errors
@@ -26,6 +30,34 @@ fn check(holds: Bool, what: Str) {
 }
 
 fn invalid(path: Str) -> RowError { RowError { path, cause: "invalid" } }
+
+// A feed that's sorted by each of its fields, in which the last 40,000 rows pass.
+fn sorted_feed(value_sizes: [Int], is_bad: fn(Int) -> Bool) -> List<Row> {
+  List.filled_by(row_count, number => Row {
+    number,
+    fields: value_sizes.map(size => ("per {size}", "{number / size}")),
+    errors: if number < 160_000 and is_bad(number) { [invalid("price")] } else { [] },
+  })
+}
+
+fn check_sorted_feeds() {
+  roomy = Options { max_findings: 100, max_patterns_per_error: 100 }
+  suppliers = timed_digest("38 bad suppliers", sorted_feed([4000], n => n / 4000 % 20 != 10), roomy)
+  check(
+    suppliers.findings.map(each => (each.rows, each.contradicting_rows))
+      == List.filled(38, (4000, 0)),
+    "each supplier is named",
+  )
+
+  // Every value is bad enough to blame, and no set of them is much better than the stretch.
+  rows = sorted_feed([7001, 9001, 11_003, 13_001, 17_011], n => n % 20 != 10)
+  overlapping = timed_digest("many overlapping values", rows, roomy)
+  check(
+    overlapping.findings.map(each => each.problem.pattern)
+      == [:every_row(:stretch("", 0, 159_999))],
+    "the stretch stays",
+  )
+}
 
 fn main() {
   columns =
@@ -56,4 +88,6 @@ fn main() {
     one_row.findings.map(each => (each.errors, each.frees_alone)) == [(row_count, 1)],
     "one row is freed",
   )
+
+  check_sorted_feeds()
 }
