@@ -46,7 +46,8 @@ fn main() {
 Remainder: 1 error in 1 row.
 ```
 
-- A `cause` is compared exactly, so put what varies, such as the bad value, in the `message`.
+- A `cause` is your own code or phrase, and is compared exactly. So put what varies, such as the bad
+  value, in the `message`.
 - List indexes in a `path` become stars, in `items[3].price`, `items.3.price` or `/items/3/price`.
 - Text between two double quotes is kept, as in `hosts["10.0.0.1"]`. So is a whole path that begins
   with a digit and has only digits, dots and slashes, such as `01/02/2024`. A name such as
@@ -93,6 +94,8 @@ up to the tolerance.
 All the rows are held in memory. The demo takes about 0.4 seconds and 240 MB, and 5 million such
 rows take about 10 seconds and 2.2 GB. Four things multiply the time:
 - Each finding shown costs a pass over the rows. A thousand for 200,000 rows take about 4 seconds.
+  So it's built for a short digest. With a huge `max_findings` and a different cause in each row,
+  20,000 rows take 4 seconds, and twice as many take four times as long.
 - Each pattern costs a pass over its error's rows. Finding 400 in 100,000 takes about 10 seconds.
 - Looking for field values to replace a stretch can take a second in 200,000 rows, if many of them
   overlap and `max_patterns_per_error` is large.
