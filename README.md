@@ -87,9 +87,9 @@ A pattern names one scope. So an error that hits some rows of two suppliers, or 
 and many rows elsewhere, may get no pattern at the default tolerance.
 
 In a feed that's sorted by supplier, several bad suppliers can look like one stretch. They're named
-in its place if they're wrong about fewer than half as many rows, and `max_patterns_per_error` has
-room for them beside the error's other patterns. Otherwise the stretch stays, and may span good rows
-up to the tolerance.
+in its place if they're wrong about fewer than half as many rows, each could be an `every_row`
+pattern, and `max_patterns_per_error` has room for them beside the error's other patterns. Otherwise
+the stretch stays, and may span good rows up to the tolerance.
 
 All the rows are held in memory. The demo takes about 0.4 seconds and 240 MB, and 5 million such
 rows take about 10 seconds and 2.2 GB. Four things multiply the time:
