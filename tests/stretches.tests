@@ -1,6 +1,6 @@
-import importdigest { Options, Row, digest }
+import importdigest { Options, Pattern, Row, digest }
 import random
-import ./helpers { from_suppliers, rows_where, stretch, summary, supplier, with_suppliers }
+import ./helpers { feed, from_suppliers, rows_where, stretch, summary, supplier, with_suppliers }
 
 test "a bad stretch is found among stray errors" {
   found = digest(rows_where(1000, n => (301 <= n <= 400 and n != 303) or n % 170 == 50 and n > 500))
@@ -138,4 +138,18 @@ test "a few good rows on each side don't make a stretch of a run in a bad region
   })
 
   expect summary(digest(rows)) == [(none, 1564, 0)]
+}
+
+test "a stretch has to count min_pattern_rows rows, apart from those that it shares" {
+  rows = feed(
+    n => [("depot", if n % 5 == 0 { "York" } else { "Hull" })],
+    n => n % 5 == 0 or 101 <= n <= 123,
+  )
+
+  york: Pattern = :every_row(:field("depot", "York"))
+  expect summary(digest(rows, Options { min_pattern_rows: 20 })) == [(york, 200, 0), (none, 19, 0)]
+
+  found = digest(rows, Options { min_pattern_rows: 19 })
+  expect summary(found) == [(york, 200, 0), (:every_row(stretch(101, 123)), 19, 0)]
+  expect found.findings[1].shared_rows == 4
 }
