@@ -1,122 +1,155 @@
-// Counts what each finding accounts for. This is exact for any list of problems, even ones that
+// Counts what each finding accounts for. This is exact for any lists of problems, even ones that
 // overlap, so nothing here relies on the search that chose them.
 
-import ./problems { Problem, describes, rows_blocked }
+import ./groups { Kind }
+import ./paths
+import ./problems { Problem, describes }
 import ./rows { Row, RowError }
 
-// For each error of each row, the rank of the problem that counts it.
+// The problems of one finding, which are taken to be fixed together.
+pub type Fix = List<Problem>
+
+// For each error of each row, the rank of the fix that counts it.
 pub type Ranks {
   pub readonly rows: [Row],
-  pub readonly problems: [Problem],
+  pub readonly fixes: [Fix],
   pub readonly by_row: List<List<Int>>,
 }
-  claim @by_row == @rows.map(row => row_ranks(@problems, row))
+  claim @by_row == @rows.map(row => row_ranks(@fixes, row))
 
-pub fn Ranks.new(rows: [Row], problems: [Problem]) -> Ranks {
-  claim identical(result.rows, rows) and identical(result.problems, problems)
+pub fn Ranks.new(rows: [Row], fixes: [Fix]) -> Ranks {
+  claim identical(result.rows, rows) and identical(result.fixes, fixes)
 
+  index = ProblemIndex.new(fixes)
   Ranks {
     rows,
-    problems,
-    by_row: rows.map(row => row.errors.map(error => first_cover(problems, row, error))),
+    fixes,
+    by_row: rows.map(row => row.errors.map(error => index.first_cover(row, error))),
   }
 }
 
-fn first_cover(problems: [Problem], row: Row, error: RowError) -> Int {
-  claim result == rank_of(problems, row, error)
+// A fix may have thousands of problems, so an error is only tried against those of its own kind.
+type ProblemIndex { fixes: [Fix], places_by_kind: Map<Kind, List<Place>> }
 
-  problems.find_where(problem => problem.covers(row, error)) else problems.size
+type Place { rank: Int, nth: Int }
+
+fn ProblemIndex.new(fixes: [Fix]) -> ProblemIndex {
+  var places_by_kind = Map<Kind, List<Place>>()
+  for rank, fix in fixes {
+    for nth, problem in fix {
+      edit places = places_by_kind.get_or_insert((problem.path_pattern, problem.cause), [])
+      places.push(Place { rank, nth })
+    }
+  }
+
+  ProblemIndex { fixes, places_by_kind }
+}
+
+fn ProblemIndex.first_cover(self, row: Row, error: RowError) -> Int {
+  claim result == rank_of(@fixes, row, error)
+
+  kind: Kind = (paths.path_pattern(error.path), error.cause)
+  places = @places_by_kind.get(kind) else return @fixes.size
+  places.first_where(place => @fixes[place.rank][place.nth].applies_to(row))?.rank else @fixes.size
 }
 
 pub fn Ranks.count_errors(self, rank: Int) -> Int {
-  claim result == errors_at(@rows, @problems, rank)
+  claim result == errors_at(@rows, @fixes, rank)
 
   @by_row.sum(ranks => ranks.count(each => each == rank))
 }
 
 pub fn Ranks.count_rows(self, rank: Int) -> Int {
-  claim result == rows_at(@rows, @problems, rank)
+  claim result == rows_at(@rows, @fixes, rank)
 
   @by_row.count(ranks => ranks.has(rank))
 }
 
-// Counts the rows that would be freed by fixing the problems from rank `first` to rank `last`.
+// Counts the rows that would be freed by the fixes from rank `first` to rank `last`.
 pub fn Ranks.count_freed(self, first: Int, last: Int) -> Int {
-  claim result == rows_freed(@rows, @problems, first, last)
+  claim result == rows_freed(@rows, @fixes, first, last)
 
   @by_row.count(ranks => not ranks.is_empty() and ranks.all(rank => first <= rank <= last))
 }
 
-// An error belongs to the first problem that covers it. The remainder ranks after them all.
-pub spec fn rank_of(problems: [Problem], row: Row, error: RowError) -> Int {
-  claim 0 <= result <= problems.size
+// An error belongs to the first fix that covers it. The remainder ranks after them all.
+pub spec fn rank_of(fixes: [Fix], row: Row, error: RowError) -> Int {
+  claim 0 <= result <= fixes.size
 
-  problems.find_where(problem => describes(problem, row, error)) else problems.size
+  fixes.find_where(fix => addresses(fix, row, error)) else fixes.size
 }
 
-spec fn row_ranks(problems: [Problem], row: Row) -> List<Int> {
-  row.errors.map(error => rank_of(problems, row, error))
+pub spec fn addresses(fix: [Problem], row: Row, error: RowError) -> Bool {
+  any problem in fix { describes(problem, row, error) }
 }
 
-pub spec fn errors_at(rows: [Row], problems: [Problem], rank: Int) -> Int {
-  rows.sum(row => row.errors.count(error => rank_of(problems, row, error) == rank))
+// The rows that have an error which the fix addresses.
+pub spec fn rows_addressed(rows: [Row], fix: [Problem]) -> Int {
+  rows.count(row => any error in row.errors { addresses(fix, row, error) })
 }
 
-pub spec fn rows_at(rows: [Row], problems: [Problem], rank: Int) -> Int {
-  rows.count(row => any error in row.errors { rank_of(problems, row, error) == rank })
+spec fn row_ranks(fixes: [Fix], row: Row) -> List<Int> {
+  row.errors.map(error => rank_of(fixes, row, error))
 }
 
-// The rows that have errors, all of which belong to the problems from rank `first` to rank `last`.
-pub spec fn rows_freed(rows: [Row], problems: [Problem], first: Int, last: Int) -> Int {
+pub spec fn errors_at(rows: [Row], fixes: [Fix], rank: Int) -> Int {
+  rows.sum(row => row.errors.count(error => rank_of(fixes, row, error) == rank))
+}
+
+pub spec fn rows_at(rows: [Row], fixes: [Fix], rank: Int) -> Int {
+  rows.count(row => any error in row.errors { rank_of(fixes, row, error) == rank })
+}
+
+// The rows that have errors, all of which belong to the fixes from rank `first` to rank `last`.
+pub spec fn rows_freed(rows: [Row], fixes: [Fix], first: Int, last: Int) -> Int {
   rows.count(
     row => row.errors.size > 0
-      and every error in row.errors { first <= rank_of(problems, row, error) <= last }
+      and every error in row.errors { first <= rank_of(fixes, row, error) <= last }
   )
 }
 
-// Whether no two of the problems describe the same error.
-pub spec fn are_disjoint(problems: [Problem], rows: [Row]) -> Bool {
+// Whether no two problems describe the same error, in one fix or in two.
+pub spec fn are_disjoint(fixes: [Fix], rows: [Row]) -> Bool {
   every row in rows {
     every error in row.errors {
-      problems.count(problem => describes(problem, row, error)) <= 1
+      fixes.count(fix => addresses(fix, row, error)) <= 1
+        and every fix in fixes { fix.count(problem => describes(problem, row, error)) <= 1 }
     }
   }
 }
 
-spec fn errors_before(rows: [Row], problems: [Problem], rank: Int) -> Int {
-  rows.sum(row => row.errors.count(error => rank_of(problems, row, error) < rank))
+spec fn errors_before(rows: [Row], fixes: [Fix], rank: Int) -> Int {
+  rows.sum(row => row.errors.count(error => rank_of(fixes, row, error) < rank))
 }
 
 // The first few ranks' errors add up, if `counts` has the number for each.
-proof fn first_ranks_add_up(rows: [Row], problems: [Problem], counts: [Int]) {
-  require every rank, count in counts { count == errors_at(rows, problems, rank) }
-  claim counts.sum() == errors_before(rows, problems, counts.size)
+proof fn first_ranks_add_up(rows: [Row], fixes: [Fix], counts: [Int]) {
+  require every rank, count in counts { count == errors_at(rows, fixes, rank) }
+  claim counts.sum() == errors_before(rows, fixes, counts.size)
 
-  if counts.size > 0 {
-    first_ranks_add_up(rows, problems, counts[..counts.size - 1])
-  }
+  if counts.size > 0 { first_ranks_add_up(rows, fixes, counts[..counts.size - 1]) }
 }
 
-// The problems' errors and the remainder's are all the errors.
-pub proof fn all_ranks_add_up(rows: [Row], problems: [Problem], counts: [Int]) {
-  require counts.size == problems.size
-  require every rank, count in counts { count == errors_at(rows, problems, rank) }
-  claim counts.sum() + errors_at(rows, problems, problems.size) == rows.sum(row => row.errors.size)
+// The fixes' errors and the remainder's are all the errors.
+pub proof fn all_ranks_add_up(rows: [Row], fixes: [Fix], counts: [Int]) {
+  require counts.size == fixes.size
+  require every rank, count in counts { count == errors_at(rows, fixes, rank) }
+  claim counts.sum() + errors_at(rows, fixes, fixes.size) == rows.sum(row => row.errors.size)
 
-  first_ranks_add_up(rows, problems, counts)
+  first_ranks_add_up(rows, fixes, counts)
 }
 
 // More fixes free no fewer rows, and none frees a row that has an error in the remainder.
-pub proof fn blocked_rows_stay(rows: [Row], problems: [Problem], rank: Int) {
-  require 0 <= rank < problems.size
-  claim rows_freed(rows, problems, rank, rank) <= rows_freed(rows, problems, 0, rank)
-  claim rows_freed(rows, problems, 0, rank) + rows_at(rows, problems, problems.size)
+pub proof fn blocked_rows_stay(rows: [Row], fixes: [Fix], rank: Int) {
+  require 0 <= rank < fixes.size
+  claim rows_freed(rows, fixes, rank, rank) <= rows_freed(rows, fixes, 0, rank)
+  claim rows_freed(rows, fixes, 0, rank) + rows_at(rows, fixes, fixes.size)
     <= rows.count(row => row.errors.size > 0)
 }
 
-// Where no two problems describe the same error, each one counts all the rows that it blocks.
-pub proof fn sole_problem_counts_all(rows: [Row], problems: [Problem], rank: Int) {
-  require 0 <= rank < problems.size
-  require are_disjoint(problems, rows)
-  claim rows_at(rows, problems, rank) == rows_blocked(rows, problems[rank])
+// Where no two problems describe the same error, each fix counts all the rows that it addresses.
+pub proof fn sole_problem_counts_all(rows: [Row], fixes: [Fix], rank: Int) {
+  require 0 <= rank < fixes.size
+  require are_disjoint(fixes, rows)
+  claim rows_at(rows, fixes, rank) == rows_addressed(rows, fixes[rank])
 }

@@ -8,7 +8,7 @@ import ./rows { Row, RowError, SortedRows }
 // have one, in rising order.
 pub data Group { path_pattern: Text, cause: Text, hits: List<Int> }
 
-type Kind = (Text, Text)  // A path pattern and a cause.
+pub type Kind = (Text, Text)  // A path pattern and a cause.
 
 pub fn group_errors(rows: SortedRows) -> List<Group> {
   claim every group in result {

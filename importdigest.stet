@@ -20,16 +20,23 @@ pub type Scope = problems.Scope
 
 pub data Example { file: Text, number: Int, error: RowError }
 
-pub data Finding {
+// One problem of a finding. Its counts are its own, whichever problems it's joined with.
+pub data CountedProblem {
   problem: Problem,
   errors: Int,
   rows: Int,                // The rows that have one of those errors.
   rows_in_scope: Int,       // The rows that the pattern names, or all rows if there's no pattern.
   contradicting_rows: Int,  // The rows that contradict the pattern, or 0 if there's none.
   shared_rows: Int = 0,     // The rows in its scope whose error another pattern counts.
-  frees_alone: Int,         // The failed rows that would pass if this were the only fix.
-  frees_with_above: Int,    // The same, if the findings above this one were fixed too.
-  examples: List<Example>,  // From different rows, spread from the first to the last.
+}
+
+pub data Finding {
+  problems: List<CountedProblem>,  // At least one.
+  errors: Int,                     // The errors of all its problems.
+  rows: Int,                       // The rows that have one of those errors.
+  frees_alone: Int,                // The failed rows that would pass if only these were fixed.
+  frees_with_above: Int,           // The same, if the findings above this one were fixed too.
+  examples: List<Example>,         // From different rows, spread from the first to the last.
 }
 
 // The errors that no finding counts, and the rows that have one.
@@ -53,9 +60,9 @@ pub Digest is Shown {
 
 // Returns the index of the finding that counts an error of a row, or none if the remainder does.
 pub fn Digest.finding_of(self, row: Row, error: RowError) -> Int? {
-  claim (result else @findings.size) == counts.rank_of(problems_of(self), row, error)
+  claim (result else @findings.size) == counts.rank_of(fixes_of(self), row, error)
 
-  @findings.find_where(finding => finding.problem.covers(row, error))
+  @findings.find_where(finding => finding.problems.any(each => each.problem.covers(row, error)))
 }
 
 // Digests the results of an import. Pass the accepted rows too. They may come in any order.
@@ -70,9 +77,11 @@ pub fn digest(rows: [Row], options: Options = Options {}) -> Digest fails Duplic
       == rows.sum(row => row.errors.size)
   }
 
-  // No row of a pattern's scope goes missing from its finding.
+  // No row of a pattern's scope goes missing from its problem.
   claim if succeeds {
-    every finding in result.findings { accounts_for_scope(finding, rows) }
+    every finding in result.findings {
+      every counted in finding.problems { accounts_for_scope(counted, rows) }
+    }
   }
 
   // No fix promises a row that an error in the remainder still blocks.
@@ -93,44 +102,29 @@ pub fn digest(rows: [Row], options: Options = Options {}) -> Digest fails Duplic
     }
   }
 
-  // No two findings describe the same error.
-  claim if succeeds { counts.are_disjoint(problems_of(result), rows) }
+  // No two problems describe the same error.
+  claim if succeeds { counts.are_disjoint(fixes_of(result), rows) }
 
   // A finding has as many examples as it may, and they're real.
   claim if succeeds {
     every rank, finding in result.findings {
       finding.examples.size == min(options.max_examples, finding.rows)
-        and are_examples_of(finding.examples, rows, problems_of(result), rank)
+        and are_examples_of(finding.examples, rows, fixes_of(result), rank)
     }
   }
 
   sorted = input.SortedRows.new(rows)
   leads = search.ranked_leads(sorted, options)
-  ranked = leads.first_items(options.max_findings).map(lead => lead.problem)
-  prove counts.are_disjoint(ranked, rows)
-  prove every rank, problem in ranked {
-    counts.rows_at(rows, ranked, rank) == problems.rows_blocked(rows, problem)
-  } by {
-    counts.sole_problem_counts_all(rows, ranked, rank)
-  }
-
+  ranked: List<counts.Fix> = leads.first_items(options.max_findings).map(lead => [lead.problem])
   ranks = counts.Ranks.new(rows, ranked)
   findings = List.filled_by(ranked.size, rank => Finding {
-    problem: ranked[rank],
+    problems: ranked[rank].map(problem => count_problem(rows, problem)),
     errors: ranks.count_errors(rank),
     rows: ranks.count_rows(rank),
-    rows_in_scope: rows.count(row => ranked[rank].is_in_scope(row)),
-    contradicting_rows: rows.count(row => ranked[rank].is_contradicted_by(row)),
-    shared_rows: rows.count(row => ranked[rank].shares(row)),
     frees_alone: ranks.count_freed(rank, rank),
     frees_with_above: ranks.count_freed(0, rank),
     examples: pick_examples(sorted, ranks, rank, options.max_examples),
   })
-
-  prove findings.map(finding => finding.problem) == ranked
-  prove every finding in findings { accounts_for_scope(finding, rows) } by {
-    problems.scope_adds_up(rows, finding.problem)
-  }
 
   proof counts.all_ranks_add_up(rows, ranked, findings.map(finding => finding.errors))
   prove every rank, finding in findings {
@@ -153,6 +147,17 @@ pub fn digest(rows: [Row], options: Options = Options {}) -> Digest fails Duplic
   }
 }
 
+fn count_problem(rows: [Row], problem: Problem) -> CountedProblem {
+  CountedProblem {
+    problem,
+    errors: rows.sum(row => row.errors.count(error => problem.covers(row, error))),
+    rows: rows.count(row => row.errors.any(error => problem.covers(row, error))),
+    rows_in_scope: rows.count(row => problem.is_in_scope(row)),
+    contradicting_rows: rows.count(row => problem.is_contradicted_by(row)),
+    shared_rows: rows.count(row => problem.shares(row)),
+  }
+}
+
 fn pick_examples(
   sorted: input.SortedRows,
   ranks: counts.Ranks,
@@ -160,13 +165,13 @@ fn pick_examples(
   max_examples: Size,
 ) -> List<Example> {
   proved require identical(sorted.rows, ranks.rows)
-  claim result.size == min(max_examples, counts.rows_at(ranks.rows, ranks.problems, rank))
-  claim are_examples_of(result, ranks.rows, ranks.problems, rank)
+  claim result.size == min(max_examples, counts.rows_at(ranks.rows, ranks.fixes, rank))
+  claim are_examples_of(result, ranks.rows, ranks.fixes, rank)
 
   indexes = sorted.order.filter(index => ranks.by_row[index].has(rank))
   prove indexes.size == range_list(0, ranks.rows.size).count(index => ranks.by_row[index].has(rank))
   prove indexes.size == ranks.by_row.count(each => each.has(rank))
-  prove indexes.size == counts.rows_at(ranks.rows, ranks.problems, rank)
+  prove indexes.size == counts.rows_at(ranks.rows, ranks.fixes, rank)
   count = min(max_examples, indexes.size)
   List.filled_by(count, nth => {
     index = indexes[if nth == 0 { 0 } else { nth * (indexes.size - 1) / (count - 1) }]
@@ -176,18 +181,18 @@ fn pick_examples(
   })
 }
 
-spec fn problems_of(found: Digest) -> List<Problem> {
-  found.findings.map(finding => finding.problem)
+spec fn fixes_of(found: Digest) -> List<counts.Fix> {
+  found.findings.map(finding => finding.problems.map(each => each.problem))
 }
 
 spec fn is_top_of(findings: [Finding], leads: [search.Lead], max_findings: Int) -> Bool {
   findings.size == min(max_findings, leads.size) and every rank, finding in findings {
-    finding.problem == leads[rank].problem and finding.rows == leads[rank].rows
+    finding.problems[0].problem == leads[rank].problem and finding.rows == leads[rank].rows
   }
 }
 
 // Whether each example is a real error that's counted at this rank, from a later row than the last.
-spec fn are_examples_of(examples: [Example], rows: [Row], ranked: [Problem], rank: Int) -> Bool {
+spec fn are_examples_of(examples: [Example], rows: [Row], ranked: [counts.Fix], rank: Int) -> Bool {
   every example in examples {
     any row in rows {
       row.file == example.file
@@ -208,17 +213,17 @@ spec fn are_examples_of(examples: [Example], rows: [Row], ranked: [Problem], ran
 
 // Whether the rows of a pattern's scope that have its error are each either counted or shared. The
 // other rows of an `every_row` scope are those that contradict it.
-spec fn accounts_for_scope(finding: Finding, rows: [Row]) -> Bool {
-  pattern = finding.problem.pattern else return finding.shared_rows == 0
-  finding.rows + finding.shared_rows == problems.failing_in_scope(rows, finding.problem)
+spec fn accounts_for_scope(counted: CountedProblem, rows: [Row]) -> Bool {
+  pattern = counted.problem.pattern else return counted.shared_rows == 0
+  counted.rows + counted.shared_rows == problems.failing_in_scope(rows, counted.problem)
     and if pattern is :every_row(_) {
-      finding.rows + finding.shared_rows + finding.contradicting_rows == finding.rows_in_scope
+      counted.rows + counted.shared_rows + counted.contradicting_rows == counted.rows_in_scope
     }
 }
 
 // Whether every number in a digest is true of the rows.
 spec fn is_exact(found: Digest, rows: [Row]) -> Bool {
-  ranked = problems_of(found)
+  ranked = fixes_of(found)
   found.rows == rows.size
     and found.failed_rows == rows.count(row => row.errors.size > 0)
     and found.errors == rows.sum(row => row.errors.size)
@@ -229,7 +234,13 @@ spec fn is_exact(found: Digest, rows: [Row]) -> Bool {
         and finding.rows == counts.rows_at(rows, ranked, rank)
         and finding.frees_alone == counts.rows_freed(rows, ranked, rank, rank)
         and finding.frees_with_above == counts.rows_freed(rows, ranked, 0, rank)
-        and finding.rows_in_scope == rows.count(row => finding.problem.is_in_scope(row))
-        and finding.contradicting_rows == rows.count(row => finding.problem.is_contradicted_by(row))
+        and every counted in finding.problems { has_own_counts(counted, rows) }
     }
+}
+
+spec fn has_own_counts(counted: CountedProblem, rows: [Row]) -> Bool {
+  counted.errors == problems.errors_described(rows, counted.problem)
+    and counted.rows == problems.rows_blocked(rows, counted.problem)
+    and counted.rows_in_scope == rows.count(row => counted.problem.is_in_scope(row))
+    and counted.contradicting_rows == rows.count(row => counted.problem.is_contradicted_by(row))
 }

@@ -102,6 +102,10 @@ pub spec fn rows_blocked(rows: [Row], problem: Problem) -> Int {
   rows.count(row => any error in row.errors { describes(problem, row, error) })
 }
 
+pub spec fn errors_described(rows: [Row], problem: Problem) -> Int {
+  rows.sum(row => row.errors.count(error => describes(problem, row, error)))
+}
+
 // The rows in a problem's scope that have its error, whichever problem counts them.
 pub spec fn failing_in_scope(rows: [Row], problem: Problem) -> Int {
   rows.count(

@@ -2,7 +2,7 @@
 
 part wording
 
-import ./importdigest { Digest, Example, Finding, Pattern, Scope }
+import ./importdigest { CountedProblem, Digest, Example, Finding, Pattern, Scope }
 
 // Imported data can hold anything, and one huge cell shouldn't bury the report.
 const max_shown_bytes = 200
@@ -32,13 +32,14 @@ pub fn text(digest: Digest) -> Text {
 fn finding_text(rank: Int, finding: Finding) -> Text {
   claim result == finding_words(rank, finding)
 
-  problem = finding.problem
+  first = finding.problems[0]
+  problem = first.problem
   title = labeled(problem.path_pattern, problem.cause)
   var lines: List<Text> = ["{rank + 1}. {title} ({errors(finding.errors)} in {rows(finding.rows)})"]
 
   if problem.pattern is some(pattern) {
-    lines.push(pattern_text(pattern, finding))
-    if finding.shared_rows > 0 { lines.push(shared_text(finding)) }
+    lines.push(pattern_text(pattern, first))
+    if first.shared_rows > 0 { lines.push(shared_text(first)) }
   } else if not problem.excluded.is_empty() {
     lines.push("These are the rows left over from this error's patterns.")
   }
@@ -48,16 +49,16 @@ fn finding_text(rank: Int, finding: Finding) -> Text {
   lines.join("\n   ")
 }
 
-fn pattern_text(pattern: Pattern, finding: Finding) -> Text {
-  claim result == pattern_words(pattern, finding)
+fn pattern_text(pattern: Pattern, first: CountedProblem) -> Text {
+  claim result == pattern_words(pattern, first)
 
-  size = rows(finding.rows_in_scope)
+  size = rows(first.rows_in_scope)
   statement = match pattern {
     :every_row(scope) => "Every row{scope_text(scope)} ({size}) has this error."
     :only_in(scope) => "Only rows{scope_text(scope)} ({size}) have this error."
   }
 
-  "{statement} Contradicted by {rows(finding.contradicting_rows)}."
+  "{statement} Contradicted by {rows(first.contradicting_rows)}."
 }
 
 // The words that follow "row" or "rows".
@@ -72,10 +73,10 @@ fn scope_text(scope: Scope) -> Text {
   }
 }
 
-fn shared_text(finding: Finding) -> Text {
-  claim result == shared_words(finding)
+fn shared_text(first: CountedProblem) -> Text {
+  claim result == shared_words(first)
 
-  "Another pattern of this error counts {finding.shared_rows.with_commas()} of these rows."
+  "Another pattern of this error counts {first.shared_rows.with_commas()} of these rows."
 }
 
 fn freed_text(rank: Int, finding: Finding) -> Text {

@@ -19,15 +19,13 @@ spec fn summary_words(digest: Digest) -> [u8] {
 }
 
 spec fn finding_words(rank: Int, finding: Finding) -> [u8] {
-  problem = finding.problem
+  first = finding.problems[0]
+  problem = first.problem
   title = signed_decimal(rank + 1) + ". " + label_words(problem.path_pattern, problem.cause)
   heading = title + " (" + errors_in_rows(finding.errors, finding.rows) + ")"
   about_rows: List<List<u8>> = match problem.pattern {
-    some(pattern) if finding.shared_rows > 0 => [
-      pattern_words(pattern, finding),
-      shared_words(finding),
-    ]
-    some(pattern) => [pattern_words(pattern, finding)]
+    some(pattern) if first.shared_rows > 0 => [pattern_words(pattern, first), shared_words(first)]
+    some(pattern) => [pattern_words(pattern, first)]
     none if problem.excluded.size > 0 => [
       "These are the rows left over from this error's patterns.",
     ]
@@ -38,17 +36,17 @@ spec fn finding_words(rank: Int, finding: Finding) -> [u8] {
   ([heading] + about_rows + [freed_words(rank, finding)] + examples).join("\n   ")
 }
 
-spec fn pattern_words(pattern: Pattern, finding: Finding) -> [u8] {
-  size = " (" + amount(finding.rows_in_scope, "row") + ")"
-  against = " Contradicted by " + amount(finding.contradicting_rows, "row") + "."
+spec fn pattern_words(pattern: Pattern, first: CountedProblem) -> [u8] {
+  size = " (" + amount(first.rows_in_scope, "row") + ")"
+  against = " Contradicted by " + amount(first.contradicting_rows, "row") + "."
   match pattern {
     :every_row(scope) => "Every row" + scope_words(scope) + size + " has this error." + against
     :only_in(scope) => "Only rows" + scope_words(scope) + size + " have this error." + against
   }
 }
 
-spec fn shared_words(finding: Finding) -> [u8] {
-  shared = decimal_with_commas(finding.shared_rows)
+spec fn shared_words(first: CountedProblem) -> [u8] {
+  shared = decimal_with_commas(first.shared_rows)
   "Another pattern of this error counts " + shared + " of these rows."
 }
 

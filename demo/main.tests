@@ -11,5 +11,5 @@ test "the demo's four faults are each recognized" {
     none,
   ]
 
-  expect found.findings.map(finding => finding.problem.pattern) == patterns
+  expect found.findings.map(finding => finding.problems[0].problem.pattern) == patterns
 }

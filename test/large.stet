@@ -44,7 +44,7 @@ fn check_sorted_feeds() {
   roomy = Options { max_findings: 100, max_patterns_per_error: 100 }
   suppliers = timed_digest("38 bad suppliers", sorted_feed([4000], n => n / 4000 % 20 != 10), roomy)
   check(
-    suppliers.findings.map(each => (each.rows, each.contradicting_rows))
+    suppliers.findings.map(each => (each.rows, each.problems[0].contradicting_rows))
       == List.filled(38, (4000, 0)),
     "each supplier is named",
   )
@@ -53,7 +53,7 @@ fn check_sorted_feeds() {
   rows = sorted_feed([7001, 9001, 11_003, 13_001, 17_011], n => n % 20 != 10)
   overlapping = timed_digest("many overlapping values", rows, roomy)
   check(
-    overlapping.findings.map(each => each.problem.pattern)
+    overlapping.findings.map(each => each.problems[0].problem.pattern)
       == [:every_row(:stretch("", 0, 159_999))],
     "the stretch stays",
   )
@@ -63,7 +63,7 @@ fn main() {
   columns =
     digest_of("broken columns", n => List.filled_by(10, i => invalid("items[{n % 9}].c{i}")))
   check(
-    columns.findings.all(each => each.problem.pattern == :every_row(:all_rows)),
+    columns.findings.all(each => each.problems[0].problem.pattern == :every_row(:all_rows)),
     "all are whole columns",
   )
   check(
@@ -76,7 +76,7 @@ fn main() {
 
   runs = digest_of("many short stretches", n => [invalid("c{(n - 1) / 8}")])
   check(
-    runs.findings[0].problem.pattern == :every_row(:stretch("", 1, 8)),
+    runs.findings[0].problems[0].problem.pattern == :every_row(:stretch("", 1, 8)),
     "a short stretch is found",
   )
 

@@ -22,7 +22,7 @@ test "an error in two categories is counted once, and contradicts neither" {
   found = digest(rows)
   expect summary(found)
     == [(:every_row(supplier(0)), 100, 0), (:every_row(:field("depot", "d0")), 60, 0)]
-  expect found.findings[1].rows_in_scope == 80
+  expect found.findings[1].problems[0].rows_in_scope == 80
 }
 
 test "a repeated field doesn't count its row twice" {
@@ -96,7 +96,8 @@ test "the better evidence counts the shared rows, and not the larger scope" {
   found = digest(rows)
   expect summary(found)
     == [(:every_row(:field("depot", "d0")), 400, 0), (:every_row(supplier(0)), 364, 36)]
-  expect found.findings.map(finding => finding.problem.excluded) == [[], [:field("depot", "d0")]]
+  expect found.findings.map(finding => finding.problems[0].problem.excluded)
+    == [[], [:field("depot", "d0")]]
 }
 
 test "a row with several values for one name is in each of them, once" {
@@ -146,5 +147,6 @@ test "small suppliers aren't blamed for their luck after a large one is blamed" 
   var rng = random.new(1)
   rows = rows_where(3000, n => if n % 10 == 0 { rng.chance(0.7) } else { n % 11 != 0 })
   found = digest(with_suppliers(rows, n => if n % 10 == 0 { 1 + n / 10 % 30 } else { 0 }))
-  expect found.findings.map(finding => finding.problem.pattern) == [:every_row(supplier(0)), none]
+  expect found.findings.map(finding => finding.problems[0].problem.pattern)
+    == [:every_row(supplier(0)), none]
 }

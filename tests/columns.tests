@@ -64,6 +64,7 @@ test "two columns that are named by dates aren't merged into one that always fai
     Row { number: i + 1, errors: [RowError { path, cause: "not a number" }] }
   }))
 
-  expect found.findings.map(finding => finding.problem.path_pattern) == ["01/02/2024", "01/03/2024"]
+  expect found.findings.map(finding => finding.problems[0].problem.path_pattern)
+    == ["01/02/2024", "01/03/2024"]
   expect summary(found) == [(none, 50, 0), (none, 50, 0)]
 }

@@ -28,7 +28,8 @@ test "lucky runs inside a bad supplier aren't called stretches" {
   var rng = random.new(each(1, 2, 3))
   var rows = rows_where(10_000, n => n / 2000 == 2 and rng.chance(0.8))
   for edit row in rows { row.fields = [("supplier", "s{row.number / 2000}")] }
-  expect digest(rows).findings.map(finding => finding.problem.pattern) == [:only_in(supplier(2))]
+  expect digest(rows).findings.map(finding => finding.problems[0].problem.pattern)
+    == [:only_in(supplier(2))]
 }
 
 test "a stretch is still found among the errors outside the supplier" {
@@ -47,7 +48,7 @@ test "a stretch with better evidence than the supplier counts the rows that they
   found = digest(from_suppliers(2, rows_where(40_000, n => n % 100 == 1 or 5002 <= n <= 5080)))
   expect summary(found)
     == [(:only_in(supplier(1)), 399, 40), (:every_row(stretch(5001, 5080)), 80, 0)]
-  expect found.findings.map(finding => finding.problem.excluded.size) == [1, 0]
+  expect found.findings.map(finding => finding.problems[0].problem.excluded.size) == [1, 0]
 }
 
 test "a supplier isn't blamed for having most of the rows" {
@@ -100,7 +101,7 @@ test "a depot inside a confined supplier is blamed only if the supplier passes t
     row.fields = [("supplier", "s{row.number % 2}"), ("depot", "d{Int(row.number % 10 == 1)}")]
   }
 
-  expect digest(rows).findings.map(finding => finding.problem.pattern)
+  expect digest(rows).findings.map(finding => finding.problems[0].problem.pattern)
     == if passing == 20 {
       [:only_in(supplier(1))]
     } else {

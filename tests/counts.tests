@@ -11,8 +11,8 @@ test "errors are grouped by path pattern and cause" {
   ])
 
   expect (found.rows, found.failed_rows, found.errors) == (4, 3, 4)
-  expect found.findings.all(finding => finding.problem.path_pattern == "items[*].price")
-  expect found.findings.map(finding => finding.problem.cause) == ["invalid", "missing"]
+  expect found.findings.all(finding => finding.problems[0].problem.path_pattern == "items[*].price")
+  expect found.findings.map(finding => finding.problems[0].problem.cause) == ["invalid", "missing"]
   expect found.findings.map(finding => (finding.errors, finding.rows)) == [(3, 2), (1, 1)]
   expect found.remainder == Remainder { errors: 0, rows: 0 }
 }
@@ -20,7 +20,7 @@ test "errors are grouped by path pattern and cause" {
 test "the problems that block the fewest rows go in the remainder" {
   rows = [row(1, ["a[0]", "a[1]", "a[2]", "d"]), row(2, ["c", "b"]), row(3, ["c", "b"])]
   found = digest(rows, Options { max_findings: 2 })
-  expect found.findings.map(finding => finding.problem.path_pattern) == ["b", "c"]
+  expect found.findings.map(finding => finding.problems[0].problem.path_pattern) == ["b", "c"]
   expect found.remainder == Remainder { errors: 4, rows: 1 }
   expect digest(rows, Options { max_findings: 0 }).remainder == Remainder { errors: 8, rows: 3 }
 }
@@ -32,7 +32,8 @@ test "causes are compared exactly, and ties go by path and then by cause" {
     errors: [RowError { path: kinds[i].0, cause: kinds[i].1 }],
   })
 
-  expect digest(rows).findings.map(finding => (finding.problem.path_pattern, finding.problem.cause))
+  expect digest(rows).findings
+      .map(finding => (finding.problems[0].problem.path_pattern, finding.problems[0].problem.cause))
     == kinds
 }
 
@@ -88,7 +89,7 @@ test "a row is freed only when all its errors are fixed" {
 
 test "problems that only free rows together still outrank a small one" {
   found = digest([row(1, ["a", "b"]), row(2, ["a", "b"]), row(3, ["c"])])
-  expect found.findings.map(finding => finding.problem.path_pattern) == ["a", "b", "c"]
+  expect found.findings.map(finding => finding.problems[0].problem.path_pattern) == ["a", "b", "c"]
   expect found.findings.map(finding => finding.frees_alone) == [0, 0, 1]
   expect found.findings.map(finding => finding.frees_with_above) == [0, 2, 3]
 }

@@ -1,4 +1,4 @@
-import importdigest { Digest, Pattern, Row, RowError, Scope }
+import importdigest { CountedProblem, Digest, Pattern, Row, RowError, Scope }
 
 // A row with an "invalid" error at each of the paths.
 pub fn row(number: Int, paths: [Str]) -> Row {
@@ -10,9 +10,13 @@ pub fn rows_where(count: Size, is_bad: fn(Int) -> Bool) -> List<Row> {
   List.filled_by(count, i => if is_bad(i + 1) { row(i + 1, ["price"]) } else { row(i + 1, []) })
 }
 
-// Each finding's pattern, its rows and the rows that contradict it.
+// Each problem's pattern, its rows and the rows that contradict it.
 pub fn summary(found: Digest) -> List<(Pattern?, Int, Int)> {
-  found.findings.map(finding => (finding.problem.pattern, finding.rows, finding.contradicting_rows))
+  problems_of(found).map(each => (each.problem.pattern, each.rows, each.contradicting_rows))
+}
+
+pub fn problems_of(found: Digest) -> List<CountedProblem> {
+  found.findings.flat_map(finding => finding.problems)
 }
 
 // Gives the rows to the suppliers s0, s1 and so on in turn, so that row n is from s(n % count).

@@ -1,8 +1,11 @@
 // Checks digests of generated imports against a plain model, which calls none of the package's
 // helpers. The model applies each fix to the rows, and looks at what's left.
 
-import importdigest { Digest, Finding, Options, Problem, Row, RowError, Scope, Tolerance, digest }
+import importdigest {
+  CountedProblem, Digest, Finding, Options, Problem, Row, RowError, Scope, Tolerance, digest,
+}
 import random
+import ./helpers { problems_of }
 
 type Few = Int where 0 <= it <= 3
 type Reach = everywhere | supplier(Few) | depot(Few) | second_file | rows(u8, u8)
@@ -64,10 +67,18 @@ fn is_fixed(problem: Problem, row: Row, error: RowError) -> Bool {
   is_same_error(problem, error)
 }
 
-fn after_fix(rows: [Row], problem: Problem) -> List<Row> {
+fn is_blocked(problem: Problem, row: Row) -> Bool {
+  row.errors.any(error => is_fixed(problem, row, error))
+}
+
+fn is_counted(finding: Finding, row: Row, error: RowError) -> Bool {
+  finding.problems.any(each => is_fixed(each.problem, row, error))
+}
+
+fn after_fix(rows: [Row], finding: Finding) -> List<Row> {
   rows.map(row => Row {
     ..row,
-    errors: row.errors.filter(error => not is_fixed(problem, row, error)),
+    errors: row.errors.filter(error => not is_counted(finding, row, error)),
   })
 }
 
@@ -81,15 +92,21 @@ fn check_counts(rows: [Row], found: Digest) {
 
   var left = rows.list()
   for finding in found.findings {
-    alone = after_fix(rows, finding.problem)
+    alone = after_fix(rows, finding)
     expect finding.errors == error_count(rows) - error_count(alone)
     expect finding.rows
-      == rows.count(row => row.errors.any(error => is_fixed(finding.problem, row, error)))
+      == rows.count(row => row.errors.any(error => is_counted(finding, row, error)))
     expect finding.frees_alone == failed_count(rows) - failed_count(alone)
+    for counted in finding.problems {
+      problem = counted.problem
+      expect counted.errors
+        == rows.sum(row => row.errors.count(error => is_fixed(problem, row, error)))
+      expect counted.rows == rows.count(row => is_blocked(problem, row))
+    }
 
     // No earlier fix took any of this finding's errors.
     errors_before = error_count(left)
-    left = after_fix(left, finding.problem)
+    left = after_fix(left, finding)
     expect finding.errors == errors_before - error_count(left) and finding.errors > 0
     expect finding.frees_with_above == failed_count(rows) - failed_count(left)
   }
@@ -97,11 +114,11 @@ fn check_counts(rows: [Row], found: Digest) {
   expect (found.remainder.errors, found.remainder.rows) == (error_count(left), failed_count(left))
 }
 
-fn check_pattern(rows: [Row], finding: Finding, options: Options) {
-  having = rows.filter(row => row.errors.any(error => is_same_error(finding.problem, error)))
-  pattern = finding.problem.pattern else {
-    expect finding.contradicting_rows == 0 and finding.rows_in_scope == rows.size
-    expect finding.shared_rows == 0
+fn check_pattern(rows: [Row], counted: CountedProblem, options: Options) {
+  having = rows.filter(row => row.errors.any(error => is_same_error(counted.problem, error)))
+  pattern = counted.problem.pattern else {
+    expect counted.contradicting_rows == 0 and counted.rows_in_scope == rows.size
+    expect counted.shared_rows == 0
     return
   }
 
@@ -112,10 +129,10 @@ fn check_pattern(rows: [Row], finding: Finding, options: Options) {
 
   in_scope = rows.count(row => is_inside(scope, row))
   spoken_of = if is_about_scope { in_scope } else { having.size }
-  expect finding.rows_in_scope == in_scope
-  expect finding.contradicting_rows == spoken_of - having.count(row => is_inside(scope, row))
-  expect finding.contradicting_rows * 100 <= options.tolerance_percent * spoken_of
-  expect finding.rows >= options.min_pattern_rows
+  expect counted.rows_in_scope == in_scope
+  expect counted.contradicting_rows == spoken_of - having.count(row => is_inside(scope, row))
+  expect counted.contradicting_rows * 100 <= options.tolerance_percent * spoken_of
+  expect counted.rows >= options.min_pattern_rows
 }
 
 test "a digest agrees with the model" (
@@ -137,13 +154,13 @@ test "a digest agrees with the model" (
   found = digest(rows, options)
   check_counts(rows, found)
   for rank, finding in found.findings {
-    check_pattern(rows, finding, options)
+    for counted in finding.problems { check_pattern(rows, counted, options) }
     expect finding.examples.size == min(3, finding.rows)
     for example in finding.examples {
       row = rows.first_where(
         row => (row.file[..], row.number) == (example.file[..], example.number)
       ) else panic("no such row")
-      expect row.errors.has(example.error) and is_fixed(finding.problem, row, example.error)
+      expect row.errors.has(example.error) and is_counted(finding, row, example.error)
       expect found.finding_of(row, example.error) == rank
     }
   }
@@ -161,7 +178,7 @@ test "any options work on an import that has patterns" (
   found = digest(rows, options)
   check_counts(rows, found)
   for finding in found.findings {
-    check_pattern(rows, finding, options)
+    for counted in finding.problems { check_pattern(rows, counted, options) }
     expect finding.examples.size == min(options.max_examples, finding.rows)
   }
 }
@@ -170,7 +187,7 @@ fn has_error(problem: Problem, row: Row) -> Bool {
   row.errors.any(error => is_same_error(problem, error))
 }
 
-// Checks the findings of one error, against the rules in NOTES.md for choosing patterns.
+// Checks the problems of one error, against the rules in NOTES.md for choosing patterns.
 fn check_choice(rows: [Row], problems: [Problem], options: Options) {
   passing = rows.count(row => not has_error(problems[0], row))
   patterns = problems.filter_map(problem => problem.pattern)
@@ -180,7 +197,7 @@ fn check_choice(rows: [Row], problems: [Problem], options: Options) {
 
   expect patterns.size <= options.max_patterns_per_error and problems.size <= patterns.size + 1
 
-  // Each finding leaves out the scopes of those that were chosen before it.
+  // Each problem leaves out the scopes of those that were chosen before it.
   expect problems.map(problem => problem.excluded.size).sorted()
     == List.filled_by(problems.size, i => i)
   expect problems.all(problem => problem.excluded.all(scope => scopes.has(scope)))
@@ -232,24 +249,24 @@ test "patterns are chosen by the rules" (
     tolerance_percent: tolerance,
   }
 
-  problems = digest(rows, options).findings.map(finding => finding.problem)
+  problems = problems_of(digest(rows, options)).map(each => each.problem)
   for _, same_error in problems.group_by(problem => (problem.path_pattern, problem.cause)) {
     check_choice(rows, same_error, options)
   }
 }
 
-test "a finding's shared rows are those of its scope that another pattern counts" (
+test "a problem's shared rows are those of its scope that another pattern counts" (
   faults: Faults,
   seed: u8,
 ) {
   // The faults are all one error, so that their patterns overlap.
   same_error = faults.map(fault => Fault { ..fault, is_in_list: false, is_missing: false })
   rows = broken_import(255, same_error, seed)
-  findings = digest(rows).findings
-  for finding in findings {
-    some(:every_row(scope) | :only_in(scope)) = finding.problem.pattern else continue
-    others = findings.filter(other => other != finding and other.problem.pattern is not none)
-    expect finding.shared_rows == rows.count(row => {
+  problems = problems_of(digest(rows))
+  for counted in problems {
+    some(:every_row(scope) | :only_in(scope)) = counted.problem.pattern else continue
+    others = problems.filter(other => other != counted and other.problem.pattern is not none)
+    expect counted.shared_rows == rows.count(row => {
       is_inside(scope, row)
         and others.any(other => row.errors.any(error => is_fixed(other.problem, row, error)))
     })
@@ -261,7 +278,11 @@ test "a short digest is the top of the full one" (faults: Faults, seed: u8, limi
   full = digest(rows, Options { max_findings: 100 })
   expect full.remainder.errors == 0
   expect full.findings.is_sorted_by(
-    each => (-each.rows, each.problem.path_pattern[..], each.problem.cause[..])
+    each => (
+      -each.rows,
+      each.problems[0].problem.path_pattern[..],
+      each.problems[0].problem.cause[..],
+    )
   )
   expect digest(rows, Options { max_findings: limit }).findings == full.findings.first_items(limit)
 }

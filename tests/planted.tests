@@ -7,7 +7,7 @@ import ./helpers { is_spread, rows_where, stretch, summary, supplier, with_suppl
 const roomy = Options { max_findings: 100, max_patterns_per_error: 100 }
 
 fn patterns_of(found: Digest) -> List<Pattern> {
-  found.findings.filter_map(finding => finding.problem.pattern)
+  found.findings.filter_map(finding => finding.problems[0].problem.pattern)
 }
 
 type SupplierCount = Int where 10 <= it <= 50
@@ -96,7 +96,7 @@ test "a solid scope is named inside one that the error is confined to" (
 
   found = digest(rows)
   rank = found.finding_of(rows[100], rows[100].errors[0]) else panic("it's in the remainder")
-  expect found.findings[rank].problem.pattern is some(:every_row(_))
+  expect found.findings[rank].problems[0].problem.pattern is some(:every_row(_))
   expect solid.all(n => found.finding_of(rows[n - 1], rows[n - 1].errors[0]) == rank)
   expect patterns_of(found).size == 2 and patterns_of(found).any(each => each is :only_in(_))
 }

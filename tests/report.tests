@@ -1,4 +1,6 @@
-import importdigest { Digest, Finding, Options, Pattern, Problem, Remainder, Row, RowError, digest }
+import importdigest {
+  CountedProblem, Digest, Finding, Options, Pattern, Problem, Remainder, Row, RowError, digest,
+}
 import ./helpers { row }
 
 test "a digest reads as a short report" {
@@ -43,12 +45,18 @@ test "imported text can't forge a line, control the terminal or flood the report
 
 // No two of its numbers are alike, so one that's printed in another's place shows.
 fn finding_from(base: Int, pattern: Pattern?) -> Finding {
-  Finding {
+  counted = CountedProblem {
     problem: Problem { path_pattern: "price", cause: "invalid", pattern },
     errors: base + 310,
     rows: base + 200,
     rows_in_scope: base + 430,
     contradicting_rows: base + 7,
+  }
+
+  Finding {
+    problems: [counted],
+    errors: counted.errors,
+    rows: counted.rows,
     frees_alone: base + 50,
     frees_with_above: base + 160,
     examples: [],
@@ -62,7 +70,7 @@ fn digest_with(findings: [Finding]) -> Digest {
 
 test "each number is printed in its own place" {
   var leftover = finding_from(3000, none)
-  leftover.problem.excluded.push(:file("may.csv"))
+  leftover.problems[0].problem.excluded.push(:file("may.csv"))
   findings = [
     finding_from(1000, :every_row(:file("may.csv"))),
     finding_from(2000, :only_in(:field("supplier", "Acme"))),
@@ -91,10 +99,11 @@ test "each number is printed in its own place" {
 test "shared rows get a line straight after the pattern's" {
   (shared_rows, shown): (Int, Text) = each((1, "1"), (12_345, "12,345"))
   pattern: Pattern = each(:every_row(:file("may.csv")), :only_in(:file("may.csv")))
-  finding = finding_from(0, pattern)
+  var finding = finding_from(0, pattern)
   var expected = digest_with([finding]).text().lines().map(line => Text(line))
   expected.insert(4, "   Another pattern of this error counts {shown} of these rows.")
-  expect digest_with([Finding { ..finding, shared_rows }]).text() == expected.join("\n")
+  finding.problems[0].shared_rows = shared_rows
+  expect digest_with([finding]).text() == expected.join("\n")
 }
 
 test "errors are reported even if no finding is shown" {
@@ -126,8 +135,8 @@ fn report_quoting(text: Str) -> Text {
     finding_from(0, :only_in(:stretch(text, 1, 9))),
   ]
 
-  findings[0].problem.path_pattern = text
-  findings[0].problem.cause = text
+  findings[0].problems[0].problem.path_pattern = text
+  findings[0].problems[0].problem.cause = text
   error = RowError { path: text, cause: text, message: text }
   findings[0].examples.push(importdigest.Example { file: text, number: 1, error })
   digest_with(findings).text()
@@ -151,7 +160,7 @@ test "the digest's data keeps the caller's texts whole" {
   long = "a\n".repeat(300)
   error = RowError { path: long, cause: long, message: long }
   finding = digest([Row { number: 1, file: long, errors: [error] }]).findings[0]
-  expect finding.problem == Problem { path_pattern: long, cause: long }
+  expect finding.problems[0].problem == Problem { path_pattern: long, cause: long }
   expect finding.examples == [importdigest.Example { file: long, number: 1, error }]
 }
 

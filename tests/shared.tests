@@ -34,6 +34,6 @@ test "rows are shared even if the pattern that counts them is in the remainder" 
 
   found = digest(rows, Options { max_findings: 1 })
   expect summary(found) == [(:only_in(:field("supplier", "Acme")), 110, 0)]
-  expect found.findings[0].shared_rows == 60
+  expect found.findings[0].problems[0].shared_rows == 60
   expect found.remainder == Remainder { errors: 60, rows: 60 }
 }

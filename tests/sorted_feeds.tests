@@ -26,7 +26,7 @@ fn is_acme_or_cord(number: Int) -> Bool { supplier_of(number) is "Acme" | "Cord"
 test "two bad suppliers are named, and not one stretch over the good one between them" {
   found = digest(sorted_feed(is_acme_or_cord))
   expect summary(found) == [(:every_row(acme), 220, 0), (:every_row(cord), 180, 0)]
-  expect found.findings.all(finding => finding.shared_rows == 0)
+  expect found.findings.all(finding => finding.problems[0].shared_rows == 0)
 }
 
 test "the stretch stays if there's no room for both suppliers, or the rows have no fields" {
@@ -122,7 +122,7 @@ test "a supplier that could be luck doesn't replace part of a stretch" {
   last = each(307, 331)
   rows = rows_where(3000, n => if n <= last { n != 151 } else { n > last + 9 and n % 2 == 0 })
   found = digest(in_blocks(rows, [150, 151, 301, last]))
-  expect found.findings.filter_map(finding => finding.problem.pattern)
+  expect found.findings.filter_map(finding => finding.problems[0].problem.pattern)
     == if last == 307 {
       [:every_row(stretch(1, 307))]
     } else {
@@ -177,7 +177,7 @@ test "a depot with better evidence than the suppliers counts the rows that it sh
   found = digest(rows)
   expect summary(found)
     == [(:every_row(york), 250, 0), (:every_row(acme), 165, 0), (:every_row(cord), 135, 0)]
-  expect found.findings.map(finding => finding.shared_rows) == [0, 55, 45]
+  expect found.findings.map(finding => finding.problems[0].shared_rows) == [0, 55, 45]
 
   interleaved = rows.map(row => Row { ..row, number: row.number * 389 % 1000 })
   expect summary(digest(interleaved)) == summary(found)
@@ -216,7 +216,7 @@ test "a supplier isn't named if its run could be the luck of the thin scope arou
   }).map(row => Row { ..row, file: if row.number <= 3000 { "may.csv" } else { "june.csv" } })
 
   found = digest(in_blocks(rows, [150, 151, 301, last]), Options { max_patterns_per_error: 4 })
-  expect found.findings.filter_map(finding => finding.problem.pattern)[1..]
+  expect found.findings.filter_map(finding => finding.problems[0].problem.pattern)[1..]
     == if last == 309 {
       [:every_row(:stretch("may.csv", 1, 309))]
     } else {
@@ -286,13 +286,15 @@ test "no stretch is named where field values would be wrong about under half as 
 ) {
   rows = feed_of(first_blocks.list() + more_blocks.filter_map(block => block), seed)
   options = Options { max_patterns_per_error: 4 - fewer_patterns }
-  findings = digest(rows, options).findings.filter(finding => finding.problem.pattern is not none)
+  findings = digest(rows, options).findings
+    .filter(finding => finding.problems[0].problem.pattern is not none)
   expect findings.size <= options.max_patterns_per_error
 
   values = Set.of(rows.flat_map(row => row.fields)).keys()
   for finding in findings {
-    some(:every_row(:stretch(_, first, last))) = finding.problem.pattern else continue
-    is_open = rows.map(row => not finding.problem.excluded.any(scope => scope.includes(row)))
+    some(:every_row(:stretch(_, first, last))) = finding.problems[0].problem.pattern else continue
+    is_open =
+      rows.map(row => not finding.problems[0].problem.excluded.any(scope => scope.includes(row)))
     for set in sets_of(values, options.max_patterns_per_error - (findings.size - 1)) {
       wrong = rows.count(row => {
         is_taken_in = set.any(value => row.fields.has(value))
@@ -300,7 +302,8 @@ test "no stretch is named where field values would be wrong about under half as 
         first <= row.number <= last and is_open[row.number - 1] and not is_taken_in
       })
 
-      expect wrong * 2 >= finding.contradicting_rows or not are_plainly_bad(set, rows, is_open)
+      expect wrong * 2 >= finding.problems[0].contradicting_rows
+        or not are_plainly_bad(set, rows, is_open)
     }
   }
 }

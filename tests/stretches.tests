@@ -36,7 +36,7 @@ test "row numbers may have gaps, and any size" {
     .map(row => Row { ..row, number: Int.max_value() - (row.number - 1) * 1000 })
   found = digest(rows)
   expect summary(found) == [(:every_row(stretch(Int.max_value() - 19_000, Int.max_value())), 20, 0)]
-  expect found.findings[0].rows_in_scope == 20
+  expect found.findings[0].problems[0].rows_in_scope == 20
 }
 
 test "a supplier is named in place of the stretch that its rows fill" {
@@ -76,7 +76,8 @@ test "errors that strike at random get no pattern" {
   var rng = random.new(each(1, 2, 3))
   rate = each(0.002, 0.05, 0.5, 0.85)
   rows = rows_where(5000, _ => rng.chance(rate))
-  expect digest(from_suppliers(50, rows)).findings.all(finding => finding.problem.pattern is none)
+  expect digest(from_suppliers(50, rows)).findings
+    .all(finding => finding.problems[0].problem.pattern is none)
 }
 
 test "a stretch needs five rows with the error" {
@@ -151,5 +152,5 @@ test "a stretch has to count min_pattern_rows rows, apart from those that it sha
 
   found = digest(rows, Options { min_pattern_rows: 19 })
   expect summary(found) == [(york, 200, 0), (:every_row(stretch(101, 123)), 19, 0)]
-  expect found.findings[1].shared_rows == 4
+  expect found.findings[1].problems[0].shared_rows == 4
 }
