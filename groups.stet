@@ -5,10 +5,12 @@ import ./problems { Problem, has_error, is_about, is_of_kind, rows_blocked }
 import ./rows { Row, RowError, SortedRows }
 
 // The errors that share a path pattern and a cause. The hits are the positions of the rows that
-// have one, in rising order.
-pub data Group { path_pattern: Text, cause: Text, hits: List<Int> }
+// have one, in rising order. The repeats have a row's position again for each of its others.
+pub data Group { path_pattern: Text, cause: Text, hits: List<Int>, repeats: List<Int> }
 
 pub type Kind = (Text, Text)  // A path pattern and a cause.
+
+type Seen { hits: List<Int> = [], repeats: List<Int> = [] }
 
 pub fn group_errors(rows: SortedRows) -> List<Group> {
   claim every group in result {
@@ -19,7 +21,7 @@ pub fn group_errors(rows: SortedRows) -> List<Group> {
     every error in row.errors { groups_of(result, error) == 1 }
   }
 
-  var hits_by_kind = Map<Kind, List<Int>>()
+  var hits_by_kind = Map<Kind, Seen>()
   for position in 0..rows.count() {
     invariant has_hits(hits_by_kind, rows.list()[..position], [])
     invariant every row in rows.list()[..position] { has_kinds(hits_by_kind, row.errors) }
@@ -30,12 +32,21 @@ pub fn group_errors(rows: SortedRows) -> List<Group> {
       invariant every row in rows.list()[..position] { has_kinds(hits_by_kind, row.errors) }
       invariant has_kinds(hits_by_kind, errors[..at])
 
-      edit hits = hits_by_kind.get_or_insert((paths.path_pattern(error.path), error.cause), [])
-      if hits.last() != position { hits.push(position) }
+      edit seen = hits_by_kind.get_or_insert((paths.path_pattern(error.path), error.cause), Seen {})
+      if seen.hits.last() == position {
+        seen.repeats.push(position)
+      } else {
+        seen.hits.push(position)
+      }
     }
   }
 
-  hits_by_kind.map(((path_pattern, cause), hits) => Group { path_pattern, cause, hits })
+  hits_by_kind.map(((path_pattern, cause), seen) => Group {
+    path_pattern,
+    cause,
+    hits: seen.hits,
+    repeats: seen.repeats,
+  })
 }
 
 // How many of the groups an error belongs to.
@@ -58,15 +69,15 @@ pub spec fn hits_about(rows: [Row], hits: [Int], problem: Problem) -> Int {
 }
 
 // Whether the map has the hits of some rows, and of the given errors of the row after them.
-spec fn has_hits(hits_by_kind: Map<Kind, List<Int>>, rows: [Row], next_errors: [RowError]) -> Bool {
+spec fn has_hits(hits_by_kind: Map<Kind, Seen>, rows: [Row], next_errors: [RowError]) -> Bool {
   every kind: Kind {
     is_next = any error in next_errors { is_of_kind(error, kind.0, kind.1) }
-    (hits_by_kind.get(kind) else [])
+    (hits_by_kind.get(kind)?.hits else [])
       == hits_of(rows, kind.0, kind.1) + if is_next { [rows.size] } else { [] }
   }
 }
 
-spec fn has_kinds(hits_by_kind: Map<Kind, List<Int>>, errors: [RowError]) -> Bool {
+spec fn has_kinds(hits_by_kind: Map<Kind, Seen>, errors: [RowError]) -> Bool {
   every error in errors {
     any kind, _ in hits_by_kind { is_of_kind(error, kind.0, kind.1) }
   }

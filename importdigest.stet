@@ -7,6 +7,7 @@ import ./options as settings
 import ./problems
 import ./report
 import ./rows as input
+import ./scope_rows { ScopeRows }
 import ./search
 
 pub type Row = input.Row
@@ -115,10 +116,11 @@ pub fn digest(rows: [Row], options: Options = Options {}) -> Digest fails Duplic
 
   sorted = input.SortedRows.new(rows)
   leads = search.ranked_leads(sorted, options)
+  scopes = ScopeRows.new(sorted, leads.filter_map(lead => lead.problem.pattern?.scope()))
   ranked: List<counts.Fix> = leads.first_items(options.max_findings).map(lead => [lead.problem])
   ranks = counts.Ranks.new(rows, ranked)
   findings = List.filled_by(ranked.size, rank => Finding {
-    problems: ranked[rank].map(problem => count_problem(rows, problem)),
+    problems: [count_problem(leads[rank], scopes)],
     errors: ranks.count_errors(rank),
     rows: ranks.count_rows(rank),
     frees_alone: ranks.count_freed(rank, rank),
@@ -147,14 +149,25 @@ pub fn digest(rows: [Row], options: Options = Options {}) -> Digest fails Duplic
   }
 }
 
-fn count_problem(rows: [Row], problem: Problem) -> CountedProblem {
+fn count_problem(lead: search.Lead, scopes: ScopeRows) -> CountedProblem {
+  pattern = lead.problem.pattern
+  rows_in_scope = if pattern is some(named) {
+    scopes.positions(named.scope()).size
+  } else {
+    scopes.rows.count()
+  }
+
   CountedProblem {
-    problem,
-    errors: rows.sum(row => row.errors.count(error => problem.covers(row, error))),
-    rows: rows.count(row => row.errors.any(error => problem.covers(row, error))),
-    rows_in_scope: rows.count(row => problem.is_in_scope(row)),
-    contradicting_rows: rows.count(row => problem.is_contradicted_by(row)),
-    shared_rows: rows.count(row => problem.shares(row)),
+    problem: lead.problem,
+    errors: lead.errors,
+    rows: lead.hits.size,
+    rows_in_scope,
+    contradicting_rows: match pattern {
+      some(:every_row(_)) => rows_in_scope - lead.failing_in_scope
+      some(:only_in(_)) => lead.failing_anywhere - lead.failing_in_scope
+      none => 0
+    },
+    shared_rows: if pattern is none { 0 } else { lead.failing_in_scope - lead.hits.size },
   }
 }
 
@@ -187,7 +200,7 @@ spec fn fixes_of(found: Digest) -> List<counts.Fix> {
 
 spec fn is_top_of(findings: [Finding], leads: [search.Lead], max_findings: Int) -> Bool {
   findings.size == min(max_findings, leads.size) and every rank, finding in findings {
-    finding.problems[0].problem == leads[rank].problem and finding.rows == leads[rank].rows
+    finding.problems[0].problem == leads[rank].problem and finding.rows == leads[rank].hits.size
   }
 }
 

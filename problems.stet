@@ -85,14 +85,6 @@ pub fn Problem.is_contradicted_by(self, row: Row) -> Bool {
   }
 }
 
-// Whether a row is in the pattern's scope and has the error, but belongs to another pattern.
-internal fn Problem.shares(self, row: Row) -> Bool {
-  @pattern is not none
-    and @excluded.any(scope => scope.includes(row))
-    and @is_in_scope(row)
-    and row.errors.any(error => @matches(error))
-}
-
 pub spec fn describes(problem: Problem, row: Row, error: RowError) -> Bool {
   is_of_kind(error, problem.path_pattern, problem.cause) and is_about(problem, row)
 }
@@ -149,16 +141,8 @@ spec fn is_inside(scope: Scope, row: Row) -> Bool {
   }
 }
 
-// Each row of a pattern's scope is blocked by the problem, is shared, or doesn't have the error.
+// Each row of an `every_row` scope either has the error or contradicts the pattern.
 pub proof fn scope_adds_up(rows: [Row], problem: Problem) {
-  spec shared = rows.count(row => problem.shares(row))
-
-  claim if problem.pattern is none {
-    shared == 0
-  } else {
-    rows_blocked(rows, problem) + shared == failing_in_scope(rows, problem)
-  }
-
   claim if problem.pattern is some(:every_row(_)) {
     failing_in_scope(rows, problem) + rows.count(row => problem.is_contradicted_by(row))
       == rows.count(row => problem.is_in_scope(row))

@@ -7,8 +7,15 @@ import ./patterns
 import ./problems { Pattern, Problem, describes, is_of_kind, rows_blocked }
 import ./rows { Row, RowError, SortedRows }
 
-// A problem, and how many rows it blocks.
-pub data Lead { problem: Problem, rows: Int }
+// A problem, and where it strikes.
+pub data Lead {
+  problem: Problem,
+  hits: List<Int>,  // The positions of the rows that it blocks, in rising order.
+  errors: Int,
+  // The rows in its scope that have its error, whichever problem counts them.
+  failing_in_scope: Int,
+  failing_anywhere: Int,
+}
 
 // Returns every problem, largest first. Ties go by path and then by cause.
 pub fn ranked_leads(rows: SortedRows, options: Options) -> List<Lead> {
@@ -36,7 +43,7 @@ pub fn ranked_leads(rows: SortedRows, options: Options) -> List<Lead> {
     leads.append(split(rows, group, finder.explain(group.hits)))
   }
 
-  leads.sort_by(lead => (-lead.rows, lead.problem.path_pattern[..], lead.problem.cause[..]))
+  leads.sort_by(lead => (-lead.hits.size, lead.problem.path_pattern[..], lead.problem.cause[..]))
   leads
 }
 
@@ -50,11 +57,10 @@ fn split(rows: SortedRows, group: Group, chosen: [Pattern]) -> List<Lead> {
     }
   }
 
-  var leads = List<Lead>(), rows_left = group.hits.size
+  var leads = List<Lead>()
   var rest = Problem { path_pattern: group.path_pattern, cause: group.cause }
   for pattern in chosen {
     invariant are_sized(leads, rows.rows)
-    invariant rows_left == hits_about(rows.list(), group.hits, rest)
     invariant every row in rows.rows {
       every error in row.errors {
         leads_of(leads, row, error) + Int(describes(rest, row, error))
@@ -62,37 +68,38 @@ fn split(rows: SortedRows, group: Group, chosen: [Pattern]) -> List<Lead> {
       }
     }
 
-    problem = Problem { ..rest, pattern }
-    blocked = group.hits.count(position => problem.applies_to(rows.at(position)))
-    add_lead(edit leads, rows, group.hits, Lead { problem, rows: blocked })
+    add_lead(edit leads, rows, group, Problem { ..rest, pattern })
     rest.excluded.push(pattern.scope())
-    rows_left -= blocked
   }
 
-  add_lead(edit leads, rows, group.hits, Lead { problem: rest, rows: rows_left })
+  add_lead(edit leads, rows, group, rest)
   leads
 }
 
-// Adds a lead, unless it blocks no row. Its rows were counted among its group's hits.
-fn add_lead(edit leads: List<Lead>, rows: SortedRows, hits: [Int], take lead: Lead) {
-  proved require hits == hits_of(rows.list(), lead.problem.path_pattern, lead.problem.cause)
-  proved require lead.rows == hits_about(rows.list(), hits, lead.problem)
+// Adds a lead for one of a group's problems, unless it blocks no row.
+fn add_lead(edit leads: List<Lead>, rows: SortedRows, group: Group, take problem: Problem) {
+  proved require group.hits == hits_of(rows.list(), problem.path_pattern, problem.cause)
   claim if are_sized(old leads, rows.rows) { are_sized(leads, rows.rows) }
   claim every row in rows.rows {
     every error in row.errors {
       leads_of(leads, row, error)
-        == leads_of(old leads, row, error) + Int(describes(lead.problem, row, error))
+        == leads_of(old leads, row, error) + Int(describes(problem, row, error))
     }
   }
 
-  proof hits_count_rows(rows.list(), lead.problem)
-  prove lead.rows == rows_blocked(rows.list(), lead.problem)
-  if lead.rows > 0 { leads.push(lead) }
+  hits = group.hits.filter(position => problem.applies_to(rows.at(position)))
+  proof hits_count_rows(rows.list(), problem)
+  prove hits.size == rows_blocked(rows.list(), problem)
+  if hits.is_empty() { return }
+
+  errors = hits.size + group.repeats.count(position => problem.applies_to(rows.at(position)))
+  failing_in_scope = group.hits.count(position => problem.is_in_scope(rows.at(position)))
+  leads.push(Lead { problem, hits, errors, failing_in_scope, failing_anywhere: group.hits.size })
 }
 
 // Whether each lead blocks some rows, and says how many.
 pub spec fn are_sized(leads: [Lead], rows: [Row]) -> Bool {
-  every lead in leads { 0 < lead.rows == rows_blocked(rows, lead.problem) }
+  every lead in leads { 0 < lead.hits.size == rows_blocked(rows, lead.problem) }
 }
 
 // How many of the leads describe an error.
@@ -101,7 +108,7 @@ pub spec fn leads_of(leads: [Lead], row: Row, error: RowError) -> Int {
 }
 
 pub spec fn outranks(a: Lead, b: Lead) -> Bool {
-  if a.rows != b.rows { return a.rows > b.rows }
+  if a.hits.size != b.hits.size { return a.hits.size > b.hits.size }
   if a.problem.path_pattern != b.problem.path_pattern {
     return a.problem.path_pattern < b.problem.path_pattern
   }

@@ -1,0 +1,54 @@
+// Looks up the rows in a scope. There may be thousands of patterns, so a lookup can't cost a pass
+// over the rows.
+
+import ./problems { Scope }
+import ./rows { SortedRows }
+
+type Field = (Text, Text)  // A name and a value.
+
+pub type ScopeRows {
+  pub readonly rows: read SortedRows,
+  all: List<Int>,  // Every position, so that a file or a stretch is a slice of it.
+  by_field: Map<Field, List<Int>>,
+}
+
+// Only the given scopes may be looked up, since some fields differ in every row.
+pub fn ScopeRows.new(rows: read SortedRows, scopes: [Scope]) -> ScopeRows {
+  var by_field = Map<Field, List<Int>>()
+  for scope in scopes {
+    if scope is :field(name, value) { by_field[(name, value)] = [] }
+  }
+
+  for position in 0..rows.count() {
+    for field in rows.at(position).fields {
+      edit positions = by_field.get(field) else continue
+      if positions.last() != position { positions.push(position) }
+    }
+  }
+
+  ScopeRows { rows, all: List.filled_by(rows.count(), position => position), by_field }
+}
+
+// The positions of the rows in a scope, in rising order.
+pub fn ScopeRows.positions(self, scope: Scope) -> [Int] {
+  match scope {
+    :all_rows => @all
+    :file(file) => @stretch(file, Int.min_value(), Int.max_value())
+    :field(name, value) => @by_field.get((name, value)) else panic("the scope was given to `new`")
+    :stretch(file, first, last) => @stretch(file, first, last)
+  }
+}
+
+fn ScopeRows.stretch(self, file: Str, first: Int, last: Int) -> [Int] {
+  start = @all.partition_point(position => {
+    row = @rows.at(position)
+    (row.file[..], row.number) < (file, first)
+  })
+
+  end = @all.partition_point(position => {
+    row = @rows.at(position)
+    (row.file[..], row.number) <= (file, last)
+  })
+
+  if first <= last { @all[start..end] } else { [] }
+}
