@@ -29,6 +29,7 @@ pub data CountedProblem {
   rows_in_scope: Int,       // The rows that the pattern names, or all rows if there's no pattern.
   contradicting_rows: Int,  // The rows that contradict the pattern, or 0 if there's none.
   shared_rows: Int = 0,     // The rows in its scope whose error another pattern counts.
+  outside_rows: Int = 0,    // Its rows that aren't those of the finding's first problem.
 }
 
 pub data Finding {
@@ -49,6 +50,7 @@ pub data Digest {
   errors: Int,
   findings: List<Finding>,  // The one that blocks the most rows is first.
   remainder: Remainder,
+  max_joined_shown: Size,  // From the options, for printing.
 }
 
 pub Digest is Shown {
@@ -146,6 +148,7 @@ pub fn digest(rows: [Row], options: Options = Options {}) -> Digest fails Duplic
       errors: ranks.count_errors(ranked.size),
       rows: ranks.count_rows(ranked.size),
     },
+    max_joined_shown: options.max_joined_shown,
   }
 }
 

@@ -18,9 +18,11 @@ pub fn text(digest: Digest) -> Text {
 
   for rank, finding in digest.findings {
     invariant paragraphs.size == rank + 1 and paragraphs[0] == summary_words(digest)
-    invariant every at in 0..rank { paragraphs[at + 1] == finding_words(at, digest.findings[at]) }
+    invariant every at in 0..rank {
+      paragraphs[at + 1] == finding_words(at, digest.findings[at], digest.max_joined_shown)
+    }
 
-    paragraphs.push(finding_text(rank, finding))
+    paragraphs.push(finding_text(rank, finding, digest.max_joined_shown))
   }
 
   remainder = digest.remainder
@@ -29,25 +31,62 @@ pub fn text(digest: Digest) -> Text {
   paragraphs.join("\n\n")
 }
 
-fn finding_text(rank: Int, finding: Finding) -> Text {
-  claim result == finding_words(rank, finding)
+fn finding_text(rank: Int, finding: Finding, max_joined_shown: Size) -> Text {
+  claim result == finding_words(rank, finding, max_joined_shown)
 
   first = finding.problems[0]
-  problem = first.problem
-  title = labeled(problem.path_pattern, problem.cause)
-  var lines: List<Text> = ["{rank + 1}. {title} ({errors(finding.errors)} in {rows(finding.rows)})"]
-
-  if problem.pattern is some(pattern) {
+  var lines = heading_lines(rank, finding)
+  if first.problem.pattern is some(pattern) {
     lines.push(pattern_text(pattern, first))
     if first.shared_rows > 0 { lines.push(shared_text(first)) }
-  } else if not problem.excluded.is_empty() {
+  } else if not first.problem.excluded.is_empty() {
     lines.push("These are the rows left over from this error's patterns.")
   }
 
+  lines += joined_lines(finding.problems[1..], max_joined_shown)
   lines.push(freed_text(rank, finding))
   for example in finding.examples { lines.push(example_text(example)) }
   lines.join("\n   ")
 }
+
+fn heading_lines(rank: Int, finding: Finding) -> List<Text> {
+  claim result == heading_words(rank, finding)
+
+  first = finding.problems[0]
+  heading = "{title(first)} ({errors(first.errors)} in {rows(first.rows)})"
+  if finding.problems.size == 1 { return ["{rank + 1}. {heading}"] }
+
+  together = "{counted(finding.problems.size, "problem")} together"
+  ["{rank + 1}. {together} ({errors(finding.errors)} in {rows(finding.rows)})", heading]
+}
+
+fn joined_lines(joined: [CountedProblem], max_shown: Size) -> List<Text> {
+  claim result == joined_words(joined, max_shown)
+
+  var lines = joined.first_items(max_shown).map(each => joined_text(each))
+  others = joined[lines.size..]
+  if not others.is_empty() {
+    lines.push(
+      "+ {counted(others.size, "more problem")} ({errors(others.sum(each => each.errors))})"
+    )
+  }
+
+  lines
+}
+
+fn joined_text(joined: CountedProblem) -> Text {
+  claim result == plus_words(joined)
+
+  outside = if joined.outside_rows > 0 {
+    ", {joined.outside_rows.with_commas()} outside the first's"
+  } else {
+    ""
+  }
+
+  "+ {title(joined)} ({errors(joined.errors)} in {rows(joined.rows)}{outside})"
+}
+
+fn title(each: CountedProblem) -> Text { labeled(each.problem.path_pattern, each.problem.cause) }
 
 fn pattern_text(pattern: Pattern, first: CountedProblem) -> Text {
   claim result == pattern_words(pattern, first)
@@ -82,7 +121,8 @@ fn shared_text(first: CountedProblem) -> Text {
 fn freed_text(rank: Int, finding: Finding) -> Text {
   claim result == freed_words(rank, finding)
 
-  alone = "Fixing this alone frees {rows(finding.frees_alone)}."
+  subject = if finding.problems.size == 1 { "this" } else { "these" }
+  alone = "Fixing {subject} alone frees {rows(finding.frees_alone)}."
   if rank == 0 { return alone }
   "{alone} With the fixes above, {finding.frees_with_above.with_commas()} in all."
 }

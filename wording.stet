@@ -8,7 +8,8 @@ pub spec fn report_words(digest: Digest) -> [u8] {
 }
 
 spec fn paragraph_words(digest: Digest) -> List<List<u8>> {
-  findings = range_list(0, digest.findings.size).map(at => finding_words(at, digest.findings[at]))
+  findings = range_list(0, digest.findings.size)
+    .map(at => finding_words(at, digest.findings[at], digest.max_joined_shown))
   remainder = "Remainder: " + errors_in_rows(digest.remainder.errors, digest.remainder.rows) + "."
   [summary_words(digest)] + findings + [remainder]
 }
@@ -18,22 +19,48 @@ spec fn summary_words(digest: Digest) -> [u8] {
   amount(digest.errors, "error") + " in " + failed + " of " + amount(digest.rows, "row") + "."
 }
 
-spec fn finding_words(rank: Int, finding: Finding) -> [u8] {
-  first = finding.problems[0]
-  problem = first.problem
-  title = signed_decimal(rank + 1) + ". " + label_words(problem.path_pattern, problem.cause)
-  heading = title + " (" + errors_in_rows(finding.errors, finding.rows) + ")"
-  about_rows: List<List<u8>> = match problem.pattern {
+spec fn finding_words(rank: Int, finding: Finding, max_joined_shown: Size) -> [u8] {
+  first = finding.problems.first() else return ""
+  about_rows: List<List<u8>> = match first.problem.pattern {
     some(pattern) if first.shared_rows > 0 => [pattern_words(pattern, first), shared_words(first)]
     some(pattern) => [pattern_words(pattern, first)]
-    none if problem.excluded.size > 0 => [
+    none if first.problem.excluded.size > 0 => [
       "These are the rows left over from this error's patterns.",
     ]
     none => []
   }
 
   examples = finding.examples.map(example => example_words(example))
-  ([heading] + about_rows + [freed_words(rank, finding)] + examples).join("\n   ")
+  problems = heading_words(rank, finding)
+    + about_rows
+    + joined_words(finding.problems[1..], max_joined_shown)
+  (problems + [freed_words(rank, finding)] + examples).join("\n   ")
+}
+
+spec fn heading_words(rank: Int, finding: Finding) -> List<List<u8>> {
+  first = finding.problems.first() else return []
+  number = signed_decimal(rank + 1) + ". "
+  own = title_words(first) + " (" + errors_in_rows(first.errors, first.rows) + ")"
+  together = amount(finding.problems.size, "problem") + " together"
+  totals = " (" + errors_in_rows(finding.errors, finding.rows) + ")"
+  if finding.problems.size > 1 { [number + together + totals, own] } else { [number + own] }
+}
+
+spec fn joined_words(joined: [CountedProblem], max_shown: Size) -> List<List<u8>> {
+  if joined.size <= max_shown { return joined.map(each => plus_words(each)) }
+  more = amount(joined.size - max_shown, "more problem")
+  their_errors = amount(joined[max_shown..].sum(each => each.errors), "error")
+  joined[..max_shown].map(each => plus_words(each)) + ["+ " + more + " (" + their_errors + ")"]
+}
+
+spec fn plus_words(joined: CountedProblem) -> [u8] {
+  start = "+ " + title_words(joined) + " (" + errors_in_rows(joined.errors, joined.rows)
+  if joined.outside_rows <= 0 { return start + ")" }
+  start + ", " + decimal_with_commas(joined.outside_rows) + " outside the first's)"
+}
+
+spec fn title_words(each: CountedProblem) -> [u8] {
+  label_words(each.problem.path_pattern, each.problem.cause)
 }
 
 spec fn pattern_words(pattern: Pattern, first: CountedProblem) -> [u8] {
@@ -62,10 +89,13 @@ spec fn scope_words(scope: Scope) -> [u8] {
 
 spec fn freed_words(rank: Int, finding: Finding) -> [u8] {
   in_all = " With the fixes above, " + decimal_with_commas(finding.frees_with_above) + " in all."
-  "Fixing this alone frees "
-    + amount(finding.frees_alone, "row")
-    + "."
-    + if rank == 0 { "" } else { in_all }
+  start = if finding.problems.size == 1 {
+    "Fixing this alone frees "
+  } else {
+    "Fixing these alone frees "
+  }
+
+  start + amount(finding.frees_alone, "row") + "." + if rank == 0 { "" } else { in_all }
 }
 
 spec fn example_words(example: Example) -> [u8] {

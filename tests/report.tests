@@ -63,9 +63,16 @@ fn finding_from(base: Int, pattern: Pattern?) -> Finding {
   }
 }
 
-fn digest_with(findings: [Finding]) -> Digest {
+fn digest_with(findings: [Finding], max_joined_shown: Size = 10) -> Digest {
   remainder = Remainder { errors: 6_001, rows: 5_002 }
-  Digest { rows: 90_000, failed_rows: 70_000, errors: 80_000, findings, remainder }
+  Digest {
+    rows: 90_000,
+    failed_rows: 70_000,
+    errors: 80_000,
+    findings,
+    remainder,
+    max_joined_shown,
+  }
 }
 
 test "each number is printed in its own place" {
@@ -106,6 +113,74 @@ test "shared rows get a line straight after the pattern's" {
   expect digest_with([finding]).text() == expected.join("\n")
 }
 
+fn joined(path_pattern: Str, errors: Int, rows: Int, outside_rows: Int) -> CountedProblem {
+  CountedProblem {
+    problem: Problem { path_pattern, cause: "missing", pattern: :only_in(:file("june.csv")) },
+    errors,
+    rows,
+    rows_in_scope: 9_999,
+    contradicting_rows: 99,
+    shared_rows: 9,
+    outside_rows,
+  }
+}
+
+test "a joined finding gives its totals, its first problem in full, and a line for each other" {
+  var finding = Finding {
+    ..finding_from(1000, :every_row(:file("may.csv"))),
+    errors: 4_444,
+    rows: 3_333,
+  }
+
+  finding.problems[0].shared_rows = 23
+  finding.problems += [joined("name", 2_500, 2_400, 1_100), joined("", 1, 1, 0)]
+  var leftover = Finding { ..finding_from(0, none), errors: 311, rows: 201 }
+  leftover.problems[0].problem.excluded.push(:file("may.csv"))
+  leftover.problems.push(joined("date", 1, 1, 1))
+
+  expect digest_with([finding, leftover]).text() == """
+    80,000 errors in 70,000 of 90,000 rows.
+
+    1. 3 problems together (4,444 errors in 3,333 rows)
+       price: invalid (1,310 errors in 1,200 rows)
+       Every row of may.csv (1,430 rows) has this error. Contradicted by 1,007 rows.
+       Another pattern of this error counts 23 of these rows.
+       + name: missing (2,500 errors in 2,400 rows, 1,100 outside the first's)
+       + missing (1 error in 1 row)
+       Fixing these alone frees 1,050 rows.
+
+    2. 2 problems together (311 errors in 201 rows)
+       price: invalid (310 errors in 200 rows)
+       These are the rows left over from this error's patterns.
+       + date: missing (1 error in 1 row, 1 outside the first's)
+       Fixing these alone frees 50 rows. With the fixes above, 160 in all.
+
+    Remainder: 6,001 errors in 5,002 rows.
+    """
+}
+
+test "one line sums up the problems after max_joined_shown" {
+  (max_shown, summed_up): (Size, Text) = each(
+    (0, "   + 1,200 more problems (2,399 errors)\n"),
+    (1198, "   + 2 more problems (3 errors)\n"),
+    (1199, "   + 1 more problem (1 error)\n"),
+    (1200, "   + date: missing (1 error in 1 row)\n"),
+    (1201, "   + date: missing (1 error in 1 row)\n"),
+  )
+
+  var finding = finding_from(0, none)
+  finding.problems += List.filled(1199, joined("name", 2, 1, 0)) + [joined("date", 1, 1, 0)]
+  expect digest_with([finding], max_shown)
+    .text()
+    .contains(
+      "1. 1,201 problems together (310 errors in 200 rows)\n"
+        + "   price: invalid (310 errors in 200 rows)\n"
+        + "   + name: missing (2 errors in 1 row)\n".repeat(min(max_shown, 1199))
+        + summed_up
+        + "   Fixing these"
+    )
+}
+
 test "errors are reported even if no finding is shown" {
   expect digest([row(1, ["a", "b"]), row(2, [])], Options { max_findings: 0 }).text()
     == "2 errors in 1 of 2 rows.\n\nRemainder: 2 errors in 1 row."
@@ -127,7 +202,7 @@ test "a pattern's sentence names its whole scope" {
     == "   Only rows{words} (430 rows) have this error. Contradicted by 7 rows."
 }
 
-// The report of a digest that has the given text in all nine places where a caller's is printed.
+// The report of a digest that has the given text in all eleven places where a caller's is printed.
 fn report_quoting(text: Str) -> Text {
   var findings: List<Finding> = [
     finding_from(0, :every_row(:file(text))),
@@ -137,6 +212,7 @@ fn report_quoting(text: Str) -> Text {
 
   findings[0].problems[0].problem.path_pattern = text
   findings[0].problems[0].problem.cause = text
+  findings[1].problems.push(findings[0].problems[0])
   error = RowError { path: text, cause: text, message: text }
   findings[0].examples.push(importdigest.Example { file: text, number: 1, error })
   digest_with(findings).text()
@@ -152,7 +228,7 @@ test "each of the caller's texts is escaped, and cut at 200 bytes" {
     ("\n".repeat(201), `\u{a}`.repeat(200) + "…"),
   )
 
-  expect report_quoting("@").count("@") == 9
+  expect report_quoting("@").count("@") == 11
   expect report_quoting(raw) == report_quoting("@").replace("@", shown)
 }
 
