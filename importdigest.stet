@@ -3,9 +3,11 @@
 pub module
 
 import ./counts
+import ./joining
 import ./options as settings
 import ./problems
 import ./report
+import ./row_sets
 import ./rows as input
 import ./scope_rows { ScopeRows }
 import ./search
@@ -33,7 +35,7 @@ pub data CountedProblem {
 }
 
 pub data Finding {
-  problems: List<CountedProblem>,  // At least one.
+  problems: List<CountedProblem>,  // At least one, in the order that they joined.
   errors: Int,                     // The errors of all its problems.
   rows: Int,                       // The rows that have one of those errors.
   frees_alone: Int,                // The failed rows that would pass if only these were fixed.
@@ -94,9 +96,12 @@ pub fn digest(rows: [Row], options: Options = Options {}) -> Digest fails Duplic
     }
   }
 
-  // The findings are the largest of all the problems, in order.
+  // The findings are the largest that all the problems make, in order.
   claim if succeeds and input.SortedRows.new(rows) returns sorted_rows {
-    is_top_of(result.findings, search.ranked_leads(sorted_rows, options), options.max_findings)
+    all_leads = search.ranked_leads(sorted_rows, options)
+    all_bundles =
+      joining.ranked_bundles(all_leads, search.scopes_of(sorted_rows, all_leads), options)
+    is_top_of(result.findings, all_bundles, all_leads, options.max_findings)
   }
 
   claim if succeeds {
@@ -118,11 +123,13 @@ pub fn digest(rows: [Row], options: Options = Options {}) -> Digest fails Duplic
 
   sorted = input.SortedRows.new(rows)
   leads = search.ranked_leads(sorted, options)
-  scopes = ScopeRows.new(sorted, leads.filter_map(lead => lead.problem.pattern?.scope()))
-  ranked: List<counts.Fix> = leads.first_items(options.max_findings).map(lead => [lead.problem])
+  scopes = search.scopes_of(sorted, leads)
+  bundles = joining.ranked_bundles(leads, scopes, options)
+  ranked = bundles.first_items(options.max_findings)
+    .map(bundle => bundle.members.map(member => leads[member].problem))
   ranks = counts.Ranks.new(rows, ranked)
   findings = List.filled_by(ranked.size, rank => Finding {
-    problems: [count_problem(leads[rank], scopes)],
+    problems: count_problems(bundles[rank].members, leads, scopes),
     errors: ranks.count_errors(rank),
     rows: ranks.count_rows(rank),
     frees_alone: ranks.count_freed(rank, rank),
@@ -152,7 +159,11 @@ pub fn digest(rows: [Row], options: Options = Options {}) -> Digest fails Duplic
   }
 }
 
-fn count_problem(lead: search.Lead, scopes: ScopeRows) -> CountedProblem {
+fn count_problems(members: [Int], leads: [search.Lead], scopes: ScopeRows) -> List<CountedProblem> {
+  members.map(member => count_problem(leads[member], leads[members[0]], scopes))
+}
+
+fn count_problem(lead: search.Lead, first: search.Lead, scopes: ScopeRows) -> CountedProblem {
   pattern = lead.problem.pattern
   rows_in_scope = if pattern is some(named) {
     scopes.positions(named.scope()).size
@@ -171,6 +182,7 @@ fn count_problem(lead: search.Lead, scopes: ScopeRows) -> CountedProblem {
       none => 0
     },
     shared_rows: if pattern is none { 0 } else { lead.failing_in_scope - lead.hits.size },
+    outside_rows: row_sets.count_outside(lead.hits, first.hits, lead.hits.size),
   }
 }
 
@@ -201,9 +213,19 @@ spec fn fixes_of(found: Digest) -> List<counts.Fix> {
   found.findings.map(finding => finding.problems.map(each => each.problem))
 }
 
-spec fn is_top_of(findings: [Finding], leads: [search.Lead], max_findings: Int) -> Bool {
-  findings.size == min(max_findings, leads.size) and every rank, finding in findings {
-    finding.problems[0].problem == leads[rank].problem and finding.rows == leads[rank].hits.size
+spec fn is_top_of(
+  findings: [Finding],
+  bundles: [joining.Bundle],
+  leads: [search.Lead],
+  max_findings: Int,
+) -> Bool {
+  findings.size == min(max_findings, bundles.size) and every rank, finding in findings {
+    members = bundles[rank].members
+    finding.rows == bundles[rank].rows
+      and finding.problems.size == members.size
+      and every nth, member in members {
+        0 <= member < leads.size and finding.problems[nth].problem == leads[member].problem
+      }
   }
 }
 

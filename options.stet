@@ -9,6 +9,7 @@ pub data Options {
   max_patterns_per_error: Size = 3,   // So that one error can't fill the digest.
   min_pattern_rows: Size = 5,         // A pattern has to account for this many rows.
   tolerance_percent: Tolerance = 10,  // How many of the rows it speaks of may contradict a pattern.
+  join_problems: Bool = true,         // Whether problems that strike the same rows share a finding.
   max_joined_shown: Size = 10,        // For each finding. The report sums up its other problems.
 }
 

@@ -14,6 +14,8 @@ pub type ScopeRows {
 
 // Only the given scopes may be looked up, since some fields differ in every row.
 pub fn ScopeRows.new(rows: read SortedRows, scopes: [Scope]) -> ScopeRows {
+  from rows
+
   var by_field = Map<Field, List<Int>>()
   for scope in scopes {
     if scope is :field(name, value) { by_field[(name, value)] = [] }

@@ -6,6 +6,7 @@ import ./options { Options }
 import ./patterns
 import ./problems { Pattern, Problem, describes, is_of_kind, rows_blocked }
 import ./rows { Row, RowError, SortedRows }
+import ./scope_rows { ScopeRows }
 
 // A problem, and where it strikes.
 pub data Lead {
@@ -45,6 +46,11 @@ pub fn ranked_leads(rows: SortedRows, options: Options) -> List<Lead> {
 
   leads.sort_by(lead => (-lead.hits.size, lead.problem.path_pattern[..], lead.problem.cause[..]))
   leads
+}
+
+// Finds the rows of every scope that the leads name.
+pub fn scopes_of(rows: read SortedRows, leads: [Lead]) -> ScopeRows {
+  ScopeRows.new(rows, leads.filter_map(lead => lead.problem.pattern?.scope()))
 }
 
 // Makes a lead for each pattern, and one for the group's other errors. No two of them overlap.

@@ -4,7 +4,11 @@ import importdigest { Digest, Options, Row, RowError, digest }
 
 const row_count = 200_000
 
-fn digest_of(name: Str, errors_of: fn(Int) -> List<RowError>) -> Digest {
+fn digest_of(
+  name: Str,
+  errors_of: fn(Int) -> List<RowError>,
+  options: Options = Options {},
+) -> Digest {
   // The rows come in reverse, and one field is different in each of them.
   rows = List.filled_by(row_count, index => {
     number = row_count - index
@@ -12,7 +16,7 @@ fn digest_of(name: Str, errors_of: fn(Int) -> List<RowError>) -> Digest {
     Row { number, fields, errors: errors_of(number) }
   })
 
-  timed_digest(name, rows, Options {})
+  timed_digest(name, rows, options)
 }
 
 fn timed_digest(name: Str, rows: [Row], options: Options) -> Digest {
@@ -59,9 +63,16 @@ fn check_sorted_feeds() {
   )
 }
 
+fn ten_columns(n: Int) -> List<RowError> { List.filled_by(10, i => invalid("items[{n % 9}].c{i}")) }
+
 fn main() {
-  columns =
-    digest_of("broken columns", n => List.filled_by(10, i => invalid("items[{n % 9}].c{i}")))
+  joined = digest_of("joined columns", ten_columns)
+  check(
+    joined.findings.map(each => (each.problems.size, each.frees_alone)) == [(10, row_count)],
+    "one finding frees every row",
+  )
+
+  columns = digest_of("broken columns", ten_columns, Options { join_problems: false })
   check(
     columns.findings.all(each => each.problems[0].problem.pattern == :every_row(:all_rows)),
     "all are whole columns",

@@ -19,7 +19,7 @@ test "errors are grouped by path pattern and cause" {
 
 test "the problems that block the fewest rows go in the remainder" {
   rows = [row(1, ["a[0]", "a[1]", "a[2]", "d"]), row(2, ["c", "b"]), row(3, ["c", "b"])]
-  found = digest(rows, Options { max_findings: 2 })
+  found = digest(rows, Options { max_findings: 2, join_problems: false })
   expect found.findings.map(finding => finding.problems[0].problem.path_pattern) == ["b", "c"]
   expect found.remainder == Remainder { errors: 4, rows: 1 }
   expect digest(rows, Options { max_findings: 0 }).remainder == Remainder { errors: 8, rows: 3 }
@@ -88,7 +88,10 @@ test "a row is freed only when all its errors are fixed" {
 }
 
 test "problems that only free rows together still outrank a small one" {
-  found = digest([row(1, ["a", "b"]), row(2, ["a", "b"]), row(3, ["c"])])
+  rows = [row(1, ["a", "b"]), row(2, ["a", "b"]), row(3, ["c"])]
+  expect digest(rows).findings.map(finding => finding.frees_alone) == [2, 1]
+
+  found = digest(rows, Options { join_problems: false })
   expect found.findings.map(finding => finding.problems[0].problem.path_pattern) == ["a", "b", "c"]
   expect found.findings.map(finding => finding.frees_alone) == [0, 0, 1]
   expect found.findings.map(finding => finding.frees_with_above) == [0, 2, 3]
@@ -96,7 +99,7 @@ test "problems that only free rows together still outrank a small one" {
 
 test "examples are spread over a finding's rows, and keep the real path" {
   rows = List.filled_by(9, i => row(9 - i, ["name", "tags[{9 - i}]", "tags[0]"]))
-  tags = digest(rows).findings[1]
+  tags = digest(rows, Options { join_problems: false }).findings[1]
   expect tags.examples.map(example => example.number) == [1, 5, 9]
   expect tags.examples.map(example => example.error.path) == ["tags[1]", "tags[5]", "tags[9]"]
 
