@@ -102,6 +102,9 @@ fn check_counts(rows: [Row], found: Digest) {
       expect counted.errors
         == rows.sum(row => row.errors.count(error => is_fixed(problem, row, error)))
       expect counted.rows == rows.count(row => is_blocked(problem, row))
+      expect counted.outside_rows == rows.count(
+        row => is_blocked(problem, row) and not is_blocked(finding.problems[0].problem, row)
+      )
     }
 
     // No earlier fix took any of this finding's errors.
@@ -271,6 +274,82 @@ test "a problem's shared rows are those of its scope that another pattern counts
         and others.any(other => row.errors.any(error => is_fixed(other.problem, row, error)))
     })
   }
+}
+
+fn may_join(rows: [Row], problem: Problem, first: Problem, tolerance: Tolerance) -> Bool {
+  var sets: List<List<Bool>> = [rows.map(row => is_blocked(problem, row))]
+  if problem.pattern is some(:every_row(scope) | :only_in(scope)) {
+    sets.push(rows.map(row => is_inside(scope, row)))
+  }
+
+  sets.any(set => {
+    pairs = List.filled_by(rows.size, i => (set[i], is_blocked(first, rows[i])))
+    pairs.count(((a, b)) => a != b) * 100 <= tolerance * pairs.count(((a, b)) => a or b)
+  })
+}
+
+// Joins the problems of an unjoined digest by trying every pair, and expects the same findings.
+fn check_joining(rows: [Row], tolerance: Tolerance) {
+  options = Options { max_findings: 1000, tolerance_percent: tolerance }
+  var joined = List<List<CountedProblem>>()
+  for finding in digest(rows, Options { ..options, join_problems: false }).findings {
+    [counted] = finding.problems else panic("joining is off")
+    match joined.find_where(list => may_join(rows, counted.problem, list[0].problem, tolerance)) {
+      some(at) => joined[at].push(counted)
+      none => joined.push([counted])
+    }
+  }
+
+  joined.sort_by(list => {
+    blocked = rows.count(row => list.any(each => is_blocked(each.problem, row)))
+    (-blocked, list[0].problem.path_pattern[..], list[0].problem.cause[..])
+  })
+
+  found = digest(rows, options)
+  check_counts(rows, found)
+  expect joined == found.findings.map(finding => finding.problems.map(each => CountedProblem {
+    ..each,
+    outside_rows: 0,
+  }))
+}
+
+test "problems are joined by the rule" (faults: Faults, seed: u8, tolerance: Tolerance) {
+  check_joining(broken_import(255, faults, seed), tolerance)
+}
+
+test "problems with nearly the same rows are joined by the rule, in whatever order those arrive" (
+  faults: [Fault; 3],
+  seed: u8,
+  tolerance: Tolerance,
+) {
+  set_time_limit(120s)
+  var rng = random.new(Int(seed)), rows = broken_import(160, faults.list(), seed)
+  for edit row in rows {
+    for error in copy row.errors {
+      for rate in [0.97, 0.9, 0.8, 0.3] {
+        if rng.chance(rate) {
+          row.errors.push(RowError { ..error, cause: "{error.cause} {rate}" })
+        }
+      }
+    }
+  }
+
+  check_joining(rows, tolerance)
+  var shuffled = copy rows
+  rng.shuffle(edit shuffled)
+  expect digest(shuffled) == digest(rows)
+}
+
+test "small problems are joined by the rule" (
+  causes_by_row: List<List<Few>>,
+  tolerance: Tolerance,
+) {
+  rows = List.filled_by(causes_by_row.size, number => Row {
+    number,
+    errors: causes_by_row[number].map(cause => RowError { path: "name", cause: "{cause}" }),
+  })
+
+  check_joining(rows, tolerance)
 }
 
 test "a short digest is the top of the full one" (faults: Faults, seed: u8, limit: Few) {
