@@ -22,7 +22,11 @@ fn digest_of(
 fn timed_digest(name: Str, rows: [Row], options: Options) -> Digest {
   start = Clock.monotonic()
   found = digest(rows, options)
-  Console.print("{name}: {found.errors.with_commas()} errors in {Clock.monotonic() - start}")
+  elapsed = Clock.monotonic() - start
+  Console.print("{name}: {found.errors.with_commas()} errors in {elapsed}")
+
+  // Each takes about a second at most. Trying every pair of problems would take minutes.
+  check(elapsed < 30s, "the digest is quick")
 
   counted = found.findings.sum(finding => finding.errors) + found.remainder.errors
   check(counted == rows.sum(row => row.errors.size), "every error is counted once")
@@ -60,6 +64,39 @@ fn check_sorted_feeds() {
     overlapping.findings.map(each => each.problems[0].problem.pattern)
       == [:every_row(:stretch("", 0, 159_999))],
     "the stretch stays",
+  )
+}
+
+fn unknown(path: Str, value: Int) -> RowError { RowError { path, cause: "unknown {value}" } }
+
+fn check_many_small_problems() {
+  pairs = digest_of("two new errors in each row", n => [unknown("ean", n), unknown("sku", n)])
+  report = pairs.text()
+  check(report.count(". 2 problems together (2 errors in 1 row)\n") == 10, "ten pairs are shown")
+  check(report.lines()[3] == "   ean: unknown 1 (1 error in 1 row)", "row 1's pair is first")
+  check((pairs.remainder.errors, pairs.remainder.rows) == (399_980, 199_990), "the others remain")
+
+  crowded = digest_of(
+    "every problem in one row",
+    n => List.filled_by(if n == 7 { row_count } else { 0 }, i => unknown("sku", i)),
+  )
+  check(crowded.findings.map(each => each.problems.size) == [row_count], "they all join")
+
+  crossing = digest_of("every problem in one row, and in its own", n => {
+    if n == 7 { List.filled_by(row_count, i => unknown("sku", i + 1)) } else { [unknown("sku", n)] }
+  })
+
+  check(crossing.findings.map(each => each.errors) == List.filled(10, 2), "none of them join")
+
+  scoped = digest_of("many problems in one supplier", n => if n % 40 == 0 {
+    [invalid("name")] + List.filled_by(40, i => unknown("c{i}", n / 40 % 500))
+  } else {
+    []
+  })
+
+  check(
+    scoped.findings.map(each => (each.problems.size, each.rows)) == [(20_001, 5000)],
+    "they join by their scope",
   )
 }
 
@@ -101,4 +138,5 @@ fn main() {
   )
 
   check_sorted_feeds()
+  check_many_small_problems()
 }
