@@ -30,13 +30,18 @@ pub fn Ranks.new(rows: [Row], fixes: [Fix]) -> Ranks {
 
 // A fix may have thousands of problems, so an error is only tried against those of its own kind.
 type ProblemIndex { fixes: [Fix], places_by_kind: Map<Kind, List<Place>> }
+  claim has_places_before(@places_by_kind, @fixes, @fixes.size, 0)
 
 type Place { rank: Int, nth: Int }
 
 fn ProblemIndex.new(fixes: [Fix]) -> ProblemIndex {
   var places_by_kind = Map<Kind, List<Place>>()
   for rank, fix in fixes {
+    invariant has_places_before(places_by_kind, fixes, rank, 0)
+
     for nth, problem in fix {
+      invariant has_places_before(places_by_kind, fixes, rank, nth)
+
       edit places = places_by_kind.get_or_insert((problem.path_pattern, problem.cause), [])
       places.push(Place { rank, nth })
     }
@@ -44,6 +49,33 @@ fn ProblemIndex.new(fixes: [Fix]) -> ProblemIndex {
 
   ProblemIndex { fixes, places_by_kind }
 }
+
+// Whether the map lists the problems before a place under their kinds, by rank, and nothing else.
+spec fn has_places_before(
+  places_by_kind: Map<Kind, List<Place>>,
+  fixes: [Fix],
+  end_rank: Int,
+  end_nth: Int,
+) -> Bool {
+  every kind, places in places_by_kind {
+    every i, place in places {
+      0 <= place.rank < fixes.size
+        and place.rank <= end_rank
+        and 0 <= place.nth < fixes[place.rank].size
+        and kind_of(fixes[place.rank][place.nth]) == kind
+        and every j in 0..i { places[j].rank <= place.rank }
+    }
+  }
+    and every rank, fix in fixes {
+      every nth, problem in fix {
+        if rank < end_rank or (rank == end_rank and nth < end_nth) {
+          places_by_kind.get(kind_of(problem)) is some(places) and places.has(Place { rank, nth })
+        }
+      }
+    }
+}
+
+spec fn kind_of(problem: Problem) -> Kind { (problem.path_pattern, problem.cause) }
 
 fn ProblemIndex.first_cover(self, row: Row, error: RowError) -> Int {
   claim result == rank_of(@fixes, row, error)

@@ -89,9 +89,13 @@ pub spec fn describes(problem: Problem, row: Row, error: RowError) -> Bool {
   is_of_kind(error, problem.path_pattern, problem.cause) and is_about(problem, row)
 }
 
-// The rows that have an error which the problem describes.
+// Whether a row has an error which the problem describes.
+pub spec fn blocks(problem: Problem, row: Row) -> Bool {
+  any error in row.errors { describes(problem, row, error) }
+}
+
 pub spec fn rows_blocked(rows: [Row], problem: Problem) -> Int {
-  rows.count(row => any error in row.errors { describes(problem, row, error) })
+  rows.count(row => blocks(problem, row))
 }
 
 pub spec fn errors_described(rows: [Row], problem: Problem) -> Int {
@@ -131,7 +135,7 @@ spec fn is_true_of(problem: Problem, pattern: Pattern, row: Row) -> Bool {
   }
 }
 
-spec fn is_inside(scope: Scope, row: Row) -> Bool {
+pub spec fn is_inside(scope: Scope, row: Row) -> Bool {
   match scope {
     :all_rows => true
     :file(file) => row.file == file

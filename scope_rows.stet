@@ -1,8 +1,9 @@
 // Looks up the rows in a scope. There may be thousands of patterns, so a lookup can't cost a pass
 // over the rows.
 
-import ./problems { Scope }
-import ./rows { SortedRows }
+import ./positions { is_set, selects }
+import ./problems { Scope, is_inside }
+import ./rows { Row, SortedRows }
 
 type Field = (Text, Text)  // A name and a value.
 
@@ -11,10 +12,15 @@ pub type ScopeRows {
   all: List<Int>,  // Every position, so that a file or a stretch is a slice of it.
   by_field: Map<Field, List<Int>>,
 }
+  claim @all == range_list(0, @rows.count())
+  claim every field, positions in @by_field {
+    selects(positions, @rows.list(), row => row.fields.has(field))
+  }
 
 // Only the given scopes may be looked up, since some fields differ in every row.
 pub fn ScopeRows.new(rows: read SortedRows, scopes: [Scope]) -> ScopeRows {
   from rows
+  claim identical(result.rows, rows)
 
   var by_field = Map<Field, List<Int>>()
   for scope in scopes {
@@ -22,7 +28,12 @@ pub fn ScopeRows.new(rows: read SortedRows, scopes: [Scope]) -> ScopeRows {
   }
 
   for position in 0..rows.count() {
-    for field in rows.at(position).fields {
+    invariant has_positions(by_field, rows.list(), position, [])
+
+    fields = rows.at(position).fields
+    for at, field in fields {
+      invariant has_positions(by_field, rows.list(), position, fields[..at])
+
       edit positions = by_field.get(field) else continue
       if positions.last() != position { positions.push(position) }
     }
@@ -33,6 +44,8 @@ pub fn ScopeRows.new(rows: read SortedRows, scopes: [Scope]) -> ScopeRows {
 
 // The positions of the rows in a scope, in rising order.
 pub fn ScopeRows.positions(self, scope: Scope) -> [Int] {
+  claim selects(result, @rows.list(), row => is_inside(scope, row))
+
   match scope {
     :all_rows => @all
     :file(file) => @stretch(file, Int.min_value(), Int.max_value())
@@ -42,6 +55,8 @@ pub fn ScopeRows.positions(self, scope: Scope) -> [Int] {
 }
 
 fn ScopeRows.stretch(self, file: Str, first: Int, last: Int) -> [Int] {
+  claim selects(result, @rows.list(), row => row.file == file and first <= row.number <= last)
+
   start = @all.partition_point(position => {
     row = @rows.at(position)
     (row.file[..], row.number) < (file, first)
@@ -53,4 +68,20 @@ fn ScopeRows.stretch(self, file: Str, first: Int, last: Int) -> [Int] {
   })
 
   if first <= last { @all[start..end] } else { [] }
+}
+
+// Whether each list has its field's rows before `next`, and `next` too if it's among those fields.
+spec fn has_positions(
+  by_field: Map<Field, List<Int>>,
+  rows: [Row],
+  next: Int,
+  next_fields: [Field],
+) -> Bool {
+  every field, positions in by_field {
+    is_set(positions, next + 1)
+      and positions.has(next) == next_fields.has(field)
+      and every position, row in rows {
+        if position < next { positions.has(position) == row.fields.has(field) }
+      }
+  }
 }

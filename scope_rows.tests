@@ -1,5 +1,3 @@
-import ./rows { Row }
-
 type Few = Int where 0 <= it <= 3
 
 test "a lookup finds exactly the rows that a scope includes" (

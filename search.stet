@@ -1,10 +1,11 @@
 // Splits the errors into problems, and ranks them. Rows are counted apart from the search for
 // patterns, so a poor choice of pattern can't make a number or the ranking wrong.
 
-import ./groups { Group, group_errors, groups_of, hits_about, hits_count_rows, hits_of }
+import ./groups { Group, group_errors, groups_of, hits_count_errors, hits_count_rows, is_group_of }
 import ./options { Options }
 import ./patterns
-import ./problems { Pattern, Problem, describes, is_of_kind, rows_blocked }
+import ./positions { selected_size, selects }
+import ./problems { Pattern, Problem, blocks, describes, has_error, is_of_kind }
 import ./rows { Row, RowError, SortedRows }
 import ./scope_rows { ScopeRows }
 
@@ -20,7 +21,7 @@ pub data Lead {
 
 // Returns every problem, largest first. Ties go by path and then by cause.
 pub fn ranked_leads(rows: SortedRows, options: Options) -> List<Lead> {
-  claim are_sized(result, rows.rows)
+  claim are_counted(result, rows)
 
   // No error is missing from the ranking, or in it twice.
   claim every row in rows.rows {
@@ -50,13 +51,15 @@ pub fn ranked_leads(rows: SortedRows, options: Options) -> List<Lead> {
 
 // Finds the rows of every scope that the leads name.
 pub fn scopes_of(rows: read SortedRows, leads: [Lead]) -> ScopeRows {
+  claim identical(result.rows, rows)
+
   ScopeRows.new(rows, leads.filter_map(lead => lead.problem.pattern?.scope()))
 }
 
 // Makes a lead for each pattern, and one for the group's other errors. No two of them overlap.
 fn split(rows: SortedRows, group: Group, chosen: [Pattern]) -> List<Lead> {
-  proved require group.hits == hits_of(rows.list(), group.path_pattern, group.cause)
-  claim are_sized(result, rows.rows)
+  proved require is_group_of(group, rows.list(), group.path_pattern, group.cause)
+  claim are_counted(result, rows)
   claim every row in rows.rows {
     every error in row.errors {
       leads_of(result, row, error) == Int(is_of_kind(error, group.path_pattern, group.cause))
@@ -66,7 +69,7 @@ fn split(rows: SortedRows, group: Group, chosen: [Pattern]) -> List<Lead> {
   var leads = List<Lead>()
   var rest = Problem { path_pattern: group.path_pattern, cause: group.cause }
   for pattern in chosen {
-    invariant are_sized(leads, rows.rows)
+    invariant are_counted(leads, rows)
     invariant every row in rows.rows {
       every error in row.errors {
         leads_of(leads, row, error) + Int(describes(rest, row, error))
@@ -84,8 +87,8 @@ fn split(rows: SortedRows, group: Group, chosen: [Pattern]) -> List<Lead> {
 
 // Adds a lead for one of a group's problems, unless it blocks no row.
 fn add_lead(edit leads: List<Lead>, rows: SortedRows, group: Group, take problem: Problem) {
-  proved require group.hits == hits_of(rows.list(), problem.path_pattern, problem.cause)
-  claim if are_sized(old leads, rows.rows) { are_sized(leads, rows.rows) }
+  proved require is_group_of(group, rows.list(), problem.path_pattern, problem.cause)
+  claim if are_counted(old leads, rows) { are_counted(leads, rows) }
   claim every row in rows.rows {
     every error in row.errors {
       leads_of(leads, row, error)
@@ -93,19 +96,51 @@ fn add_lead(edit leads: List<Lead>, rows: SortedRows, group: Group, take problem
     }
   }
 
-  hits = group.hits.filter(position => problem.applies_to(rows.at(position)))
-  proof hits_count_rows(rows.list(), problem)
-  prove hits.size == rows_blocked(rows.list(), problem)
-  if hits.is_empty() { return }
-
-  errors = hits.size + group.repeats.count(position => problem.applies_to(rows.at(position)))
-  failing_in_scope = group.hits.count(position => problem.is_in_scope(rows.at(position)))
-  leads.push(Lead { problem, hits, errors, failing_in_scope, failing_anywhere: group.hits.size })
+  lead = lead_for(rows, group, problem)
+  if not lead.hits.is_empty() { leads.push(lead) }
 }
 
-// Whether each lead blocks some rows, and says how many.
-pub spec fn are_sized(leads: [Lead], rows: [Row]) -> Bool {
-  every lead in leads { 0 < lead.hits.size == rows_blocked(rows, lead.problem) }
+fn lead_for(rows: SortedRows, group: Group, take problem: Problem) -> Lead {
+  proved require is_group_of(group, rows.list(), problem.path_pattern, problem.cause)
+  claim result.problem == problem and is_counted(result, rows)
+
+  hits = group.hits.filter(position => problem.applies_to(rows.at(position)))
+  repeats = group.repeats.count(position => problem.applies_to(rows.at(position)))
+  failing_in_scope = group.hits.count(position => problem.is_in_scope(rows.at(position)))
+
+  spec list = rows.list()
+  proof selected_size(hits, list, row => blocks(problem, row))
+  proof selected_size(group.hits, list, row => has_error(row, problem.path_pattern, problem.cause))
+  proof hits_count_errors(list, problem)
+  proof hits_count_rows(list, problem)
+  prove hits.size == problems.rows_blocked(rows.rows, problem)
+  prove hits.size == groups.hits_about(list, group.hits, problem)
+  prove repeats == groups.hits_about(list, group.repeats, problem)
+  prove hits.size + repeats == problems.errors_described(list, problem)
+  prove failing_in_scope == groups.hits_in_scope(list, group.hits, problem)
+  prove failing_in_scope == problems.failing_in_scope(list, problem)
+  Lead {
+    problem,
+    hits,
+    errors: hits.size + repeats,
+    failing_in_scope,
+    failing_anywhere: group.hits.size,
+  }
+}
+
+pub spec fn are_counted(leads: [Lead], rows: SortedRows) -> Bool {
+  every lead in leads { lead.hits.size > 0 and is_counted(lead, rows) }
+}
+
+// Whether a lead has the positions of the rows that it blocks, and true counts.
+pub spec fn is_counted(lead: Lead, rows: SortedRows) -> Bool {
+  problem = lead.problem
+  selects(lead.hits, rows.list(), row => blocks(problem, row))
+    and lead.hits.size == problems.rows_blocked(rows.rows, problem)
+    and lead.errors == problems.errors_described(rows.rows, problem)
+    and lead.failing_in_scope == problems.failing_in_scope(rows.rows, problem)
+    and lead.failing_anywhere
+      == rows.rows.count(row => has_error(row, problem.path_pattern, problem.cause))
 }
 
 // How many of the leads describe an error.
