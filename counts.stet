@@ -115,9 +115,13 @@ pub spec fn addresses(fix: [Problem], row: Row, error: RowError) -> Bool {
   any problem in fix { describes(problem, row, error) }
 }
 
-// The rows that have an error which the fix addresses.
+// Whether a row has an error which the fix addresses.
+pub spec fn touches(fix: [Problem], row: Row) -> Bool {
+  any error in row.errors { addresses(fix, row, error) }
+}
+
 pub spec fn rows_addressed(rows: [Row], fix: [Problem]) -> Int {
-  rows.count(row => any error in row.errors { addresses(fix, row, error) })
+  rows.count(row => touches(fix, row))
 }
 
 spec fn row_ranks(fixes: [Fix], row: Row) -> List<Int> {
@@ -143,11 +147,14 @@ pub spec fn rows_freed(rows: [Row], fixes: [Fix], first: Int, last: Int) -> Int 
 // Whether no two problems describe the same error, in one fix or in two.
 pub spec fn are_disjoint(fixes: [Fix], rows: [Row]) -> Bool {
   every row in rows {
-    every error in row.errors {
-      fixes.count(fix => addresses(fix, row, error)) <= 1
-        and every fix in fixes { fix.count(problem => describes(problem, row, error)) <= 1 }
-    }
+    every error in row.errors { is_described_once(fixes, row, error) }
   }
+}
+
+// Whether at most one of all the fixes' problems describes an error.
+pub spec fn is_described_once(fixes: [Fix], row: Row, error: RowError) -> Bool {
+  fixes.count(fix => addresses(fix, row, error)) <= 1
+    and every fix in fixes { fix.count(problem => describes(problem, row, error)) <= 1 }
 }
 
 spec fn errors_before(rows: [Row], fixes: [Fix], rank: Int) -> Int {

@@ -75,6 +75,7 @@ pub fn digest(rows: [Row], options: Options = Options {}) -> Digest fails Duplic
   claim fails == input.has_duplicate(rows)
   claim if fails DuplicateRow { file, number } { input.is_repeated(rows, file, number) }
   claim if succeeds { is_exact(result, rows) }
+  claim if succeeds { result.max_joined_shown == options.max_joined_shown }
 
   // No error is lost, or counted twice.
   claim if succeeds {
@@ -96,12 +97,14 @@ pub fn digest(rows: [Row], options: Options = Options {}) -> Digest fails Duplic
     }
   }
 
-  // The findings are the largest that all the problems make, in order.
+  // All the problems are joined by the rule, and the findings are the largest results, in order.
   claim if succeeds and input.SortedRows.new(rows) returns sorted_rows {
     all_leads = search.ranked_leads(sorted_rows, options)
     all_bundles =
       joining.ranked_bundles(all_leads, search.scopes_of(sorted_rows, all_leads), options)
     is_top_of(result.findings, all_bundles, all_leads, options.max_findings)
+      and joining.has_each_once(joining.members_of(all_bundles), all_leads.size)
+      and joining.follows_rule(joining.members_of(all_bundles), all_leads, rows, options)
   }
 
   claim if succeeds {
@@ -127,6 +130,14 @@ pub fn digest(rows: [Row], options: Options = Options {}) -> Digest fails Duplic
   bundles = joining.ranked_bundles(leads, scopes, options)
   ranked = bundles.first_items(options.max_findings)
     .map(bundle => bundle.members.map(member => leads[member].problem))
+  prove every rank, fix in ranked { fix == joining.fix_of(leads, bundles[rank].members) }
+  proof joining.bundles_are_disjoint(ranked, joining.members_of(bundles), leads, rows)
+  prove every rank, fix in ranked {
+    counts.rows_at(rows, ranked, rank) == counts.rows_addressed(rows, fix)
+  } by {
+    counts.sole_problem_counts_all(rows, ranked, rank)
+  }
+
   ranks = counts.Ranks.new(rows, ranked)
   findings = List.filled_by(ranked.size, rank => Finding {
     problems: count_problems(bundles[rank].members, leads, scopes),
@@ -137,6 +148,8 @@ pub fn digest(rows: [Row], options: Options = Options {}) -> Digest fails Duplic
     examples: pick_examples(sorted, ranks, rank, options.max_examples),
   })
 
+  prove findings.map(finding => finding.problems.map(each => each.problem)) == ranked
+  prove is_top_of(findings, bundles, leads, options.max_findings)
   proof counts.all_ranks_add_up(rows, ranked, findings.map(finding => finding.errors))
   prove every rank, finding in findings {
     finding.frees_alone
@@ -160,17 +173,32 @@ pub fn digest(rows: [Row], options: Options = Options {}) -> Digest fails Duplic
 }
 
 fn count_problems(members: [Int], leads: [search.Lead], scopes: ScopeRows) -> List<CountedProblem> {
+  proved require search.are_counted(leads, scopes.rows)
+  claim result.map(each => each.problem) == joining.fix_of(leads, members)
+  claim have_own_counts(result, scopes.rows.rows)
+  claim every counted in result { accounts_for_scope(counted, scopes.rows.rows) }
+
   members.map(member => count_problem(leads[member], leads[members[0]], scopes))
 }
 
 fn count_problem(lead: search.Lead, first: search.Lead, scopes: ScopeRows) -> CountedProblem {
-  pattern = lead.problem.pattern
-  rows_in_scope = if pattern is some(named) {
-    scopes.positions(named.scope()).size
-  } else {
-    scopes.rows.count()
-  }
+  spec rows = scopes.rows
 
+  proved require search.is_counted(lead, rows) and search.is_counted(first, rows)
+  claim result.problem == lead.problem and has_own_counts(result, first.problem, rows.rows)
+  claim accounts_for_scope(result, rows.rows)
+
+  proof problems.scope_adds_up(rows.rows, lead.problem)
+  proof joining.outside_counts_rows(
+    lead.hits,
+    first.hits,
+    rows,
+    row => problems.blocks(lead.problem, row),
+    row => problems.blocks(first.problem, row),
+  )
+  pattern = lead.problem.pattern
+  rows_in_scope = scopes.count(pattern?.scope() else :all_rows)
+  prove rows_in_scope == rows.rows.count(row => lead.problem.is_in_scope(row))
   CountedProblem {
     problem: lead.problem,
     errors: lead.errors,
@@ -220,12 +248,8 @@ spec fn is_top_of(
   max_findings: Int,
 ) -> Bool {
   findings.size == min(max_findings, bundles.size) and every rank, finding in findings {
-    members = bundles[rank].members
     finding.rows == bundles[rank].rows
-      and finding.problems.size == members.size
-      and every nth, member in members {
-        0 <= member < leads.size and finding.problems[nth].problem == leads[member].problem
-      }
+      and finding.problems.map(each => each.problem) == joining.fix_of(leads, bundles[rank].members)
   }
 }
 
@@ -272,13 +296,20 @@ spec fn is_exact(found: Digest, rows: [Row]) -> Bool {
         and finding.rows == counts.rows_at(rows, ranked, rank)
         and finding.frees_alone == counts.rows_freed(rows, ranked, rank, rank)
         and finding.frees_with_above == counts.rows_freed(rows, ranked, 0, rank)
-        and every counted in finding.problems { has_own_counts(counted, rows) }
+        and have_own_counts(finding.problems, rows)
     }
 }
 
-spec fn has_own_counts(counted: CountedProblem, rows: [Row]) -> Bool {
+spec fn have_own_counts(joined: [CountedProblem], rows: [Row]) -> Bool {
+  every counted in joined { has_own_counts(counted, joined[0].problem, rows) }
+}
+
+spec fn has_own_counts(counted: CountedProblem, first: Problem, rows: [Row]) -> Bool {
   counted.errors == problems.errors_described(rows, counted.problem)
     and counted.rows == problems.rows_blocked(rows, counted.problem)
     and counted.rows_in_scope == rows.count(row => counted.problem.is_in_scope(row))
     and counted.contradicting_rows == rows.count(row => counted.problem.is_contradicted_by(row))
+    and counted.outside_rows == rows.count(
+      row => problems.blocks(counted.problem, row) and not problems.blocks(first, row)
+    )
 }

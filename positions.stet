@@ -44,3 +44,16 @@ pub proof fn selected_size(positions: [Int], rows: [Row], is_selected: fn(Row) -
   count_among_all(positions, rows.size, _ => true)
   prove positions.size == range_list(0, rows.size).count(position => is_selected(rows[position]))
 }
+
+pub proof fn same_items_same_list(a: [Int], b: [Int]) {
+  require is_rising(a) and is_rising(b)
+  require every position in a { b.has(position) }, every position in b { a.has(position) }
+  claim a == b
+
+  if a.size > 0 { prove b.has(a[a.size - 1]) }
+  if b.size > 0 {
+    prove a.has(b[b.size - 1])
+    prove a[a.size - 1] == b[b.size - 1]
+    same_items_same_list(a[..a.size - 1], b[..b.size - 1])
+  }
+}

@@ -145,10 +145,17 @@ pub spec fn is_inside(scope: Scope, row: Row) -> Bool {
   }
 }
 
-// Each row of an `every_row` scope either has the error or contradicts the pattern.
+// The rows that contradict a pattern follow from how many of its scope's rows have the error.
 pub proof fn scope_adds_up(rows: [Row], problem: Problem) {
+  spec contradicting = rows.count(row => problem.is_contradicted_by(row))
+
+  claim if problem.pattern is none { contradicting == 0 }
+  claim if problem.pattern is some(:only_in(_)) {
+    failing_in_scope(rows, problem) + contradicting
+      == rows.count(row => has_error(row, problem.path_pattern, problem.cause))
+  }
+
   claim if problem.pattern is some(:every_row(_)) {
-    failing_in_scope(rows, problem) + rows.count(row => problem.is_contradicted_by(row))
-      == rows.count(row => problem.is_in_scope(row))
+    failing_in_scope(rows, problem) + contradicting == rows.count(row => problem.is_in_scope(row))
   }
 }

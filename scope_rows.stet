@@ -1,7 +1,7 @@
 // Looks up the rows in a scope. There may be thousands of patterns, so a lookup can't cost a pass
 // over the rows.
 
-import ./positions { is_set, selects }
+import ./positions { is_set, selected_size, selects }
 import ./problems { Scope, is_inside }
 import ./rows { Row, SortedRows }
 
@@ -52,6 +52,14 @@ pub fn ScopeRows.positions(self, scope: Scope) -> [Int] {
     :field(name, value) => @by_field.get((name, value)) else panic("the scope was given to `new`")
     :stretch(file, first, last) => @stretch(file, first, last)
   }
+}
+
+pub fn ScopeRows.count(self, scope: Scope) -> Int {
+  claim result == @rows.rows.count(row => is_inside(scope, row))
+
+  in_scope = @positions(scope)
+  proof selected_size(in_scope, @rows.list(), row => is_inside(scope, row))
+  in_scope.size
 }
 
 fn ScopeRows.stretch(self, file: Str, first: Int, last: Int) -> [Int] {
