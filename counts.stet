@@ -3,7 +3,7 @@
 
 import ./groups { Kind }
 import ./paths
-import ./problems { Problem, describes }
+import ./problems { Problem, describes, errors_described }
 import ./rows { Row, RowError }
 
 // The problems of one finding, which are taken to be fixed together.
@@ -124,6 +124,10 @@ pub spec fn rows_addressed(rows: [Row], fix: [Problem]) -> Int {
   rows.count(row => touches(fix, row))
 }
 
+pub spec fn errors_addressed(rows: [Row], fix: [Problem]) -> Int {
+  rows.sum(row => row.errors.count(error => addresses(fix, row, error)))
+}
+
 spec fn row_ranks(fixes: [Fix], row: Row) -> List<Int> {
   row.errors.map(error => rank_of(fixes, row, error))
 }
@@ -155,6 +159,12 @@ pub spec fn are_disjoint(fixes: [Fix], rows: [Row]) -> Bool {
 pub spec fn is_described_once(fixes: [Fix], row: Row, error: RowError) -> Bool {
   fixes.count(fix => addresses(fix, row, error)) <= 1
     and every fix in fixes { fix.count(problem => describes(problem, row, error)) <= 1 }
+}
+
+pub spec fn has_no_overlap(fix: [Problem], rows: [Row]) -> Bool {
+  every row in rows {
+    every error in row.errors { fix.count(problem => describes(problem, row, error)) <= 1 }
+  }
 }
 
 spec fn errors_before(rows: [Row], fixes: [Fix], rank: Int) -> Int {
@@ -191,4 +201,31 @@ pub proof fn sole_problem_counts_all(rows: [Row], fixes: [Fix], rank: Int) {
   require 0 <= rank < fixes.size
   require are_disjoint(fixes, rows)
   claim rows_at(rows, fixes, rank) == rows_addressed(rows, fixes[rank])
+  claim errors_at(rows, fixes, rank) == errors_addressed(rows, fixes[rank])
+  claim has_no_overlap(fixes[rank], rows)
+
+  prove every row in rows {
+    every error in row.errors {
+      (rank_of(fixes, row, error) == rank) == addresses(fixes[rank], row, error)
+    }
+  }
+}
+
+pub proof fn fix_adds_up(rows: [Row], fix: [Problem]) {
+  require has_no_overlap(fix, rows)
+  claim fix.sum(problem => errors_described(rows, problem)) == errors_addressed(rows, fix)
+
+  if fix.last() is some(last) {
+    before = fix[..fix.size - 1]
+    fix_adds_up(rows, before)
+    prove every row in rows {
+      every error in row.errors {
+        Int(addresses(fix, row, error))
+          == Int(addresses(before, row, error)) + Int(describes(last, row, error))
+      }
+    }
+
+    prove errors_addressed(rows, fix)
+      == errors_addressed(rows, before) + errors_described(rows, last)
+  }
 }

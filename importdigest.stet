@@ -83,6 +83,11 @@ pub fn digest(rows: [Row], options: Options = Options {}) -> Digest fails Duplic
       == rows.sum(row => row.errors.size)
   }
 
+  // Joining neither loses nor doubles a problem's errors, and never makes it look smaller.
+  claim if succeeds {
+    every finding in result.findings { adds_up(finding) }
+  }
+
   // No row of a pattern's scope goes missing from its problem.
   claim if succeeds {
     every finding in result.findings {
@@ -150,6 +155,11 @@ pub fn digest(rows: [Row], options: Options = Options {}) -> Digest fails Duplic
 
   prove findings.map(finding => finding.problems.map(each => each.problem)) == ranked
   prove is_top_of(findings, bundles, leads, options.max_findings)
+  prove every rank, finding in findings { adds_up(finding) } by {
+    counts.sole_problem_counts_all(rows, ranked, rank)
+    problems_add_up(finding, rows)
+  }
+
   proof counts.all_ranks_add_up(rows, ranked, findings.map(finding => finding.errors))
   prove every rank, finding in findings {
     finding.frees_alone
@@ -184,7 +194,9 @@ fn count_problems(members: [Int], leads: [search.Lead], scopes: ScopeRows) -> Li
 fn count_problem(lead: search.Lead, first: search.Lead, scopes: ScopeRows) -> CountedProblem {
   spec rows = scopes.rows
 
-  proved require search.is_counted(lead, rows) and search.is_counted(first, rows)
+  proved require search.is_counted(lead, rows)
+    and search.is_counted(first, rows)
+    and lead.hits.size > 0
   claim result.problem == lead.problem and has_own_counts(result, first.problem, rows.rows)
   claim accounts_for_scope(result, rows.rows)
 
@@ -253,6 +265,12 @@ spec fn is_top_of(
   }
 }
 
+spec fn adds_up(finding: Finding) -> Bool {
+  finding.problems.size > 0
+    and finding.errors == finding.problems.sum(each => each.errors)
+    and every each in finding.problems { 0 < each.rows <= finding.rows }
+}
+
 // Whether each example is a real error that's counted at this rank, from a later row than the last.
 spec fn are_examples_of(examples: [Example], rows: [Row], ranked: [counts.Fix], rank: Int) -> Bool {
   every example in examples {
@@ -306,10 +324,25 @@ spec fn have_own_counts(joined: [CountedProblem], rows: [Row]) -> Bool {
 
 spec fn has_own_counts(counted: CountedProblem, first: Problem, rows: [Row]) -> Bool {
   counted.errors == problems.errors_described(rows, counted.problem)
-    and counted.rows == problems.rows_blocked(rows, counted.problem)
+    and 0 < counted.rows == problems.rows_blocked(rows, counted.problem)
     and counted.rows_in_scope == rows.count(row => counted.problem.is_in_scope(row))
     and counted.contradicting_rows == rows.count(row => counted.problem.is_contradicted_by(row))
     and counted.outside_rows == rows.count(
       row => problems.blocks(counted.problem, row) and not problems.blocks(first, row)
     )
+}
+
+proof fn problems_add_up(finding: Finding, rows: [Row]) {
+  spec fix = finding.problems.map(each => each.problem)
+
+  require have_own_counts(finding.problems, rows) and counts.has_no_overlap(fix, rows)
+  require finding.errors == counts.errors_addressed(rows, fix)
+  require 0 < finding.rows == counts.rows_addressed(rows, fix)
+
+  claim adds_up(finding)
+
+  counts.fix_adds_up(rows, fix)
+  prove every nth, each in finding.problems {
+    each.rows == problems.rows_blocked(rows, fix[nth]) <= finding.rows
+  }
 }
