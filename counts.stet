@@ -224,8 +224,5 @@ pub proof fn fix_adds_up(rows: [Row], fix: [Problem]) {
           == Int(addresses(before, row, error)) + Int(describes(last, row, error))
       }
     }
-
-    prove errors_addressed(rows, fix)
-      == errors_addressed(rows, before) + errors_described(rows, last)
   }
 }

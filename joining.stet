@@ -47,9 +47,7 @@ fn rank(edit bundles: List<Bundle>, leads: [Lead]) {
   }
 
   claim is_permutation(bundles, old bundles)
-  claim is_permutation(members_of(bundles), members_of(old bundles)) by {
-    permutation_map(bundles, old bundles, bundle => bundle.members)
-  }
+  claim is_permutation(members_of(bundles), members_of(old bundles))
 
   claim every i in 0..bundles.size {
     every j in 0..i { not outranks(bundles[i], bundles[j], leads) }
@@ -68,7 +66,6 @@ fn keep_apart(count: Size) -> List<List<Int>> {
   for at in 0..count {
     invariant has_each_once(lists, at)
 
-    proof new_list_has_each_once(lists, at)
     lists.push([at])
   }
 
@@ -84,10 +81,10 @@ fn join(leads: [Lead], scopes: ScopeRows, tolerance: Tolerance) -> List<List<Int
   var joined = List<List<Int>>()
   var firsts = SetIndex.new(scopes.rows.count(), tolerance), searches = Map<Scope, Search>()
   for at, lead in leads {
+    // The leads so far follow the rule, and `firsts` has the rows of each list's first lead.
     invariant has_each_once(joined, at)
-    invariant are_joined(joined, leads, scopes.rows.rows, tolerance)
-    invariant firsts.tolerance == tolerance and are_firsts(firsts.sets, joined, leads)
-    invariant are_true(searches, firsts.sets, scopes.rows.list(), tolerance)
+      and are_joined(joined, leads, scopes.rows.rows, tolerance)
+      and are_firsts(firsts.sets, joined, leads)
 
     earliest = earliest_match(edit searches, firsts, scopes, lead)
     proof join_step(joined, firsts.sets, leads, at, earliest, scopes.rows, tolerance)

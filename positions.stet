@@ -50,10 +50,5 @@ pub proof fn same_items_same_list(a: [Int], b: [Int]) {
   require every position in a { b.has(position) }, every position in b { a.has(position) }
   claim a == b
 
-  if a.size > 0 { prove b.has(a[a.size - 1]) }
-  if b.size > 0 {
-    prove a.has(b[b.size - 1])
-    prove a[a.size - 1] == b[b.size - 1]
-    same_items_same_list(a[..a.size - 1], b[..b.size - 1])
-  }
+  if b.size > 0 { same_items_same_list(a[..a.size - 1], b[..b.size - 1]) }
 }

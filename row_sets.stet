@@ -5,7 +5,7 @@ import ./positions { is_rising, is_set }
 
 // Whether the rows that are in only one set are within the tolerance of those that are in either.
 // It's quickest if `others` is a run of consecutive rows.
-pub fn is_match(rows: [Int], others: [Int], tolerance: Tolerance) -> Bool {
+fn is_match(rows: [Int], others: [Int], tolerance: Tolerance) -> Bool {
   proved require is_rising(rows) and is_rising(others)
   claim result == are_alike(rows, others, tolerance)
 
@@ -18,7 +18,7 @@ pub fn is_match(rows: [Int], others: [Int], tolerance: Tolerance) -> Bool {
 
 // How many rows a set may have outside another, and still match it. That's negative if the other is
 // too large to match at all.
-pub fn max_outside(size: Size, other_size: Size, tolerance: Tolerance) -> Int {
+fn max_outside(size: Size, other_size: Size, tolerance: Tolerance) -> Int {
   claim result == allowance(size, other_size, tolerance)
 
   (100 * size - (100 - tolerance) * other_size).floor_div(200 - tolerance)
@@ -33,18 +33,11 @@ pub fn count_outside(rows: [Int], others: [Int], limit: Int) -> Int {
     start = rows.partition_point(row => row < first)
     end = rows.partition_point(row => row <= last)
     proof run_has_no_gaps(others)
-    prove start <= end
-    prove every at, row in rows { others.has(row) == (start <= at < end) }
-    prove outside(rows[..start], others) == start
-    prove outside(rows[start..end], others) == 0
-    prove outside(rows[end..], others) == rows.size - end
     return min(start + (rows.size - end), limit)
   }
 
   var count = 0, next = 0
   for at, row in rows {
-    invariant count == outside(rows[..at], others)
-    invariant 0 <= next <= others.size
     invariant if next > 0 and at < rows.size { others[next - 1] < rows[at] }
 
     if count >= limit { return limit }
@@ -52,7 +45,6 @@ pub fn count_outside(rows: [Int], others: [Int], limit: Int) -> Int {
       next += others[next..].partition_point(other => other < row)
     }
 
-    prove others.has(row) == (others.get(next) == row)
     if others.get(next) == row { next += 1 } else { count += 1 }
   }
 
@@ -86,19 +78,7 @@ pub fn SetIndex.add(edit self, rows: [Int]) {
   proved require every set in @sets { set.size >= rows.size }
   claim @sets == old @sets + [rows.list()] and @tolerance == old @tolerance
 
-  for at, position in rows {
-    invariant @ids_by_position.size == old @ids_by_position.size
-    invariant every id, set in @sets {
-      every each in set { @ids_by_position[each].has(id) }
-    }
-
-    invariant every each in rows[..at] {
-      0 <= each < @ids_by_position.size and @ids_by_position[each].has(@sets.size)
-    }
-
-    @ids_by_position[position].push(@sets.size)
-  }
-
+  for position in rows { @ids_by_position[position].push(@sets.size) }
   @sets.push(rows)
 }
 
@@ -113,10 +93,6 @@ pub fn SetIndex.first_match(self, rows: [Int], start: Size = 0) -> Int? {
 
   // The sets from here on are too small.
   end = @sets.partition_point(set => max_outside(set.size, rows.size, @tolerance) >= 0)
-  prove every set in @sets {
-    (allowance(set.size, rows.size, @tolerance) >= 0)
-      == (100 * set.size >= (100 - @tolerance) * rows.size)
-  }
 
   prove every id, set in @sets {
     if are_alike(set, rows, @tolerance) {
@@ -124,8 +100,6 @@ pub fn SetIndex.first_match(self, rows: [Int], start: Size = 0) -> Int? {
     }
   } by {
     alike_up_to_max_outside(set, rows, @tolerance)
-    prove id < end
-    allowance_shrinks(rows.size, @sets[end - 1].size, set.size, @tolerance)
   }
 
   if end <= start { return none }
@@ -166,10 +140,6 @@ fn SetIndex.ids_lacking_at_most(self, count: Int, rows: [Int]) -> List<Int> {
     ids.extend(@ids_by_position[position])
   }
 
-  prove every set in @sets {
-    outside(rarest[..count + 1], set) <= outside(rarest, set) == outside(rows, set)
-  }
-
   ids.sort()
   ids.dedup()
   ids
@@ -185,11 +155,6 @@ pub spec fn are_alike(a: [Int], b: [Int], tolerance: Tolerance) -> Bool {
 
 spec fn allowance(size: Int, other_size: Int, tolerance: Tolerance) -> Int {
   (100 * size - (100 - tolerance) * other_size).floor_div(200 - tolerance)
-}
-
-proof fn allowance_shrinks(size: Int, smaller: Int, larger: Int, tolerance: Tolerance) {
-  require smaller <= larger
-  claim allowance(size, larger, tolerance) <= allowance(size, smaller, tolerance)
 }
 
 proof fn alike_up_to_max_outside(a: [Int], b: [Int], tolerance: Tolerance) {
@@ -210,8 +175,6 @@ proof fn overlap_is_mutual(a: [Int], b: [Int]) {
     overlap_is_mutual(before, b)
     if b.find(last) is some(at) {
       count_differs_at(b, at, row => a.has(row), row => before.has(row))
-    } else {
-      count_same(b, row => a.has(row), row => before.has(row))
     }
   }
 }

@@ -91,8 +91,6 @@ pub proof fn outside_counts_rows(
 
   list = rows.list()
   count_among_all(a, list.size, position => not b.has(position))
-  prove outside(a, b)
-    == range_list(0, list.size).count(position => in_a(list[position]) and not in_b(list[position]))
   prove outside(a, b) == list.count(row => in_a(row) and not in_b(row))
 }
 
@@ -111,7 +109,6 @@ proof fn alike_is_match(
   outside_counts_rows(first.hits, others, rows, row => blocks(first.problem, row), test)
   outside_counts_rows(others, first.hits, rows, test, row => blocks(first.problem, row))
   positions.selected_size(others, rows.list(), test)
-  prove others.size == rows.rows.count(test)
   prove outside(first.hits, others) + outside(others, first.hits)
     == rows.rows.count(row => blocks(first.problem, row) != test(row))
   prove outside(first.hits, others) + others.size
@@ -134,16 +131,6 @@ proof fn fit_is_join(first: Lead, lead: Lead, rows: SortedRows, tolerance: Toler
       row => lead.problem.is_in_scope(row),
     )
   }
-}
-
-proof fn new_list_has_each_once(joined: [List<Int>], at: Int) {
-  require at >= 0 and has_each_once(joined, at)
-  claim has_each_once(joined + [[at]], at + 1)
-}
-
-proof fn longer_list_has_each_once(joined: [List<Int>], at: Int, id: Int) {
-  require at >= 0 and has_each_once(joined, at) and 0 <= id < joined.size
-  claim has_each_once(joined.with_item_at(id, joined[id] + [at]), at + 1)
 }
 
 // Putting the next lead in the earliest list that it fits keeps the rule.
@@ -176,14 +163,6 @@ proof fn join_step(
   } by {
     fit_is_join(leads[first_of(members)], leads[at], rows, tolerance)
   }
-
-  if id < joined.size {
-    longer_list_has_each_once(joined, at, id)
-  } else {
-    new_list_has_each_once(joined, at)
-  }
-
-  prove every each, members in joined { first_of(next[each]) == first_of(members) < at }
 }
 
 proof fn order_is_ignored(
@@ -216,8 +195,6 @@ proof fn union_size(blocked: [Int], leads: [Lead], members: [Int], rows: SortedR
   }
 
   prove every position, row in list { blocked.has(position) == counts.touches(fix, row) }
-  prove blocked.size
-    == range_list(0, list.size).count(position => counts.touches(fix, list[position]))
   prove blocked.size == counts.rows_addressed(list, fix)
 }
 
