@@ -3,6 +3,9 @@
 import ./options { Tolerance }
 import ./positions { is_rising, is_set }
 
+// Trying this many sets costs about as much as looking up which of them to try.
+const few_sets = 16
+
 // Whether the rows that are in only one set are within the tolerance of those that are in either.
 // It's quickest if `others` is a run of consecutive rows.
 fn is_match(rows: [Int], others: [Int], tolerance: Tolerance) -> Bool {
@@ -29,9 +32,9 @@ pub fn count_outside(rows: [Int], others: [Int], limit: Int) -> Int {
   proved require is_rising(rows) and is_rising(others)
   claim result == min(outside(rows, others), limit)
 
-  if others is [first, .., last] and last - first + 1 == others.size {
-    start = rows.partition_point(row => row < first)
-    end = rows.partition_point(row => row <= last)
+  if is_run(others) {
+    start = rows.partition_point(row => row < others[0])
+    end = rows.partition_point(row => row <= others[others.size - 1])
     proof run_has_no_gaps(others)
     return min(start + (rows.size - end), limit)
   }
@@ -50,6 +53,8 @@ pub fn count_outside(rows: [Int], others: [Int], limit: Int) -> Int {
 
   min(count, limit)
 }
+
+fn is_run(rows: [Int]) -> Bool { rows is [first, .., last] and last - first + 1 == rows.size }
 
 // A growing list of sets, which finds a match without trying each of them.
 pub type SetIndex {
@@ -104,14 +109,16 @@ pub fn SetIndex.first_match(self, rows: [Int], start: Size = 0) -> Int? {
 
   if end <= start { return none }
 
-  ids = if end - start <= rows.size {
+  // A run is compared without visiting its rows, so more sets are worth trying.
+  should_try_all = end - start <= if is_run(rows) { rows.size } else { min(rows.size, few_sets) }
+  ids = if should_try_all {
     List.filled_by(end - start, nth => start + nth)
   } else {
     @ids_lacking_at_most(max_outside(rows.size, @sets[end - 1].size, @tolerance), rows)
   }
 
   prove is_rising(ids)
-  prove if end - start <= rows.size {
+  prove if should_try_all {
     every id in start..end { ids[id - start] == id }
   }
 
