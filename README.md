@@ -2,7 +2,8 @@
 
 A Stet package that condenses a flood of row errors from an import into a few ranked findings. It
 groups errors by path pattern and cause, looks for the column, stretch of rows, file or field value
-that accounts for each group, and says how many rows each fix would free.
+that accounts for each group, joins the problems that strike the same rows, and says how many rows
+each fix would free.
 
 ## Use it
 
@@ -59,7 +60,8 @@ demo/main.stet digests 200,000 rows: `stet build demo/main.stet -o tmp/demo && t
 ## What you get
 
 A `Digest` prints as above, and is plain data too (see importdigest.stet). Its findings are ranked
-by the rows that they block. A finding's `problem.pattern` is none, or one of these:
+by the rows that they block. A finding lists one or more `problems`, each with its own counts. Each
+one's `problem.pattern` is none, or one of these:
 
 | Pattern | It says | A row contradicts it if |
 |-|-|-|
@@ -67,21 +69,46 @@ by the rows that they block. A finding's `problem.pattern` is none, or one of th
 | `only_in(scope)` | Only rows in the scope have the error | it's outside the scope, and has the error |
 
 A scope is `all_rows` (a whole-column failure), a `file`, a `field` value or a `stretch` of rows.
-One error can have several findings, each with its own rows. To get from a finding back to your
-data, use `found.finding_of(row, error)` and `finding.problem.is_contradicted_by(row)`.
+One error can have several problems, each with its own rows. To get from a finding back to your
+data, use `found.finding_of(row, error)` and `finding.problems[0].problem.is_contradicted_by(row)`.
 
 Where two patterns of one error overlap, just one counts the rows that they share. The other gives
 their number as `shared_rows`, and prints "Another pattern of this error counts 50 of these rows."
 The one that counts them may be in the remainder. **A shared row may need both fixes,** if the two
 faults are separate, though it's counted as freed by the one.
 
+### Joined problems
+
+One fault, such as a stray comma, can break many columns of the same rows. Those share a finding:
+
+```text
+1. 3 problems together (248 errors in 102 rows)
+   date: not a date (100 errors in 100 rows)
+   Every row from 601 to 700 (100 rows) has this error. Contradicted by 0 rows.
+   + price: not a number (98 errors in 98 rows, 2 outside the first's)
+   + weight: negative (50 errors in 50 rows)
+   Fixing these alone frees 92 rows.
+```
+
+All the problems are taken in turn, largest first. Each joins the earliest finding whose first
+problem's rows match its own rows, or the rows in its pattern's scope. Two sets of rows match if
+those in only one are at most `tolerance_percent` of those in either. A problem's `outside_rows` are
+its rows that aren't the first problem's.
+
+**Joined problems may still need separate fixes.** They strike the same rows, but needn't have the
+same cause. What a finding frees assumes that all its problems are fixed.
+
+### Options and limits
+
 | Option | Default | Meaning |
 |-|-|-|
-| `max_findings` | 10 | Smaller problems go in the remainder. |
+| `max_findings` | 10 | Smaller findings go in the remainder, with all their problems. |
 | `max_examples` | 3 | For each finding. |
-| `max_patterns_per_error` | 3 | The error's other rows share one finding with no pattern. |
+| `max_patterns_per_error` | 3 | The error's other rows are one problem with no pattern. |
 | `min_pattern_rows` | 5 | The fewest rows that a pattern may account for. |
-| `tolerance_percent` | 10 | The share that may contradict a pattern, up to 49: of the scope's rows for `every_row`, and of the rows with the error for `only_in`. |
+| `tolerance_percent` | 10 | The share that may contradict a pattern, up to 49: of the scope's rows for `every_row`, and of the rows with the error for `only_in`. It also says which rows match, for joining. |
+| `join_problems` | true | If it's off, every finding has one problem. |
+| `max_joined_shown` | 10 | The `+` lines for each finding. One more sums up any other problems. The data keeps them all. |
 
 A pattern names one scope. So an error that hits some rows of two suppliers, or half of a stretch
 and many rows elsewhere, may get no pattern at the default tolerance.
@@ -92,7 +119,7 @@ pattern, and `max_patterns_per_error` has room for them beside the error's other
 the stretch stays, and may span good rows up to the tolerance.
 
 All the rows are held in memory. The demo takes about 0.4 seconds and 240 MB, and 5 million such
-rows take about 10 seconds and 2.2 GB. Four things multiply the time:
+rows take about 10 seconds and 2.2 GB. Five things multiply the time:
 - Each finding shown costs a pass over the rows. A thousand for 200,000 rows take about 4 seconds.
   So it's built for a short digest. With a huge `max_findings` and a different cause in each row,
   20,000 rows take 4 seconds, and twice as many take four times as long.
@@ -100,22 +127,31 @@ rows take about 10 seconds and 2.2 GB. Four things multiply the time:
 - Looking for field values to replace a stretch can take a second in 200,000 rows, if many of them
   overlap and `max_patterns_per_error` is large.
 - Each error costs a pass over its row's fields, so give a few, and not every column.
+- Joining compares problems that share rows. 400,000 small problems take under a second, but it
+  slows if many rows each have hundreds of different errors. 2,000 columns that each fail at random
+  in 30% of 2,000 rows take about 2 seconds, and that grows with the square of the columns.
+
+`finding_of` tries the shown problems one by one, so it's slow if a finding has thousands.
 
 ## What's proved
 
 For every call of `digest` that returns:
-- Every error is counted in exactly one finding or in the remainder. At most one finding's cause,
-  path pattern and rows fit it. That one counts it, and `finding_of` names it.
+- Every error is counted in exactly one finding or in the remainder. At most one shown problem's
+  cause, path pattern and rows fit it. That one counts it, and `finding_of` names its finding.
+- Problems share a finding exactly as the rule above says, and are listed in the order that they
+  joined. With `join_problems` off, each is alone. A finding's errors are the sum of its problems'.
 - The rows that a fix frees, alone or with those above it, are exactly the failed rows whose errors
   are all counted in those findings. A row with an error in the remainder is never counted as freed.
-- Each pattern's count of contradicting rows is exact, and so are the digest's other counts.
-- A finding's `shared_rows` are exactly the rows in its pattern's scope that have its error, and
+- Each pattern's count of contradicting rows is exact, and so are each problem's `outside_rows` and
+  the digest's other counts.
+- A problem's `shared_rows` are exactly the rows in its pattern's scope that have its error, and
   that it doesn't count. With no pattern there are none. For `every_row`, the counted, shared and
   contradicting rows add up to the rows in the scope. That it's another pattern which counts a
   shared row, and not the error's leftovers, is only tested.
-- The errors are split into problems, and the findings are the `max_findings` problems that block
-  the most rows. They're in that order, with ties by path pattern and then by cause, and none is
-  empty. How one error's rows are split among patterns is only tested.
+- The errors are split into problems, and each problem is in one finding. Those shown are the
+  `max_findings` that block the most rows, each with all its problems. They're in that order, with
+  ties by the first problem's path pattern and then its cause, and none is empty. How one error's
+  rows are split among patterns is only tested.
 - Every example is a real error of its finding. A finding has `max_examples` of them, or one for
   each of its rows if that's fewer, from different rows and in order.
 - A path's pattern is the path with a star for each index, and no other change.
@@ -143,5 +179,5 @@ The proofs assume the claims of Stet's standard library.
 - That `digest` and printing end, and don't panic. Their indexes and sums are checked at run time.
 
 The tests include generated imports that are checked against a plain model, others with planted
-faults that have to be named, cases on both sides of the limits for choosing a pattern, and six
+faults that have to be named, cases on both sides of the limits for choosing a pattern, and eleven
 imports of 200,000 rows.
