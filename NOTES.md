@@ -5,7 +5,7 @@ None.
 
 ## Rules that must always hold
 1. Every error is counted in exactly one finding, or in the remainder.
-2. A row counts as freed only when all its errors are addressed.
+2. A row counts as freed only when all its errors are addressed. No finding addresses a known error, so a row that has one is never freed.
 3. Each claimed pattern states exactly how many rows contradict it.
 4. An error is only counted in a finding if one of its problems describes it, and every example is a real error of its finding.
 5. A finding is never left in the remainder while one with fewer rows is shown. It goes there whole, or not at all.
@@ -14,6 +14,9 @@ None.
 8. For every `every_row` problem, the rows that it counts, its shared rows and its contradicting rows add up to exactly the rows in its scope.
 9. All the problems are taken in ranked order. Each joins the earliest finding whose first problem's rows match its own rows, or the rows in its pattern's scope. Otherwise, or if `join_problems` is off, it begins a new finding. Two sets of rows match if those in only one are at most `tolerance_percent` of those in either.
 10. A problem's own counts are the same whether or not it's joined, and its `outside_rows` are exactly its rows that aren't the first problem's.
+11. An error is known if its path pattern and its cause are exactly those of a pair in `known_errors`. No finding, problem or example has a known error. They're all in the remainder, whose count of them is exact.
+12. The findings are those that we'd get if the known errors had never been reported, apart from the rows that they free, where rule 2 comes first.
+13. If no error is known, the findings and the report are exactly those for an empty `known_errors`.
 
 ## Other rules
 - A narrower pattern is claimed only if luck is an unlikely reason for it, so very small imports get few. But in a bad patch of about 100 rows or fewer, a lucky run may be named as a stretch.
