@@ -62,6 +62,11 @@ pub spec fn groups_of(groups: [Group], error: RowError) -> Int {
   groups.count(group => is_of_kind(error, group.path_pattern, group.cause))
 }
 
+// Whether an error has the path pattern and the cause of one of the pairs.
+pub spec fn is_known(error: RowError, known_errors: [Kind]) -> Bool {
+  any pair in known_errors { is_of_kind(error, pair.0, pair.1) }
+}
+
 // The positions of the rows that have an error of this kind, in rising order.
 spec fn hits_of(rows: [Row], path_pattern: Str, cause: Str) -> [Int] {
   claim selects(result, rows, row => has_error(row, path_pattern, cause))

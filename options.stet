@@ -11,6 +11,9 @@ pub data Options {
   tolerance_percent: Tolerance = 10,  // How many of the rows it speaks of may contradict a pattern.
   join_problems: Bool = true,         // Whether problems that strike the same rows share a finding.
   max_joined_shown: Size = 10,        // For each finding. The report sums up its other problems.
+
+  // The path patterns and causes of errors to leave in the remainder, such as ("ean", "missing").
+  known_errors: List<(Text, Text)> = [],
 }
 
 // Whether so few rows contradict a statement that it may be claimed.

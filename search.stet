@@ -1,7 +1,9 @@
 // Splits the errors into problems, and ranks them. Rows are counted apart from the search for
 // patterns, so a poor choice of pattern can't make a number or the ranking wrong.
 
-import ./groups { Group, group_errors, groups_of, hits_count_errors, hits_count_rows, is_group_of }
+import ./groups {
+  Group, group_errors, groups_of, hits_count_errors, hits_count_rows, is_group_of, is_known,
+}
 import ./options { Options }
 import ./patterns
 import ./positions { selected_size, selects }
@@ -19,13 +21,16 @@ pub data Lead {
   failing_anywhere: Int,
 }
 
-// Returns every problem, largest first. Ties go by path and then by cause.
+// Returns every problem of the errors that aren't known, largest first. Ties go by path and then by
+// cause.
 pub fn ranked_leads(rows: SortedRows, options: Options) -> List<Lead> {
   claim are_counted(result, rows)
 
-  // No error is missing from the ranking, or in it twice.
+  // No known error is in the ranking. No other is missing from it, or in it twice.
   claim every row in rows.rows {
-    every error in row.errors { leads_of(result, row, error) == 1 }
+    every error in row.errors {
+      leads_of(result, row, error) == Int(not is_known(error, options.known_errors))
+    }
   }
 
   claim every i in 0..result.size {
@@ -33,12 +38,14 @@ pub fn ranked_leads(rows: SortedRows, options: Options) -> List<Lead> {
   }
 
   finder = patterns.Finder.new(rows, options)
-  all_groups = group_errors(rows)
+  known = Set.of(options.known_errors)
+  var new_groups = group_errors(rows)
+  new_groups.retain(group => not known.has((group.path_pattern, group.cause)))
   var leads = List<Lead>()
-  for at, group in all_groups {
+  for at, group in new_groups {
     invariant every row in rows.rows {
       every error in row.errors {
-        leads_of(leads, row, error) == groups_of(all_groups[..at], error)
+        leads_of(leads, row, error) == groups_of(new_groups[..at], error)
       }
     }
 

@@ -45,3 +45,13 @@ pub fn feed(fields_of: fn(Int) -> List<(Text, Text)>, is_bad: fn(Int) -> Bool) -
     errors: if is_bad(i + 1) { [RowError { path: "price", cause: "not a number" }] } else { [] },
   })
 }
+
+// A thousand rows, each of which has the errors whose condition is true for its number.
+pub fn rows_with(errors_of: fn(Int) -> List<(Text, Text, Bool)>) -> List<Row> {
+  List.filled_by(1000, i => Row {
+    number: i + 1,
+    errors: errors_of(i + 1)
+      .filter(each => each.2)
+      .map(((path, cause, _)) => RowError { path, cause }),
+  })
+}

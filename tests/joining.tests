@@ -1,17 +1,7 @@
 import importdigest { Digest, Options, Remainder, Row, RowError, Scope, digest }
-import ./helpers { row, stretch, summary }
+import ./helpers { row, rows_with, stretch, summary }
 
 const acme: Scope = :field("supplier", "Acme")
-
-// A thousand rows, each of which has the errors whose condition is true for its number.
-fn rows_with(errors_of: fn(Int) -> List<(Text, Text, Bool)>) -> List<Row> {
-  List.filled_by(1000, i => Row {
-    number: i + 1,
-    errors: errors_of(i + 1)
-      .filter(each => each.2)
-      .map(((path, cause, _)) => RowError { path, cause }),
-  })
-}
 
 fn with_acme_and_bolt(rows: [Row]) -> List<Row> {
   rows.map(each => Row {

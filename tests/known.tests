@@ -1,0 +1,113 @@
+import importdigest { Digest, Options, Row, RowError, digest }
+import ./helpers { problems_of, rows_with }
+
+const ean_is_known = Options { known_errors: [("ean", "missing")] }
+const short = Options { ..ean_is_known, max_findings: 1, max_examples: 1 }
+
+fn titles(found: Digest) -> List<Text> {
+  problems_of(found).map(each => "{each.problem.path_pattern}: {each.problem.cause}")
+}
+
+fn nightly_feed() -> List<Row> {
+  rows_with(n => [
+    ("ean", "missing", n <= 400),
+    ("price", "not a number", 601 <= n <= 700),
+    ("weight", "negative", n == 900),
+  ])
+}
+
+fn two_items_each() -> List<Row> {
+  rows_with(n => [("items[0].ean", "missing", n <= 600), ("items[1].ean", "missing", n <= 600)])
+}
+
+test "a known error leaves its place to a new one, however often it's listed" {
+  rows = nightly_feed()
+  known_errors = List.filled(each(1, 2), ean_is_known.known_errors[0])
+  found = digest(rows, Options { ..short, known_errors })
+  expect titles(found) == ["price: not a number"]
+  expect found.finding_of(rows[0], rows[0].errors[0]) is none
+  expect found.finding_of(rows[600], rows[600].errors[0]) == 0
+}
+
+test "pairs that fit no error change nothing" {
+  known_errors: List<(Text, Text)> = [("ean", "Missing"), ("sku", "missing")]
+  found = digest(nightly_feed(), Options { ..short, known_errors })
+  expect titles(found) == ["ean: missing"]
+  expect found.text().ends_with("\nRemainder: 101 errors in 101 rows.")
+  expect found == digest(nightly_feed(), Options { ..short, known_errors: [] })
+}
+
+test "both the path and the cause have to fit" {
+  rows = rows_with(n => [
+    ("ean", "missing", n == 1),
+    ("ean", "too long", n == 2),
+    ("name", "missing", n == 3),
+  ])
+
+  found = digest(rows, ean_is_known)
+  expect titles(found) == ["ean: too long", "name: missing"] and found.findings.size == 2
+}
+
+test "the path and the cause have to be those of one pair" {
+  known_errors: List<(Text, Text)> = [
+    ("ean", "negative"),
+    ("weight", "missing"),
+    ("missing", "ean"),
+  ]
+  expect digest(nightly_feed(), Options { known_errors }) == digest(nightly_feed())
+}
+
+test "a star in a pair fits every index" {
+  found = digest(two_items_each(), Options { known_errors: [("items[*].ean", "missing")] })
+  expect found.findings == []
+}
+
+test "a pair's path is compared as it's written" {
+  path = each("items[0].ean", "items.*.ean", "items[*]", "ean", "*", "")
+  found = digest(two_items_each(), Options { known_errors: [(path, "missing")] })
+  expect found == digest(two_items_each())
+}
+
+test "every problem of a known error is set aside" {
+  rows = rows_with(n => [
+    ("ean", "missing", 101 <= n <= 200 or 501 <= n <= 600 or n == 950),
+    ("name", "missing", n == 7),
+  ])
+
+  expect digest(rows).findings.map(each => each.rows) == [100, 100, 1, 1]
+  found = digest(rows, ean_is_known)
+  expect titles(found) == ["name: missing"]
+}
+
+test "other problems are joined as usual" {
+  rows = rows_with(n => [
+    ("ean", "missing", n <= 400),
+    ("date", "not a date", 601 <= n <= 700),
+    ("price", "not a number", 601 <= n <= 700),
+  ])
+
+  join_problems = each(true, false)
+  found = digest(rows, Options { ..ean_is_known, join_problems })
+  expect titles(found) == ["date: not a date", "price: not a number"]
+  expect found.findings.size == if join_problems { 1 } else { 2 }
+  expect found.text().contains("1. 2 problems together (200 errors in 100 rows)") == join_problems
+}
+
+test "a known error doesn't bring other problems together" {
+  rows = rows_with(n => [
+    ("ean", "missing", 1 <= n <= 100),
+    ("date", "not a date", 1 <= n <= 92),
+    ("price", "not a number", 9 <= n <= 100),
+  ])
+
+  expect digest(rows).findings.map(each => each.problems.size) == [3]
+  expect digest(rows, ean_is_known).findings.map(each => each.problems.size) == [1, 1]
+}
+
+test "a row isn't freed while it has a known error, which is never its example" {
+  rows = rows_with(n => [("ean", "missing", n <= 400), ("price", "not a number", 371 <= n <= 470)])
+  [finding] = digest(rows, ean_is_known).findings else panic("expected one finding")
+  expect (finding.rows, finding.frees_alone, finding.frees_with_above) == (100, 70, 70)
+  expect finding.examples[0].number == 371
+  expect finding.examples[0].error == RowError { path: "price", cause: "not a number" }
+}
