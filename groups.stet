@@ -52,6 +52,17 @@ pub fn group_errors(rows: SortedRows) -> List<Group> {
   })
 }
 
+pub fn count_known(rows: [Row], known_errors: [Kind]) -> Int {
+  claim result == rows.sum(row => row.errors.count(error => is_known(error, known_errors)))
+
+  if known_errors.is_empty() { return 0 }  // This saves a pass over the errors.
+
+  known = Set.of(known_errors)
+  rows.sum(
+    row => row.errors.count(error => known.has((paths.path_pattern(error.path), error.cause)))
+  )
+}
+
 pub spec fn is_group_of(group: Group, rows: [Row], path_pattern: Str, cause: Str) -> Bool {
   group.hits == hits_of(rows, path_pattern, cause)
     and group.repeats == repeats_of(rows, path_pattern, cause)

@@ -3,6 +3,7 @@
 pub module
 
 import ./counts
+import ./groups { is_known }
 import ./joining
 import ./options as settings
 import ./problems
@@ -44,7 +45,11 @@ pub data Finding {
 }
 
 // The errors that no finding counts, and the rows that have one.
-pub data Remainder { errors: Int, rows: Int }
+pub data Remainder {
+  errors: Int,
+  rows: Int,
+  known_errors: Int = 0,  // How many of its errors fit a pair in the option `known_errors`.
+}
 
 pub data Digest {
   rows: Int,
@@ -81,6 +86,11 @@ pub fn digest(rows: [Row], options: Options = Options {}) -> Digest fails Duplic
   claim if succeeds {
     result.findings.sum(finding => finding.errors) + result.remainder.errors
       == rows.sum(row => row.errors.size)
+  }
+
+  claim if succeeds {
+    result.remainder.known_errors
+      == rows.sum(row => row.errors.count(error => is_known(error, options.known_errors)))
   }
 
   // Joining neither loses nor doubles a problem's errors, and never makes it look smaller.
@@ -177,6 +187,7 @@ pub fn digest(rows: [Row], options: Options = Options {}) -> Digest fails Duplic
     remainder: Remainder {
       errors: ranks.count_errors(ranked.size),
       rows: ranks.count_rows(ranked.size),
+      known_errors: groups.count_known(rows, options.known_errors),
     },
     max_joined_shown: options.max_joined_shown,
   }

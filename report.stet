@@ -2,7 +2,7 @@
 
 part wording
 
-import ./importdigest { CountedProblem, Digest, Example, Finding, Pattern, Scope }
+import ./importdigest { CountedProblem, Digest, Example, Finding, Pattern, Remainder, Scope }
 
 // Imported data can hold anything, and one huge cell shouldn't bury the report.
 const max_shown_bytes = 200
@@ -25,8 +25,7 @@ pub fn text(digest: Digest) -> Text {
     paragraphs.push(finding_text(rank, finding, digest.max_joined_shown))
   }
 
-  remainder = digest.remainder
-  paragraphs.push("Remainder: {errors(remainder.errors)} in {rows(remainder.rows)}.")
+  paragraphs.push(remainder_text(digest.remainder))
   prove paragraphs == paragraph_words(digest)
   paragraphs.join("\n\n")
 }
@@ -133,6 +132,17 @@ fn example_text(example: Example) -> Text {
   place = "row {example.number}{of_file(example.file)}"
   detail = labeled(example.error.path, example.error.message)
   if detail.is_empty() { "- {place}" } else { "- {place}, {detail}" }
+}
+
+fn remainder_text(remainder: Remainder) -> Text {
+  claim result == remainder_words(remainder)
+
+  totals = "Remainder: {errors(remainder.errors)} in {rows(remainder.rows)}"
+  if remainder.known_errors > 0 {
+    "{totals}, including {counted(remainder.known_errors, "known error")}."
+  } else {
+    "{totals}."
+  }
 }
 
 // Joins a path to what's said about it. Either may be empty.

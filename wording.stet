@@ -10,8 +10,7 @@ pub spec fn report_words(digest: Digest) -> [u8] {
 spec fn paragraph_words(digest: Digest) -> List<List<u8>> {
   findings = range_list(0, digest.findings.size)
     .map(at => finding_words(at, digest.findings[at], digest.max_joined_shown))
-  remainder = "Remainder: " + errors_in_rows(digest.remainder.errors, digest.remainder.rows) + "."
-  [summary_words(digest)] + findings + [remainder]
+  [summary_words(digest)] + findings + [remainder_words(digest.remainder)]
 }
 
 spec fn summary_words(digest: Digest) -> [u8] {
@@ -102,6 +101,12 @@ spec fn example_words(example: Example) -> [u8] {
   place = "- row " + signed_decimal(example.number) + file_words(example.file)
   detail = label_words(example.error.path, example.error.message)
   if detail.size == 0 { place } else { place + ", " + detail }
+}
+
+spec fn remainder_words(remainder: Remainder) -> [u8] {
+  start = "Remainder: " + errors_in_rows(remainder.errors, remainder.rows)
+  if remainder.known_errors <= 0 { return start + "." }
+  start + ", including " + amount(remainder.known_errors, "known error") + "."
 }
 
 spec fn label_words(path: Str, words: Str) -> [u8] {

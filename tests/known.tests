@@ -1,4 +1,4 @@
-import importdigest { Digest, Options, Row, RowError, digest }
+import importdigest { Digest, Options, Remainder, Row, RowError, digest }
 import ./helpers { problems_of, rows_with }
 
 const ean_is_known = Options { known_errors: [("ean", "missing")] }
@@ -25,6 +25,16 @@ test "a known error leaves its place to a new one, however often it's listed" {
   known_errors = List.filled(each(1, 2), ean_is_known.known_errors[0])
   found = digest(rows, Options { ..short, known_errors })
   expect titles(found) == ["price: not a number"]
+  expect found.text() == """
+    501 errors in 501 of 1,000 rows.
+
+    1. price: not a number (100 errors in 100 rows)
+       Every row from 601 to 700 (100 rows) has this error. Contradicted by 0 rows.
+       Fixing this alone frees 100 rows.
+       - row 601, price
+
+    Remainder: 401 errors in 401 rows, including 400 known errors.
+    """
   expect found.finding_of(rows[0], rows[0].errors[0]) is none
   expect found.finding_of(rows[600], rows[600].errors[0]) == 0
 }
@@ -46,6 +56,7 @@ test "both the path and the cause have to fit" {
 
   found = digest(rows, ean_is_known)
   expect titles(found) == ["ean: too long", "name: missing"] and found.findings.size == 2
+  expect found.text().ends_with("\nRemainder: 1 error in 1 row, including 1 known error.")
 }
 
 test "the path and the cause have to be those of one pair" {
@@ -60,6 +71,11 @@ test "the path and the cause have to be those of one pair" {
 test "a star in a pair fits every index" {
   found = digest(two_items_each(), Options { known_errors: [("items[*].ean", "missing")] })
   expect found.findings == []
+  expect found.text() == """
+    1,200 errors in 600 of 1,000 rows.
+
+    Remainder: 1,200 errors in 600 rows, including 1,200 known errors.
+    """
 }
 
 test "a pair's path is compared as it's written" {
@@ -77,6 +93,7 @@ test "every problem of a known error is set aside" {
   expect digest(rows).findings.map(each => each.rows) == [100, 100, 1, 1]
   found = digest(rows, ean_is_known)
   expect titles(found) == ["name: missing"]
+  expect found.remainder == Remainder { errors: 201, rows: 201, known_errors: 201 }
 }
 
 test "other problems are joined as usual" {
@@ -91,6 +108,7 @@ test "other problems are joined as usual" {
   expect titles(found) == ["date: not a date", "price: not a number"]
   expect found.findings.size == if join_problems { 1 } else { 2 }
   expect found.text().contains("1. 2 problems together (200 errors in 100 rows)") == join_problems
+  expect found.remainder == Remainder { errors: 400, rows: 400, known_errors: 400 }
 }
 
 test "a known error doesn't bring other problems together" {
