@@ -100,6 +100,26 @@ fn check_many_small_problems() {
   )
 }
 
+fn known_skus(count: Size) -> Options {
+  Options { known_errors: List.filled_by(count, i => ("sku", "unknown {i + 1}")) }
+}
+
+fn check_known_errors() {
+  found = digest_of("20,000 known errors", n => [unknown("sku", n)], known_skus(20_000))
+  report = found.text()
+  check(report.lines()[2] == "1. sku: unknown 100000 (1 error in 1 row)", "a new error is first")
+  check(
+    report.ends_with("\nRemainder: 199,990 errors in 199,990 rows, including 20,000 known errors."),
+    "the known errors are counted",
+  )
+
+  all_known = digest_of("every error known", n => [unknown("sku", n)], known_skus(row_count))
+  check(
+    all_known.findings.is_empty() and all_known.remainder.known_errors == row_count,
+    "all are set aside",
+  )
+}
+
 fn ten_columns(n: Int) -> List<RowError> { List.filled_by(10, i => invalid("items[{n % 9}].c{i}")) }
 
 fn main() {
@@ -139,4 +159,5 @@ fn main() {
 
   check_sorted_feeds()
   check_many_small_problems()
+  check_known_errors()
 }

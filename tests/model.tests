@@ -53,9 +53,12 @@ fn is_inside(scope: Scope, row: Row) -> Bool {
   }
 }
 
+fn pattern_of(error: RowError) -> Text {
+  if error.path == "name" { "name" } else { "tags[*]" }
+}
+
 fn is_same_error(problem: Problem, error: RowError) -> Bool {
-  problem.cause == error.cause
-    and problem.path_pattern == if error.path == "name" { "name" } else { "tags[*]" }
+  problem.cause == error.cause and problem.path_pattern == pattern_of(error)
 }
 
 fn is_fixed(problem: Problem, row: Row, error: RowError) -> Bool {
@@ -350,6 +353,50 @@ test "small problems are joined by the rule" (
   })
 
   check_joining(rows, tolerance)
+}
+
+// The first four fit the generated errors, and the others nearly do.
+const possible_pairs: List<(Text, Text)> = [
+  ("name", "missing"),
+  ("name", "invalid"),
+  ("tags[*]", "missing"),
+  ("tags[*]", "invalid"),
+  ("tags[0]", "missing"),
+  ("name", "Invalid"),
+]
+
+fn without_freed_rows(found: Digest) -> List<Finding> {
+  found.findings.map(finding => Finding { ..finding, frees_alone: 0, frees_with_above: 0 })
+}
+
+test "the findings are those of an import without its known errors, which still block their rows" (
+  faults: [Fault; 5],
+  seed: u8,
+  tolerance: Tolerance,
+  limit: Few,
+  join_problems: Bool,
+) {
+  rows = broken_import(200, faults.list(), seed)
+  var rng = random.new(Int(seed))
+  var known_errors =
+    List.filled_by(rng.below(5), _ => possible_pairs[rng.below(possible_pairs.size)])
+  unreported = rows.map(row => Row {
+    ..row,
+    errors: row.errors.filter(error => not known_errors.has((pattern_of(error), error.cause))),
+  })
+
+  options = Options { max_findings: limit + 1, tolerance_percent: tolerance, join_problems }
+  found = digest(rows, Options { ..options, known_errors })
+  expected = digest(unreported, options)
+  expect without_freed_rows(found) == without_freed_rows(expected)
+  check_counts(rows, found)
+  expect found.remainder.known_errors == error_count(rows) - error_count(unreported)
+  if unreported == rows { expect found == expected }
+
+  // Neither the order of the pairs nor a repeat matters.
+  known_errors += copy known_errors
+  rng.shuffle(edit known_errors)
+  expect digest(rows, Options { ..options, known_errors }) == found
 }
 
 test "a short digest is the top of the full one" (faults: Faults, seed: u8, limit: Few) {
