@@ -52,6 +52,18 @@ pub fn group_errors(rows: SortedRows) -> List<Group> {
   })
 }
 
+pub fn without_known(take groups: List<Group>, known_errors: [Kind]) -> List<Group> {
+  claim every group in result { (old groups).has(group) }
+  claim every error: RowError {
+    groups_of(result, error)
+      == if is_known(error, known_errors) { 0 } else { groups_of(old groups, error) }
+  }
+
+  known = Set.of(known_errors)
+  groups.retain(group => not known.has((group.path_pattern, group.cause)))
+  groups
+}
+
 pub fn count_known(rows: [Row], known_errors: [Kind]) -> Int {
   claim result == rows.sum(row => row.errors.count(error => is_known(error, known_errors)))
 

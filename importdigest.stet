@@ -88,9 +88,26 @@ pub fn digest(rows: [Row], options: Options = Options {}) -> Digest fails Duplic
       == rows.sum(row => row.errors.size)
   }
 
+  // Every known error is in the remainder, which says exactly how many there are.
+  claim if succeeds {
+    every row in rows {
+      every error in row.errors {
+        if is_known(error, options.known_errors) {
+          counts.rank_of(fixes_of(result), row, error) == result.findings.size
+        }
+      }
+    }
+  }
+
   claim if succeeds {
     result.remainder.known_errors
       == rows.sum(row => row.errors.count(error => is_known(error, options.known_errors)))
+      <= result.remainder.errors
+  }
+
+  // No new error is hidden in the remainder while there's room for another finding.
+  claim if succeeds and result.findings.size < options.max_findings {
+    result.remainder.errors == result.remainder.known_errors
   }
 
   // Joining neither loses nor doubles a problem's errors, and never makes it look smaller.
@@ -147,6 +164,13 @@ pub fn digest(rows: [Row], options: Options = Options {}) -> Digest fails Duplic
     .map(bundle => bundle.members.map(member => leads[member].problem))
   prove every rank, fix in ranked { fix == joining.fix_of(leads, bundles[rank].members) }
   proof joining.bundles_are_disjoint(ranked, joining.members_of(bundles), leads, rows)
+  proof joining.known_errors_remain(
+    ranked,
+    joining.members_of(bundles),
+    leads,
+    rows,
+    error => is_known(error, options.known_errors),
+  )
   prove every rank, fix in ranked {
     counts.rows_at(rows, ranked, rank) == counts.rows_addressed(rows, fix)
   } by {

@@ -38,9 +38,7 @@ pub fn ranked_leads(rows: SortedRows, options: Options) -> List<Lead> {
   }
 
   finder = patterns.Finder.new(rows, options)
-  known = Set.of(options.known_errors)
-  var new_groups = group_errors(rows)
-  new_groups.retain(group => not known.has((group.path_pattern, group.cause)))
+  new_groups = groups.without_known(group_errors(rows), options.known_errors)
   var leads = List<Lead>()
   for at, group in new_groups {
     invariant every row in rows.rows {

@@ -208,7 +208,7 @@ pub proof fn bundles_are_disjoint(
   require has_each_once(joined, leads.size) and fixes.size <= joined.size
   require every id, fix in fixes { fix == fix_of(leads, joined[id]) }
   require every row in rows {
-    every error in row.errors { leads_of(leads, row, error) == 1 }
+    every error in row.errors { leads_of(leads, row, error) <= 1 }
   }
 
   claim counts.are_disjoint(fixes, rows)
@@ -229,7 +229,7 @@ proof fn error_is_in_one_bundle(
 ) {
   require has_each_once(joined, leads.size) and fixes.size <= joined.size
   require every id, fix in fixes { fix == fix_of(leads, joined[id]) }
-  require leads_of(leads, row, error) == 1
+  require leads_of(leads, row, error) <= 1
   claim counts.is_described_once(fixes, row, error)
 
   if leads.find_where(lead => describes(lead.problem, row, error)) is some(only) {
@@ -242,5 +242,65 @@ proof fn error_is_in_one_bundle(
     prove fixes.count(fix => counts.addresses(fix, row, error))
       == joined[..fixes.size].count(members => members.has(only))
     prove joined[..fixes.size].count(members => members.has(only)) <= 1
+  }
+}
+
+// The errors that no lead describes are in the remainder, alone if every bundle is shown.
+pub proof fn known_errors_remain(
+  fixes: [counts.Fix],
+  joined: [List<Int>],
+  leads: [Lead],
+  rows: [Row],
+  is_known: fn(RowError) -> Bool,
+) {
+  spec known = rows.sum(row => row.errors.count(error => is_known(error)))
+
+  require has_each_once(joined, leads.size) and fixes.size <= joined.size
+  require every id, fix in fixes { fix == fix_of(leads, joined[id]) }
+  require every row in rows {
+    every error in row.errors { leads_of(leads, row, error) == Int(not is_known(error)) }
+  }
+
+  claim every row in rows {
+    every error in row.errors {
+      if is_known(error) { counts.rank_of(fixes, row, error) == fixes.size }
+    }
+  }
+
+  claim known <= counts.errors_at(rows, fixes, fixes.size)
+  claim if fixes.size == joined.size { known == counts.errors_at(rows, fixes, fixes.size) }
+
+  prove every row in rows {
+    every error in row.errors {
+      if is_known(error) or fixes.size == joined.size {
+        (counts.rank_of(fixes, row, error) == fixes.size) == is_known(error)
+      }
+    }
+  } by {
+    error_remains(fixes, joined, leads, row, error)
+  }
+}
+
+proof fn error_remains(
+  fixes: [counts.Fix],
+  joined: [List<Int>],
+  leads: [Lead],
+  row: Row,
+  error: RowError,
+) {
+  require has_each_once(joined, leads.size) and fixes.size <= joined.size
+  require every id, fix in fixes { fix == fix_of(leads, joined[id]) }
+  claim if leads_of(leads, row, error) == 0 {
+    counts.rank_of(fixes, row, error) == fixes.size
+  } else if fixes.size == joined.size {
+    counts.rank_of(fixes, row, error) < fixes.size
+  }
+
+  if leads.find_where(lead => describes(lead.problem, row, error)) is some(at) {
+    if joined.find_where(members => members.has(at)) is some(id) and id < fixes.size {
+      prove counts.addresses(fixes[id], row, error)
+    }
+  } else {
+    prove every fix in fixes { not counts.addresses(fix, row, error) }
   }
 }
