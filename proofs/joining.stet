@@ -300,7 +300,5 @@ proof fn error_remains(
     if joined.find_where(members => members.has(at)) is some(id) and id < fixes.size {
       prove counts.addresses(fixes[id], row, error)
     }
-  } else {
-    prove every fix in fixes { not counts.addresses(fix, row, error) }
   }
 }
