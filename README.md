@@ -98,6 +98,24 @@ its rows that aren't the first problem's.
 **Joined problems may still need separate fixes.** They strike the same rows, but needn't have the
 same cause. What a finding frees assumes that all its problems are fixed.
 
+### Known errors
+
+To keep errors that you already know about out of the findings, list their path patterns and causes,
+as in `Options { known_errors: [("items[*].ean", "missing")] }`. Both have to be exactly those of
+one pair. So that pair fits an error at `items[3].ean`, and a pair with `items[3].ean` fits nothing.
+The order of the pairs doesn't matter. A repeated pair, or one that fits no error, changes nothing.
+
+The other errors get the problems, patterns, joining and ranking that they'd get if the known ones
+had never been reported. Known errors go in the remainder, so `finding_of` gives none for them.
+`remainder.known_errors` counts them, and so does the last line, if there are any:
+
+```text
+Remainder: 401 errors in 401 rows, including 400 known errors.
+```
+
+**A known error still blocks its row.** It counts in the report's first line, and no finding frees a
+row that has one.
+
 ### Options and limits
 
 | Option | Default | Meaning |
@@ -109,6 +127,7 @@ same cause. What a finding frees assumes that all its problems are fixed.
 | `tolerance_percent` | 10 | The share that may contradict a pattern, up to 49: of the scope's rows for `every_row`, and of the rows with the error for `only_in`. It also says which rows match, for joining. |
 | `join_problems` | true | If it's off, every finding has one problem. |
 | `max_joined_shown` | 10 | The `+` lines for each finding. One more sums up any other problems. The data keeps them all. |
+| `known_errors` | empty | Pairs of a path pattern and a cause, whose errors go in the remainder. A long list is fine: 200,000 rows with 20,000 pairs take about 0.2 seconds. |
 
 A pattern names one scope. So an error that hits some rows of two suppliers, or half of a stretch
 and many rows elsewhere, may get no pattern at the default tolerance.
@@ -138,6 +157,8 @@ rows take about 10 seconds and 2.2 GB. Five things multiply the time:
 For every call of `digest` that returns:
 - Every error is counted in exactly one finding or in the remainder. At most one shown problem's
   cause, path pattern and rows fit it. That one counts it, and `finding_of` names its finding.
+- Every known error is in the remainder, and in no finding, problem or example. The remainder's
+  count of them is exact. If there are fewer than `max_findings` findings, it has no other errors.
 - Problems share a finding exactly as the rule above says, and are listed in the order that they
   joined. With `join_problems` off, each is alone. A finding's errors are the sum of its problems'.
 - The rows that a fix frees, alone or with those above it, are exactly the failed rows whose errors
@@ -148,10 +169,10 @@ For every call of `digest` that returns:
   that it doesn't count. With no pattern there are none. For `every_row`, the counted, shared and
   contradicting rows add up to the rows in the scope. That it's another pattern which counts a
   shared row, and not the error's leftovers, is only tested.
-- The errors are split into problems, and each problem is in one finding. Those shown are the
-  `max_findings` that block the most rows, each with all its problems. They're in that order, with
-  ties by the first problem's path pattern and then its cause, and none is empty. How one error's
-  rows are split among patterns is only tested.
+- The errors that aren't known are split into problems, and each problem is in one finding. Those
+  shown are the `max_findings` that block the most rows, each with all its problems. They're in that
+  order, with ties by the first problem's path pattern and then its cause, and none is empty. How
+  one error's rows are split among patterns is only tested.
 - Every example is a real error of its finding. A finding has `max_examples` of them, or one for
   each of its rows if that's fewer, from different rows and in order.
 - A path's pattern is the path with a star for each index, and no other change.
@@ -174,10 +195,12 @@ The proofs assume the claims of Stet's standard library.
   to field values, and that random errors seldom get one. The proofs would allow a digest that named
   no pattern, or a useless one with true counts.
 - That the order of the rows doesn't matter.
+- That the findings are those of the same import without its known errors, apart from the rows that
+  they free. So it's only tested that pairs which are reordered, repeated or unused change nothing.
 - That examples are spread from a finding's first row to its last.
 - How the report spells an escape, that it cuts a text at 200 bytes, and the words of a refusal.
 - That `digest` and printing end, and don't panic. Their indexes and sums are checked at run time.
 
 The tests include generated imports that are checked against a plain model, others with planted
-faults that have to be named, cases on both sides of the limits for choosing a pattern, and eleven
+faults that have to be named, cases on both sides of the limits for choosing a pattern, and thirteen
 imports of 200,000 rows.
