@@ -155,11 +155,12 @@ rows take about 10 seconds and 2.2 GB. Five things multiply the time:
 ## What's proved
 
 For every call of `digest` that returns:
-- Every error is counted in exactly one finding or in the remainder. At most one shown problem's
-  cause, path pattern and rows fit it. That one counts it, and `finding_of` names its finding.
+- Every error is counted in exactly one finding or in the remainder. A finding counts just the
+  errors that its problems describe, and no two problems describe the same error. If a finding
+  counts an error, `finding_of` names that finding.
 - Every known error is in the remainder, and in no finding, problem or example. The remainder's
-  count of them is exact. If there are fewer than `max_findings` findings, it has no other errors.
-- Problems share a finding exactly as the rule above says, and are listed in the order that they
+  count of them is exact. Other errors go there only once there are `max_findings` findings.
+- Problems share a finding exactly as "Joined problems" says, and are listed in the order that they
   joined. With `join_problems` off, each is alone. A finding's errors are the sum of its problems'.
 - The rows that a fix frees, alone or with those above it, are exactly the failed rows whose errors
   are all counted in those findings. A row with an error in the remainder is never counted as freed.
@@ -167,12 +168,10 @@ For every call of `digest` that returns:
   the digest's other counts.
 - A problem's `shared_rows` are exactly the rows in its pattern's scope that have its error, and
   that it doesn't count. With no pattern there are none. For `every_row`, the counted, shared and
-  contradicting rows add up to the rows in the scope. That it's another pattern which counts a
-  shared row, and not the error's leftovers, is only tested.
-- The errors that aren't known are split into problems, and each problem is in one finding. Those
-  shown are the `max_findings` that block the most rows, each with all its problems. They're in that
-  order, with ties by the first problem's path pattern and then its cause, and none is empty. How
-  one error's rows are split among patterns is only tested.
+  contradicting rows add up to the rows in the scope.
+- The findings shown are those that block the most rows, up to `max_findings` of them, largest
+  first. Ties go by the first problem's path pattern and then its cause. No finding is empty, or
+  partly in the remainder.
 - Every example is a real error of its finding. A finding has `max_examples` of them, or one for
   each of its rows if that's fewer, from different rows and in order.
 - A path's pattern is the path with a star for each index, and no other change.
@@ -180,11 +179,11 @@ For every call of `digest` that returns:
   the number of a repeated row.
 
 For every report that's printed:
-- Each number is the digest's own, in its own sentence, and each pattern's sentence gives its scope.
-  A finding's `excluded` scopes aren't printed. wording.stet has the sentences.
+- Each number and scope is the one in the digest's data, in the right sentence (see wording.stet).
+  Only a finding's first problem has its pattern and its contradicting rows printed. The other
+  problems' are only in the data, and so are all `excluded` scopes.
 - No control character, line separator or mark of text direction in the caller's texts reaches it.
-  A text of up to 200 bytes that has none of those is printed as it was given. What's printed for
-  any other text is only tested.
+  A text of up to 200 bytes that has none of those is printed as it was given.
 
 The proofs assume the claims of Stet's standard library.
 
@@ -194,11 +193,15 @@ The proofs assume the claims of Stet's standard library.
   `max_patterns_per_error`, that they follow the rules in NOTES.md, such as when a stretch gives way
   to field values, and that random errors seldom get one. The proofs would allow a digest that named
   no pattern, or a useless one with true counts.
+- How one error's rows are split among its patterns, and that a shared row is counted by another
+  pattern, and not among the error's leftovers.
+- That `finding_of` gives none for an error in the remainder. It's proved only that it names none of
+  the findings.
 - That the order of the rows doesn't matter.
 - That the findings are those of the same import without its known errors, apart from the rows that
   they free. So it's only tested that pairs which are reordered, repeated or unused change nothing.
 - That examples are spread from a finding's first row to its last.
-- How the report spells an escape, that it cuts a text at 200 bytes, and the words of a refusal.
+- What's printed for a text that needs escaping or is over 200 bytes, and the words of a refusal.
 - That `digest` and printing end, and don't panic. Their indexes and sums are checked at run time.
 
 The tests include generated imports that are checked against a plain model, others with planted
