@@ -34,7 +34,9 @@ fn blamed(field: Str, patterns: [Pattern]) -> List<Pattern> {
 
 fn products(count: Int, n: Int) -> Fields { [("supplier", "{n % 20}"), ("product", "{n % count}")] }
 
-fn two_suppliers(percent: Int, n: Int) -> Int { if n % 20 < 2 { percent } else { 0 } }
+fn two_suppliers(percent: Int, n: Int) -> Int {
+  if n % 20 < 2 { percent } else { 0 }
+}
 
 fn is_york(n: Int) -> Bool { n % 2000 == 5 and n <= 14_005 }
 
