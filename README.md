@@ -132,6 +132,11 @@ row that has one.
 A pattern names one scope. So an error that hits some rows of two suppliers, or half of a stretch
 and many rows elsewhere, may get no pattern at the default tolerance.
 
+If 70% of a supplier's rows fail, some of its products will fail in every row by luck. So a field
+value isn't blamed if its rows lie within one wider value or file, whose other rows fail so often
+that luck is a likely reason for its errors. One that's worse than that is still named. **Where no
+one wider value or file holds its rows, a lucky value may still be named.**
+
 In a feed that's sorted by supplier, several bad suppliers can look like one stretch. They're named
 in its place if they're wrong about fewer than half as many rows, each could be an `every_row`
 pattern, and `max_patterns_per_error` has room for them beside the error's other patterns. Otherwise

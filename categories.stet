@@ -1,5 +1,7 @@
 // Finds the files and field values in which a group's errors gather.
 
+part luck
+
 import ./chance { Tally }
 import ./covers { Piece }
 import ./patterns { Candidate, Errors }
@@ -11,6 +13,7 @@ pub type Categories {
   sizes: Map<Scope, Int>,
   ids_by_position: List<List<Int>>,
   positions_by_id: List<List<Int>>,  // Empty for those with too few rows to be a pattern.
+  wider_by_id: List<List<Int>>,      // For a large field value, the larger categories that hold it.
   pub readonly large_count: Int,     // How many have enough rows to be a pattern.
 }
 
@@ -36,7 +39,46 @@ pub fn Categories.new(rows: SortedRows, min_pattern_rows: Size) -> Categories {
   }
 
   large_count = sizes.count((_, size) => size >= min_pattern_rows)
-  Categories { sizes, ids_by_position, positions_by_id, large_count }
+  var categories = Categories {
+    sizes,
+    ids_by_position,
+    positions_by_id,
+    wider_by_id: [],
+    large_count,
+  }
+
+  categories.wider_by_id = List.filled_by(categories.sizes.size, id => categories.find_wider(id))
+  categories
+}
+
+// One that has every row is left out, since each candidate is judged against the whole import.
+fn Categories.find_wider(self, id: Int) -> List<Int> {
+  positions = @positions_by_id[id]
+  if positions.is_empty() or @sizes.key_at(id) is :file(_) { return [] }
+
+  @ids_by_position[positions[0]].filter(other => {
+    positions.size < @sizes.value_at(other) < @ids_by_position.size
+      and positions.all(position => @has(other, position))
+  })
+}
+
+fn Categories.has(self, id: Int, position: Int) -> Bool {
+  ids = @ids_by_position[position]
+  ids.get(ids.partition_point(each => each < id)) == id
+}
+
+// Whether a scope is a field value that lies within a wider value or file.
+pub fn Categories.has_wider(self, scope: Scope) -> Bool {
+  @sizes.position(scope) is some(id) and not @wider_by_id[id].is_empty()
+}
+
+// The large categories that have all of `count` consecutive rows.
+pub fn Categories.holding(self, first: Int, count: Int) -> List<Scope> {
+  @ids_by_position[first].filter_map(id => {
+    positions = @positions_by_id[id]
+    last = positions.get(positions.partition_point(each => each < first) + count - 1)
+    if last == first + count - 1 { @sizes.key_at(id) } else { none }
+  })
 }
 
 // Returns the categories that have at least `min_rows` errors that aren't explained yet.

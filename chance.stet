@@ -12,6 +12,10 @@ pub fn Tally.plus(self, other: Tally) -> Tally {
   Tally { hits: @hits + other.hits, misses: @misses + other.misses }
 }
 
+pub fn Tally.minus(self, other: Tally) -> Tally {
+  Tally { hits: @hits - other.hits, misses: @misses - other.misses }
+}
+
 // The share of the rows that have the error, or 0 if there are no rows.
 pub fn Tally.rate(self) -> F64 {
   if @hits == 0 { 0.0 } else { F64(@hits) / F64(@rows()) }
@@ -22,11 +26,27 @@ pub fn Tally.rate(self) -> F64 {
 // taken off. A result above 0 is worth claiming, and results for separate parts add up.
 pub fn evidence(part: Tally, rest: Tally, parts_tried: F64) -> F64 {
   gain = if part.rate() > rest.rate() { fit(part) + fit(rest) - fit(part.plus(rest)) } else { 0.0 }
-  gain - (parts_tried * odds_against_luck).ln()
+  gain - allowance(parts_tried)
 }
+
+// Whether luck could well give one of the parts that were tried these errors, if its rows fail as
+// often as some others do. Having no `evidence` isn't enough, since two good rows give none either.
+pub fn is_likely(part: Tally, others: Tally, parts_tried: F64) -> Bool {
+  if others.hits == 0 { return false }
+
+  // A few rows give only a rough rate, so it's taken to be a standard error higher.
+  seen = others.rate()
+  rate = seen + (seen * (1.0 - seen) / F64(others.rows())).sqrt()
+  part.rate() <= rate or fit(part) - fit_at(part, rate) <= allowance(parts_tried)
+}
+
+fn allowance(parts_tried: F64) -> F64 { (parts_tried * odds_against_luck).ln() }
 
 // The log-likelihood of some rows, if each fails at their common rate.
 fn fit(tally: Tally) -> F64 {
-  if tally.hits == 0 or tally.misses == 0 { return 0.0 }
-  F64(tally.hits) * tally.rate().ln() + F64(tally.misses) * (1.0 - tally.rate()).ln()
+  if tally.hits == 0 or tally.misses == 0 { 0.0 } else { fit_at(tally, tally.rate()) }
+}
+
+fn fit_at(tally: Tally, rate: F64) -> F64 {
+  F64(tally.hits) * rate.ln() + F64(tally.misses) * (1.0 - rate).ln()
 }

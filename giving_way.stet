@@ -17,7 +17,7 @@ fn Finder.with_field_values(self, errors: Errors, take waiting: List<Suspect>) -
 
     // The values may have left out enough of a stretch's rows for another pattern.
     if is_revised and waiting.is_empty() and @room_after(explanation) > 0 {
-      if @next_solid(explanation.errors) is some(solid) { waiting.push(solid) }
+      if @next_solid(explanation) is some(solid) { waiting.push(solid) }
     }
   }
 
@@ -55,12 +55,24 @@ fn Finder.in_place_of(
     })
 
     revised = @blame_in_turn(named + others, errors)
-    if named.all(value => revised.any(each => each.pattern == value.pattern)) {
-      revised
-    } else {
-      none
-    }
+    are_all_blamed = named.all(value => revised.any(each => each.pattern == value.pattern))
+    if are_all_blamed and not @has_lucky(named, revised, before) { revised } else { none }
   })
+}
+
+// Whether one of the values could be the luck of a wider value or file, when its turn comes.
+fn Finder.has_lucky(self, values: [Suspect], in_turn: [Suspect], before: Explanation) -> Bool {
+  nested =
+    Set.of(values.map(each => each.candidate.scope).filter(scope => @categories.has_wider(scope)))
+  if nested.is_empty() { return false }
+
+  var open_rows = @open_rows(before)
+  for each in in_turn {
+    if nested.has(each.candidate.scope) and open_rows.is_lucky(each.candidate.scope) { return true }
+    open_rows.close(each.candidate, each.hits)
+  }
+
+  false
 }
 
 // Whether a later pattern needs no place, since the same values account for its errors too.

@@ -2,7 +2,7 @@
 
 part giving_way
 
-import ./categories { Categories }
+import ./categories { Categories, OpenRows }
 import ./chance { Tally }
 import ./covers { Cover }
 import ./options { Options }
@@ -84,7 +84,7 @@ pub fn Finder.explain(self, hits: [Int]) -> List<Pattern> {
 fn Finder.explain_as_confined(self, errors: Errors) -> Explanation? {
   var explanation = Explanation { errors }
   for places_after in reverse 0..@options.max_patterns_per_error {
-    found = @candidates(explanation.errors)
+    found = @without_lucky(@candidates(explanation.errors), explanation)
     best = try found.filter(each => @is_confining(each, errors)).max_by(each => each.evidence)
     is_thin = not @is_solid(best, explanation.errors)
     earlier = found.filter(each => {
@@ -108,7 +108,7 @@ fn Finder.explain_as_confined(self, errors: Errors) -> Explanation? {
 // Adds the scopes in which nearly every row has the error, best first.
 fn Finder.add_solid_patterns(self, edit explanation: Explanation) {
   for _ in 0..@room_after(explanation) {
-    best = @next_solid(explanation.errors) else return
+    best = @next_solid(explanation) else return
     explanation.add(best)
   }
 }
@@ -117,8 +117,10 @@ fn Finder.room_after(self, explanation: Explanation) -> Int {
   @options.max_patterns_per_error - explanation.blamed.size
 }
 
-fn Finder.next_solid(self, errors: Errors) -> Suspect? {
-  best = try @best_solid(@candidates(errors), errors)
+fn Finder.next_solid(self, explanation: Explanation) -> Suspect? {
+  errors = explanation.errors
+  solid = @candidates(errors).filter(each => @is_solid(each, errors))
+  best = try @without_lucky(solid, explanation).max_by(each => each.evidence)
   @suspect(:every_row(best.scope), best, errors)
 }
 
@@ -130,6 +132,42 @@ fn Finder.candidates(self, errors: Errors) -> List<Candidate> {
   found = @categories.candidates(errors, @options.min_pattern_rows)
     + stretches.candidates(@rows, errors, @options, @categories.large_count)
   found.filter(each => each.evidence > 0.0)
+}
+
+// Leaves out the field values whose errors could be the luck of a wider value or file. A stretch
+// that's inside a solid one, and no better, would only blame the same errors under another name.
+fn Finder.without_lucky(self, take found: List<Candidate>, after: Explanation) -> List<Candidate> {
+  if not found.any(each => @categories.has_wider(each.scope)) { return found }
+
+  open_rows = @open_rows(after)
+  var solid = Map<Scope, F64>()  // The evidence of those that are lucky.
+  found.retain(each => {
+    is_lucky = open_rows.is_lucky(each.scope)
+    if is_lucky and @options.tolerates(each.all.misses, each.all.hits) {
+      solid[each.scope] = each.evidence
+    }
+
+    not is_lucky
+  })
+
+  found.filter(each => {
+    :stretch(file, first, _) = each.scope else return true
+    holders = @categories.holding(@position_of(file, first), each.all.rows())
+    holders.filter_map(scope => solid.get(scope)).all(evidence => evidence < each.evidence)
+  })
+}
+
+fn Finder.open_rows(self, after: Explanation) -> OpenRows {
+  var open_rows = OpenRows.new(@categories, after.errors.hits)
+  for each in after.blamed { open_rows.close(each.candidate, each.hits) }
+  open_rows
+}
+
+fn Finder.position_of(self, file: Str, number: Int) -> Int {
+  @rows.order.partition_point(index => {
+    row = @rows.rows[index]
+    (row.file[..], row.number) < (file, number)
+  })
 }
 
 fn Finder.is_solid(self, candidate: Candidate, errors: Errors) -> Bool {

@@ -275,6 +275,16 @@ fn are_plainly_bad(values: [Value], rows: [Row], is_open: [Bool]) -> Bool {
     own = inside.filter(row => values.count(other => row.fields.has(other)) == 1)
     inside.count(row => row.errors.is_empty()) * 10 <= inside.size
       and own.count(row => not row.errors.is_empty() and is_open[row.number - 1]) >= 30
+      and not is_in_bad_value(inside, rows)
+  })
+}
+
+// Whether some rows lie within a wider value, at least half of whose other rows fail too.
+fn is_in_bad_value(inside: [Row], rows: [Row]) -> Bool {
+  inside[0].fields.any(value => {
+    wider = rows.filter(row => row.fields.has(value))
+    other_errors = wider.sum(row => row.errors.size) - inside.sum(row => row.errors.size)
+    inside.all(row => row.fields.has(value)) and 0 < wider.size - inside.size <= 2 * other_errors
   })
 }
 

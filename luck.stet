@@ -1,0 +1,72 @@
+// Tells whether a field value's errors are only the luck of a wider value or file that holds it.
+// Some products of a bad supplier fail in every row by chance, though that looks remarkable against
+// the whole import.
+
+part of categories
+
+// For each large category that has an open error, its rows that are in no pattern's scope yet.
+pub type OpenRows {
+  categories: read Categories,
+  hits: [Int],
+  tallies: Map<Int, Tally>,  // By id.
+  is_open: List<Bool>,       // For each hit.
+  closed_misses: Set<Int> = Set(),
+}
+
+pub fn OpenRows.new(categories: read Categories, hits: [Int]) -> OpenRows {
+  var tallies = Map<Int, Tally>()
+  for position in hits {
+    for id in categories.ids_by_position[position] {
+      size = categories.positions_by_id[id].size
+      if size == 0 { continue }
+      edit tally = tallies.get_or_insert(id, Tally { hits: 0, misses: size })
+      tally.hits += 1
+      tally.misses -= 1
+    }
+  }
+
+  OpenRows { categories, hits, tallies, is_open: List.filled(hits.size, true) }
+}
+
+// Takes out the rows of a scope that's blamed. Its bad ones are given, as indexes into the hits.
+pub fn OpenRows.close(edit self, blamed: Candidate, bad_rows: [Int]) {
+  for at in bad_rows {
+    if replace(edit @is_open[at], false) { @remove(@hits[at], Tally { hits: 1, misses: 0 }) }
+  }
+
+  for position in @good_rows(blamed, bad_rows) {
+    if @closed_misses.add(position) { @remove(position, Tally { hits: 0, misses: 1 }) }
+  }
+}
+
+fn OpenRows.remove(edit self, position: Int, row: Tally) {
+  for id in @categories.ids_by_position[position] {
+    edit tally = @tallies.get(id) else continue
+    tally = tally.minus(row)
+    if tally.hits == 0 { @tallies.swap_remove(id) }
+  }
+}
+
+fn OpenRows.good_rows(self, candidate: Candidate, bad_rows: [Int]) -> List<Int> {
+  if candidate.all.misses == 0 { return [] }
+  if candidate.scope is not :stretch(_, _, _) {
+    return @categories.piece(candidate, @hits).good_rows
+  }
+
+  var between = List<Int>()
+  for at in bad_rows[1..] {
+    for position in @hits[at - 1] + 1..@hits[at] { between.push(position) }
+  }
+
+  between
+}
+
+// Whether a scope is a field value whose errors could be the luck of a category that holds it. Any
+// category that has an open error could have been the lucky one.
+pub fn OpenRows.is_lucky(self, scope: Scope) -> Bool {
+  id = @categories.sizes.position(scope) else return false
+  own = @tallies[id]
+  @categories.wider_by_id[id].any(wider => {
+    chance.is_likely(own, @tallies[wider].minus(own), F64(@tallies.size))
+  })
+}
