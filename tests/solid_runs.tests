@@ -1,7 +1,8 @@
 // A thin stretch may have a solid run in it. Both are named, wherever the run lies.
 
-import importdigest { Options, Row, RowError, digest }
-import ./helpers { rows_where, stretch, summary }
+import importdigest { Options, Pattern, Row, RowError, digest }
+import random
+import ./helpers { rows_where, stretch, summary, supplier }
 
 fn missing_prices(is_bad: fn(Int) -> Bool) -> List<Row> {
   var rows = rows_where(10_000, is_bad)
@@ -48,4 +49,56 @@ test "both are named in a large import" {
     (:every_row(stretch(10_001, 11_000)), 1000, 0),
   ]
   expect found.findings[0].problems[0].shared_rows == 1000
+}
+
+type Place = start | middle | end | both_ends
+type RunSize = Int where 40 <= it <= 300
+type ThinSize = Int where 1000 <= it <= 2000
+type Step = Int where 2 <= it <= 12
+type Percent = Int where 0 <= it <= 100
+
+test "the whole stretch and its runs are named, wherever they lie and however large they are" (
+  run: RunSize,
+  thin: ThinSize,
+  step: Step,
+  percent_along: Percent,
+  is_supplier: Bool,
+  seed: u8,
+) {
+  place = each(Place.all)
+  offsets: List<Int> = match place {
+    :start => [0]
+    :middle => [thin / 2]
+    :end => [thin]
+    :both_ends => [0, run + thin]
+  }
+
+  // Outside the runs, one row fails in each step.
+  size = thin + run * offsets.size
+  start = 1 + (8000 - size) * percent_along / 100
+  var rng = random.new(Int(seed))
+  scattered = Set.of(List.filled_by(size / step, i => start + i * step + rng.below(step)))
+  solid = Set.of(offsets.flat_map(offset => List.filled_by(run, i => start + offset + i)))
+  var rows = rows_where(8000, n => scattered.has(n) or solid.has(n))
+  if is_supplier {
+    for n in solid { rows[n - 1].fields.push(("supplier", "s0")) }
+  }
+
+  found = summary(digest(rows))
+  bad = scattered.union(solid).keys().sorted()
+  whole: Pattern = :only_in(stretch(bad[0], bad[bad.size - 1]))
+  expect found.any(each => each.0 == whole) and found.all(each => each.0 is not none)
+  if is_supplier {
+    expect found.has((:every_row(supplier(0)), solid.size, 0))
+  } else {
+    expect solid.all(n => {
+      found.any(each => each.0 is some(:every_row(scope)) and scope.includes(rows[n - 1]))
+    })
+  }
+}
+
+test "a small run that's well apart from a stretch isn't taken into it" {
+  rows = rows_where(10_000, n => 1001 <= n <= 1040 or (1200 <= n <= 2200 and n % 2 == 0))
+  expect summary(digest(rows))
+    == [(:only_in(stretch(1200, 2200)), 501, 40), (:every_row(stretch(1001, 1040)), 40, 0)]
 }
