@@ -40,7 +40,8 @@ pub fn is_likely(part: Tally, others: Tally, parts_tried: F64) -> Bool {
   part.rate() <= rate or fit(part) - fit_at(part, rate) <= allowance(parts_tried)
 }
 
-fn allowance(parts_tried: F64) -> F64 { (parts_tried * odds_against_luck).ln() }
+// The most log-likelihood that luck is taken to give the best of the parts that were tried.
+pub fn allowance(parts_tried: F64) -> F64 { (parts_tried * odds_against_luck).ln() }
 
 // The log-likelihood of some rows, if each fails at their common rate.
 fn fit(tally: Tally) -> F64 {

@@ -95,9 +95,7 @@ fn Finder.blame_in_turn(self, take suspects: List<Suspect>, errors: Errors) -> L
 // or stands out from it.
 fn Finder.find_next(self, suspects: [Suspect], errors: Errors) -> Int? {
   found = suspects.map(each => each.candidate)
-  telling = List
-    .filled_by(found.size, at => at)
-    .filter(at => found[at].open_hits >= @options.min_pattern_rows and found[at].evidence > 0.0)
+  telling = List.filled_by(found.size, at => at).filter(at => @is_telling(found[at]))
   solid = telling.filter(at => @is_solid(found[at], errors))
   thin = telling.first_where(at => suspects[at].pattern is :only_in(_))
     else return solid.max_by(at => found[at].evidence)
@@ -124,7 +122,5 @@ fn Suspect.open_hits(self, errors: Errors) -> List<Bool> {
 }
 
 fn Suspect.judge_again(edit self, errors: Errors) {
-  @candidate.open_hits = @hits.count(at => errors.is_open[at])
-  part = @candidate.open()
-  @candidate.evidence = chance.evidence(part, errors.open_outside(part), @candidate.tried)
+  @candidate.judge(@hits.count(at => errors.is_open[at]), errors)
 }

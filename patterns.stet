@@ -36,6 +36,11 @@ pub data Candidate {
 // Its open hits, and all its misses.
 fn Candidate.open(self) -> Tally { Tally { hits: @open_hits, misses: @all.misses } }
 
+fn Candidate.judge(edit self, open_hits: Int, errors: Errors) {
+  @open_hits = open_hits
+  @evidence = chance.evidence(@open(), errors.open_outside(@open()), @tried)
+}
+
 // A pattern, and all the hits in its scope, as indexes into the group's.
 type Suspect { pattern: Pattern, candidate: Candidate, hits: List<Int> }
 
@@ -83,9 +88,19 @@ pub fn Finder.explain(self, hits: [Int]) -> List<Pattern> {
 // they stand out from it and leave it a place.
 fn Finder.explain_as_confined(self, errors: Errors) -> Explanation? {
   var explanation = Explanation { errors }
+
+  // New stretches begin and end with open errors, so they'd leave out a solid run at either end
+  // once that's blamed. These were found before any was.
+  var whole_stretches = List<Candidate>()
   for places_after in reverse 0..@options.max_patterns_per_error {
     found = @without_lucky(@candidates(explanation.errors), explanation)
-    best = try found.filter(each => @is_confining(each, errors)).max_by(each => each.evidence)
+    confining = found.filter(each => @is_confining(each, errors))
+      + whole_stretches.filter_map(each => @stretch_again(each, explanation.errors))
+    if explanation.blamed.is_empty() {
+      whole_stretches = confining.filter(each => each.scope is :stretch(_, _, _))
+    }
+
+    best = try best_confining(confining)
     is_thin = not @is_solid(best, explanation.errors)
     earlier = found.filter(each => {
       each.evidence > best.evidence or (is_thin and places_after > 0 and each.stands_out_from(best))
@@ -103,6 +118,26 @@ fn Finder.explain_as_confined(self, errors: Errors) -> Explanation? {
   }
 
   none
+}
+
+// Judges a stretch by the errors that are still open, or returns none if they don't support it.
+fn Finder.stretch_again(self, take stretch: Candidate, errors: Errors) -> Candidate? {
+  start = @start_of(stretch.scope) else panic("the candidate is a stretch")
+  first = errors.hits.partition_point(hit => hit < start)
+  stretch.judge(errors.is_open[first..first + stretch.all.hits].count(is_open => is_open), errors)
+  if @is_telling(stretch) { stretch } else { none }
+}
+
+// A stretch gains a little evidence if it drops a blamed run at its end, with the good rows beside
+// that. It keeps the run unless there are more of those than luck would put between two errors.
+fn best_confining(confining: [Candidate]) -> Candidate? {
+  best = try confining.max_by(each => each.evidence)
+  if best.scope is not :stretch(_, _, _) { return best }
+
+  enough = best.evidence - chance.allowance(F64(best.open_hits))
+  confining
+    .filter(each => each.scope is :stretch(_, _, _) and each.evidence >= enough)
+    .max_by(each => (each.all.hits - each.open_hits, each.evidence))
 }
 
 // Adds the scopes in which nearly every row has the error, best first.
@@ -151,8 +186,8 @@ fn Finder.without_lucky(self, take found: List<Candidate>, after: Explanation) -
   })
 
   found.filter(each => {
-    :stretch(file, first, _) = each.scope else return true
-    holders = @categories.holding(@position_of(file, first), each.all.rows())
+    start = @start_of(each.scope) else return true
+    holders = @categories.holding(start, each.all.rows())
     holders.filter_map(scope => solid.get(scope)).all(evidence => evidence < each.evidence)
   })
 }
@@ -163,11 +198,17 @@ fn Finder.open_rows(self, after: Explanation) -> OpenRows {
   open_rows
 }
 
-fn Finder.position_of(self, file: Str, number: Int) -> Int {
+// The position of a stretch's first row, or none for any other scope.
+fn Finder.start_of(self, scope: Scope) -> Int? {
+  :stretch(file, first, _) = scope else return none
   @rows.order.partition_point(index => {
     row = @rows.rows[index]
-    (row.file[..], row.number) < (file, number)
+    (row.file[..], row.number) < (file[..], first)
   })
+}
+
+fn Finder.is_telling(self, candidate: Candidate) -> Bool {
+  candidate.open_hits >= @options.min_pattern_rows and candidate.evidence > 0.0
 }
 
 fn Finder.is_solid(self, candidate: Candidate, errors: Errors) -> Bool {
