@@ -18,12 +18,13 @@ None.
 12. The findings are those that we'd get if the known errors had never been reported, apart from the rows that they free, where rule 2 comes first.
 13. If no error is known, the findings and the report are exactly those for an empty `known_errors`.
 14. A field value isn't blamed for errors that luck explains within its wider value or file.
+15. Errors beside a stretch don't count against it if another file or pattern has them.
 
 ## Other rules
 - A narrower pattern is claimed only if luck is an unlikely reason for it, so very small imports get few. But in a bad patch of about 100 rows or fewer, a lucky run may be named as a stretch.
 - A field value is judged against the other rows of each wider value or file that has all its rows, apart from those in a scope that's already blamed. If nearly all its rows fail by that luck, they aren't named as a stretch either, unless the stretch has better evidence than the value.
 - An `only_in` pattern names one scope, which has all the error's rows up to the tolerance. So at the default there's none if 30% of two suppliers' rows fail, or 60% of one's and 2% of the other four's.
-- A stretch stays within one file, and has to be worse than the rows around it, and than those just beside it on either side. Errors beside it don't count against it if they're in another file, or another pattern has them. It speaks only of the rows that were given, so gaps in the numbering don't contradict it.
+- A stretch stays within one file, and has to be worse than the rows around it, and than those just beside it on either side. It speaks only of the rows that were given, so gaps in the numbering don't contradict it.
 - An `every_row` pattern may span a run of good rows, however long, up to the tolerance, and they count as contradicting it. So a column that passes in 10,000 consecutive rows of 200,000 is still a whole-column failure. An `only_in` stretch may span one that's no longer than the rows before the stretch, or than those after it.
 - Rows with no file count as one file, which is never blamed as a whole. A stretch that's printed with no file speaks only of those rows.
 - A field value or file is named in place of a stretch that has the same rows.

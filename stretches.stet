@@ -100,31 +100,40 @@ fn dense_spans(rows: SortedRows, errors: Errors, miss_cost: F64) -> List<Span> {
 // the whole import. So a stretch has to be worse than its neighbors too. At the edge of a bad patch
 // half of those are clean, so they're taken to be as bad as the rows on the stretch's worse side.
 fn stands_out_nearby(rows: SortedRows, errors: Errors, span: Span) -> Bool {
-  inside = tally(errors.hits, span)
-  reach = max(inside.rows(), min_neighbors)
-  start = max(errors.hits[span.first] - reach, 0)
-  end = min(errors.hits[span.last] + 1 + reach, rows.count())
-  neighbors = end - start - inside.rows()
-  hits_around = hits_before(errors, end) - hits_before(errors, start) - inside.hits
+  (start, end) = (errors.hits[span.first], errors.hits[span.last] + 1)
+  file = rows.at(start).file
+  reach = max(end - start, min_neighbors)
+  (before, after) = (min(reach, start), min(reach, rows.count() - end))
+  width = max(end - start, min_beside)
+  nearby = [
+    open_tally(rows, errors, file, start - before, start)
+      .plus(open_tally(rows, errors, file, end, end + after)),
+    open_tally(rows, errors, file, start - width, start),
+    open_tally(rows, errors, file, end, end + width),
+  ]
 
-  width = max(inside.rows(), min_beside)
-  hits = max(hits_around, neighbors * hits_on_worse_side(rows, errors, span, width) / width)
+  neighbors = before + after
+  var hits = 0
+  for each in nearby {
+    if each.hits > 0 { hits = max(hits, neighbors * each.hits / each.rows()) }
+  }
+
+  inside = open_tally(rows, errors, file, start, end)
   chance.evidence(inside, Tally { hits, misses: neighbors - hits }, F64(rows.count())) > 0.0
 }
 
-// Counts the open hits in the `width` rows on each side of a span, and returns the larger count.
-// Another file's are left out, since a stretch that runs on into it has to be claimed in two parts.
-fn hits_on_worse_side(rows: SortedRows, errors: Errors, span: Span, width: Int) -> Int {
-  (first, last) = (errors.hits[span.first], errors.hits[span.last])
-  var before = 0, after = 0
-  for at in hits_before(errors, first - width)..hits_before(errors, last + 1 + width) {
-    if errors.is_open[at] and rows.at(errors.hits[at]).file == rows.at(first).file {
-      if at < span.first { before += 1 }
-      if at > span.last { after += 1 }
-    }
+// Tallies the positions from `start` up to `end`, without the errors that a pattern has. Those
+// outside the file count as good, since a stretch that runs on into another is claimed in two
+// parts.
+fn open_tally(rows: SortedRows, errors: Errors, file: Str, start: Int, end: Int) -> Tally {
+  offset = hits_before(errors, start)
+  hits = errors.hits[offset..hits_before(errors, end)]
+  from = offset + hits.partition_point(hit => rows.at(hit).file < file)
+  to = offset + hits.partition_point(hit => rows.at(hit).file <= file)
+  Tally {
+    hits: errors.is_open[from..to].count(is_open => is_open),
+    misses: end - start - (to - from),
   }
-
-  max(before, after)
 }
 
 fn hits_before(errors: Errors, position: Int) -> Int {

@@ -79,7 +79,11 @@ test "the bad rows that the suppliers leave out count against them too" {
   )
   expect summary(digest(rows))
     == if strays == 14 {
-      [(:every_row(acme), 220, 0), (:every_row(cord), 166, 0), (none, 14, 0)]
+      [
+        (:every_row(acme), 220, 0),
+        (:every_row(cord), 166, 0),
+        (:every_row(stretch(417, 430)), 14, 0),
+      ]
     } else {
       [(:every_row(stretch(1, 430)), 400, 30)]
     }
