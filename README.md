@@ -148,8 +148,9 @@ rows take about 10 seconds and 2.2 GB. Five things multiply the time:
   So it's built for a short digest. With a huge `max_findings` and a different cause in each row,
   20,000 rows take 4 seconds, and twice as many take four times as long.
 - Each pattern costs a pass over its error's rows. Finding 400 in 100,000 takes about 10 seconds.
-- Looking for field values to replace a stretch can take a second in 200,000 rows, if many of them
-  overlap and `max_patterns_per_error` is large.
+- Looking for field values to replace a stretch can take about a second for each error in 200,000
+  rows, if many of them overlap and `max_patterns_per_error` is 1,000. With room for tens of
+  thousands of values, it can take a few.
 - Each error costs a pass over its row's fields, so give a few, and not every column.
 - Joining compares problems that share rows. 400,000 small problems take under a second, but it
   slows if many rows each have hundreds of different errors. 2,000 columns that each fail at random

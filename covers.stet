@@ -7,22 +7,65 @@ const max_dead_ends = 1000
 // Some rows. The bad ones are indexes into a target, which says whether each is to be covered.
 pub data Piece { bad_rows: List<Int>, good_rows: List<Int> }
 
-pub type Cover { is_left_out: List<Bool>, good_rows: Set<Int> = Set() }
-
-// Lays the pieces whose indexes are in `taken` over the target.
-pub fn Cover.new(target: [Bool], pieces: [Piece], taken: [Int]) -> Cover {
-  var cover = Cover { is_left_out: target.list() }
-  for at in taken {
-    for row in pieces[at].bad_rows { cover.is_left_out[row] = false }
-    cover.good_rows.extend(pieces[at].good_rows)
-  }
-
-  cover
+// Some pieces that are laid over a target. It's kept up to date as they come and go, so that a step
+// of the search costs only one piece's rows.
+pub type Cover {
+  target: [Bool],
+  pieces: [Piece],
+  pieces_by_row: List<List<Int>>,  // Empty for a bad row that isn't in the target.
+  bad_layers: List<Int>,           // How many of the laid pieces have each bad row.
+  good_layers: Map<Int, Int>,      // The same, for just the good rows that they have.
+  gains: List<Int>,                // For each piece, its rows of the target that are left out.
+  left_out: Int,
 }
 
-pub fn Cover.left_out(self) -> Int { @is_left_out.count(is_left_out => is_left_out) }
+fn Cover.new(target: [Bool], pieces: [Piece]) -> Cover {
+  var pieces_by_row = List.filled(target.size, List<Int>())
+  for at, piece in pieces {
+    for row in piece.bad_rows {
+      if target[row] { pieces_by_row[row].push(at) }
+    }
+  }
 
-pub fn Cover.wrong_rows(self) -> Int { @left_out() + @good_rows.size }
+  Cover {
+    target,
+    pieces,
+    pieces_by_row,
+    bad_layers: List.filled(target.size, 0),
+    good_layers: Map(),
+    gains: pieces.map(piece => piece.bad_rows.count(row => target[row])),
+    left_out: target.count(is_wanted => is_wanted),
+  }
+}
+
+pub fn Cover.has(self, bad_row: Int) -> Bool { @bad_layers[bad_row] > 0 }
+
+pub fn Cover.good_rows(self) -> Int { @good_layers.size }
+
+fn Cover.lay(edit self, at: Int) {
+  for row in @pieces[at].good_rows { @good_layers.increment(row) }
+  for row in @pieces[at].bad_rows {
+    if not @has(row) { @count_left_out(row, -1) }
+    @bad_layers[row] += 1
+  }
+}
+
+fn Cover.lift(edit self, at: Int) {
+  for row in @pieces[at].good_rows {
+    @good_layers[row] -= 1
+    if @good_layers[row] == 0 { @good_layers.swap_remove(row) }
+  }
+
+  for row in @pieces[at].bad_rows {
+    @bad_layers[row] -= 1
+    if not @has(row) { @count_left_out(row, 1) }
+  }
+}
+
+fn Cover.count_left_out(edit self, row: Int, change: Int) {
+  if @target[row] { @left_out += change }
+  for at in @pieces_by_row[row] { @gains[at] += change }
+}
 
 // Offers `accept` each set of up to `max_pieces` that's wrong about at most `max_wrong` rows, and
 // returns its first answer. The first set is the greedy one, and the search backtracks from there.
@@ -31,21 +74,23 @@ pub fn find<Answer: Owned>(
   pieces: [Piece],
   max_pieces: Int,
   max_wrong: Int,
-  accept: fn([Int]) -> Answer?,
+  accept: fn([Int], Cover) -> Answer?,
 ) -> Answer? {
-  var taken = List<Int>(), dead_ends = 0
+  var cover = Cover.new(target, pieces), taken = List<Int>(), dead_ends = 0
   var tried = List<Int>()  // Those that are taken, and those that led nowhere after them.
   while dead_ends < max_dead_ends {
-    cover = Cover.new(target, pieces, taken)
-    if cover.best_next(pieces, Set.of(tried), max_pieces - taken.size, max_wrong) is some(next) {
+    if cover.best_next(tried, max_pieces - taken.size, max_wrong) is some(next) {
       taken.push(next)
       tried.push(next)
-      if Cover.new(target, pieces, taken).wrong_rows() <= max_wrong
-          and accept(without_needless(target, pieces, taken)) is some(answer) {
-        return answer
-      }
+      cover.lay(next)
+      if cover.left_out + cover.good_rows() > max_wrong { continue }
+
+      needless = cover.lift_needless(taken)
+      if accept(taken.filter(at => not needless.has(at)), cover) is some(answer) { return answer }
+      for at in needless { cover.lay(at) }
     } else {
       last = try taken.pop()
+      cover.lift(last)
       tried.truncate(1 + (tried.find(last) else panic("a piece is tried when it's taken")))
       dead_ends += 1
     }
@@ -55,32 +100,39 @@ pub fn find<Answer: Owned>(
 }
 
 // The untried piece that helps most, or none if no `room` of them could help enough.
-fn Cover.best_next(self, pieces: [Piece], tried: Set<Int>, room: Int, max_wrong: Int) -> Int? {
+fn Cover.best_next(self, tried: [Int], room: Int, max_wrong: Int) -> Int? {
   if room <= 0 { return none }
 
-  gains = List.filled_by(pieces.size, at => {
-    if tried.has(at) { 0 } else { pieces[at].bad_rows.count(row => @is_left_out[row]) }
-  })
+  var gains = copy @gains
+  for at in tried { gains[at] = 0 }
+  helpful = List.filled_by(gains.size, at => at).filter(at => gains[at] > 0)
+  most_gained = helpful.map(at => gains[at]).sorted().last_items(room).sum()
+  if max(@left_out - most_gained, 0) + @good_rows() > max_wrong { return none }
 
-  fewest_left_out = max(@left_out() - gains.sorted().last_items(room).sum(), 0)
-  if fewest_left_out + @good_rows.size > max_wrong { return none }
-
-  List
-    .filled_by(pieces.size, at => at)
-    .filter(at => gains[at] > 0)
-    .max_by(at => gains[at] - pieces[at].good_rows.count(row => not @good_rows.has(row)))
+  helpful.max_by(at => gains[at] - @pieces[at].good_rows.count(row => not @good_layers.has(row)))
 }
 
-// Drops each piece that the others do as well without, such as a large one that they overlap.
-fn without_needless(target: [Bool], pieces: [Piece], taken: [Int]) -> List<Int> {
-  var needed = taken.list()
+// Lifts and returns each piece that the others do as well without, such as a large one that they
+// overlap.
+fn Cover.lift_needless(edit self, taken: [Int]) -> Set<Int> {
+  var needless = Set<Int>()
   for at in taken {
-    others = needed.filter(other => other != at)
-    wrong_rows = Cover.new(target, pieces, needed).wrong_rows()
-    if not others.is_empty() and Cover.new(target, pieces, others).wrong_rows() <= wrong_rows {
-      needed = others
+    if needless.size < taken.size - 1 and not @needs(at) {
+      @lift(at)
+      needless.add(at)
     }
   }
 
-  needed
+  needless
+}
+
+// Whether a laid piece has more of the target's rows to itself than good ones.
+fn Cover.needs(self, at: Int) -> Bool {
+  var gain = -@pieces[at].good_rows.count(row => @good_layers[row] == 1)
+  for row in @pieces[at].bad_rows {
+    if @target[row] and @bad_layers[row] == 1 { gain += 1 }
+    if gain > 0 { return true }
+  }
+
+  false
 }

@@ -16,7 +16,7 @@ fn wrong_about(target: u8, shapes: [Bits], taken: [Int]) -> Int {
 
 fn first_found(target: u8, shapes: [Bits], max_pieces: Int, max_wrong: Int) -> List<Int>? {
   wanted = List.filled_by(8, i => rows_of(target).has(i))
-  find(wanted, shapes.map(piece_of), max_pieces, max_wrong, taken => some(taken.sorted()))
+  find(wanted, shapes.map(piece_of), max_pieces, max_wrong, (taken, _) => some(taken.sorted()))
 }
 
 test "a set is found whenever trying them all would find one" (
@@ -57,7 +57,7 @@ fn singles(count: Size) -> List<Piece> {
 
 test "every set of three is offered, out of 18 pieces" {
   var offered = Set<List<Int>>()
-  expect find<Bool>(List.filled(18, true), singles(18), 3, 18, taken => {
+  expect find<Bool>(List.filled(18, true), singles(18), 3, 18, (taken, _) => {
     offered.add(taken.sorted())
     none
   }) is none
@@ -66,5 +66,5 @@ test "every set of three is offered, out of 18 pieces" {
 }
 
 test "the search gives up among too many sets" {
-  expect find<Bool>(List.filled(60, true), singles(60), 30, 30, _ => none) is none
+  expect find<Bool>(List.filled(60, true), singles(60), 30, 30, (_, _) => none) is none
 }

@@ -41,11 +41,10 @@ fn Finder.in_place_of(
 
   pieces = values.map(each => @categories.piece(each, errors.hits))
   room = @room_after(before)
-  covers.find(stretch.open_hits(errors), pieces, room, stretch.max_wrong_instead(), taken => {
-    others = later.filter(each => {
-      not @is_replaced(each, Cover.new(each.open_hits(errors), pieces, taken))
-    })
-
+  target = stretch.open_hits(errors)
+  open_rows = @open_rows(before)
+  covers.find(target, pieces, room, stretch.max_wrong_instead(), (taken, cover) => {
+    others = later.filter(each => not @is_replaced(each, cover, errors))
     if taken.size + others.size > room { return none }
 
     named = taken.map(at => Suspect {
@@ -54,57 +53,81 @@ fn Finder.in_place_of(
       hits: pieces[at].bad_rows,
     })
 
-    revised = @blame_in_turn(named + others, errors)
-    are_all_blamed = named.all(value => revised.any(each => each.pattern == value.pattern))
-    if are_all_blamed and not @has_lucky(named, revised, before) { revised } else { none }
+    revised = try @blame_in_turn(named + others, errors, open_rows)
+    blamed = Set.of(revised.map(each => each.pattern))
+    if named.all(value => blamed.has(value.pattern)) { revised } else { none }
   })
 }
 
-// Whether one of the values could be the luck of a wider value or file, when its turn comes.
-fn Finder.has_lucky(self, values: [Suspect], in_turn: [Suspect], before: Explanation) -> Bool {
-  nested =
-    Set.of(values.map(each => each.candidate.scope).filter(scope => @categories.has_wider(scope)))
-  if nested.is_empty() { return false }
-
-  var open_rows = @open_rows(before)
-  for each in in_turn {
-    if nested.has(each.candidate.scope) and open_rows.is_lucky(each.candidate.scope) { return true }
-    open_rows.close(each.candidate, each.hits)
+// Whether a later pattern needs no place, since the same values account for its errors too.
+fn Finder.is_replaced(self, suspect: Suspect, cover: Cover, errors: Errors) -> Bool {
+  var to_spare = max(@options.min_pattern_rows - 1, 0)
+  if suspect.is_inexact_stretch() {
+    to_spare = max(to_spare, suspect.max_wrong_instead() - cover.good_rows())
   }
 
-  false
+  for at in suspect.hits {
+    if errors.is_open[at] and not cover.has(at) { to_spare -= 1 }
+    if to_spare < 0 { return false }
+  }
+
+  true
 }
 
-// Whether a later pattern needs no place, since the same values account for its errors too.
-fn Finder.is_replaced(self, suspect: Suspect, cover: Cover) -> Bool {
-  cover.left_out() < max(@options.min_pattern_rows, 1)
-    or (suspect.is_inexact_stretch() and cover.wrong_rows() <= suspect.max_wrong_instead())
-}
+// Returns the suspects that the search would blame, in its order, if there were no other scopes. It
+// returns none if one could be the luck of a wider value or file, when its turn comes.
+fn Finder.blame_in_turn(
+  self,
+  take suspects: List<Suspect>,
+  errors: Errors,
+  take open_rows: OpenRows,
+) -> List<Suspect>? {
+  for edit each in suspects { each.judge_again(errors) }
 
-// Returns the suspects that the search would blame, in its order, if there were no other scopes.
-fn Finder.blame_in_turn(self, take suspects: List<Suspect>, errors: Errors) -> List<Suspect> {
   var explanation = Explanation { errors }
   loop {
-    for edit each in suspects { each.judge_again(explanation.errors) }
-    at = @find_next(suspects, explanation.errors) else return explanation.blamed
-    explanation.add(suspects.remove(at))
+    at = @find_next(edit suspects, explanation.errors) else return explanation.blamed
+    next = suspects.remove(at)
+    if open_rows.is_lucky(next.candidate.scope) { return none }
+    open_rows.close(next.candidate, next.hits)
+    explanation.add(next)
   }
 }
 
 // As in `explain_as_confined`, a solid scope goes before a thin one only if it has better evidence,
 // or stands out from it.
-fn Finder.find_next(self, suspects: [Suspect], errors: Errors) -> Int? {
-  found = suspects.map(each => each.candidate)
-  telling = List.filled_by(found.size, at => at).filter(at => @is_telling(found[at]))
-  solid = telling.filter(at => @is_solid(found[at], errors))
-  thin = telling.first_where(at => suspects[at].pattern is :only_in(_))
-    else return solid.max_by(at => found[at].evidence)
+fn Finder.find_next(self, edit suspects: [Suspect], errors: Errors) -> Int? {
+  var thin = suspects.find_where(each => each.pattern is :only_in(_))
+  if thin is some(at) {
+    suspects[at].judge_again(errors)
+    if not @is_telling(suspects[at].candidate) { thin = none }
+  }
 
-  earlier = solid.filter(at => {
-    found[at].evidence > found[thin].evidence or found[at].stands_out_from(found[thin])
-  })
+  var best: Int? = none
+  for at in 0..suspects.size {
+    // Open hits only get fewer, so an old count can rule a suspect out without a pass over its
+    // rows.
+    if best is some(leader) and suspects[at].cannot_beat(suspects[leader]) { continue }
 
-  earlier.max_by(at => found[at].evidence) else thin
+    suspects[at].judge_again(errors)
+    each = suspects[at].candidate
+    if not @is_telling(each) or not @is_solid(each, errors) { continue }
+    if thin is some(other) and not each.goes_before(suspects[other].candidate) { continue }
+    if best is some(leader) and each.evidence <= suspects[leader].candidate.evidence { continue }
+    best = at
+  }
+
+  best else thin
+}
+
+fn Suspect.cannot_beat(self, other: Suspect) -> Bool {
+  @candidate.open_hits <= other.candidate.open_hits
+    and @candidate.all.misses >= other.candidate.all.misses
+    and @candidate.tried >= other.candidate.tried
+}
+
+fn Candidate.goes_before(self, thin: Candidate) -> Bool {
+  @evidence > thin.evidence or @stands_out_from(thin)
 }
 
 fn Suspect.is_inexact_stretch(self) -> Bool {
