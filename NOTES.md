@@ -34,7 +34,7 @@ None.
 - A whole-column failure gives way to narrower patterns only if they're wrong about fewer than half as many rows. That's judged after any stretch has given way.
 - A scope isn't blamed if the other rows fail nearly as often, or just because it holds most of the rows. The rows of a scope that's already blamed aren't among those others.
 - Where two patterns of one error overlap, the one with better evidence counts the shared rows, and the other lists its scope in `excluded`. Those rows contradict neither. But an `every_row` scope takes them from an `only_in` one if it's clearly worse than that scope as a whole, and `max_patterns_per_error` has room for both.
-- An `only_in` stretch includes a solid run at its start or end, though the run is a pattern too. It leaves the run out only if it has all the error's rows without it, up to the tolerance, and more good rows lie between them than luck explains.
+- An `only_in` stretch includes a solid run at its start or end, though the run is a pattern too. The good rows between them may be at most half as many as those among its other errors. If the stretch is within the tolerance without the run, they may only be as many as luck explains.
 - If several rows are repeated, the refusal names the first by file and then by number.
 - A finding is ranked by the rows that it blocks, and not those that it frees. A large one whose rows all have other errors frees nothing alone, and would otherwise drop out of sight.
 - Problems are ranked by the rows that they count, then by path pattern and then by cause. Those of one error that still tie keep the order in which their patterns were chosen, with the leftovers last.

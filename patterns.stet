@@ -95,7 +95,7 @@ fn Finder.explain_as_confined(self, errors: Errors) -> Explanation? {
   for places_after in reverse 0..@options.max_patterns_per_error {
     found = @without_lucky(@candidates(explanation.errors), explanation)
     confining = found.filter(each => @is_confining(each, errors))
-      + whole_stretches.filter_map(each => @stretch_again(each, explanation.errors))
+      + whole_stretches.filter_map(each => @stretch_again(each, explanation))
     if explanation.blamed.is_empty() {
       whole_stretches = confining.filter(each => each.scope is :stretch(_, _, _))
     }
@@ -120,12 +120,19 @@ fn Finder.explain_as_confined(self, errors: Errors) -> Explanation? {
   none
 }
 
-// Judges a stretch by the errors that are still open, or returns none if they don't support it.
-fn Finder.stretch_again(self, take stretch: Candidate, errors: Errors) -> Candidate? {
+// Judges a stretch by the errors that are still open. Returns none if they don't support it, or if
+// it only reaches across good rows from them to a separate fault.
+fn Finder.stretch_again(self, take stretch: Candidate, after: Explanation) -> Candidate? {
+  errors = after.errors
   start = @start_of(stretch.scope) else panic("the candidate is a stretch")
-  first = errors.hits.partition_point(hit => hit < start)
-  stretch.judge(errors.is_open[first..first + stretch.all.hits].count(is_open => is_open), errors)
-  if @is_telling(stretch) { stretch } else { none }
+  offset = errors.hits.partition_point(hit => hit < start)
+  is_open = errors.is_open[offset..offset + stretch.all.hits]
+  (first, last) = (try is_open.find(true), try is_open.find_last_where(each => each))
+  good_among = errors.hits[offset + last] - errors.hits[offset + first] - (last - first)
+  good_beyond = stretch.all.misses - good_among - after.misses_in_scopes
+
+  stretch.judge(is_open.count(each => each), errors)
+  if @is_telling(stretch) and good_beyond * 2 <= good_among { stretch } else { none }
 }
 
 // A stretch gains a little evidence if it drops a blamed run at its end, with the good rows beside
@@ -137,6 +144,7 @@ fn best_confining(confining: [Candidate]) -> Candidate? {
   enough = best.evidence - chance.allowance(F64(best.open_hits))
   confining
     .filter(each => each.scope is :stretch(_, _, _) and each.evidence >= enough)
+    .filter(each => each.open_hits >= best.open_hits)
     .max_by(each => (each.all.hits - each.open_hits, each.evidence))
 }
 

@@ -102,3 +102,12 @@ test "a small run that's well apart from a stretch isn't taken into it" {
   expect summary(digest(rows))
     == [(:only_in(stretch(1200, 2200)), 501, 40), (:every_row(stretch(1001, 1040)), 40, 0)]
 }
+
+test "a stretch doesn't reach a separate run across more than half as many good rows as it has" {
+  // There are 500 good rows among the thin errors.
+  gap = each(250, 251)
+  rows = rows_where(10_000, n => 2900 <= n + gap < 3000 or (3000 <= n <= 4000 and n % 2 == 0))
+  thin: Pattern? = if gap == 250 { :only_in(stretch(2650, 4000)) } else { none }
+  expect summary(digest(rows))
+    == [(thin, 501, 0), (:every_row(stretch(2900 - gap, 2999 - gap)), 100, 0)]
+}
