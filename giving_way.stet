@@ -9,7 +9,8 @@ fn Finder.with_field_values(self, errors: Errors, take waiting: List<Suspect>) -
   var explanation = Explanation { errors }, is_revised = false
   while not waiting.is_empty() {
     next = waiting.remove(0)
-    if next.is_inexact_stretch() and @in_place_of(next, explanation, waiting) is some(revised) {
+    if next.is_inexact_stretch()
+        and @in_place_of(next, edit explanation, waiting) is some(revised) {
       (waiting, is_revised) = (revised, true)
     } else {
       explanation.add(next)
@@ -17,7 +18,7 @@ fn Finder.with_field_values(self, errors: Errors, take waiting: List<Suspect>) -
 
     // The values may have left out enough of a stretch's rows for another pattern.
     if is_revised and waiting.is_empty() and @room_after(explanation) > 0 {
-      if @next_solid(explanation) is some(solid) { waiting.push(solid) }
+      if @next_solid(edit explanation) is some(solid) { waiting.push(solid) }
     }
   }
 
@@ -29,9 +30,10 @@ fn Finder.with_field_values(self, errors: Errors, take waiting: List<Suspect>) -
 fn Finder.in_place_of(
   self,
   stretch: Suspect,
-  before: Explanation,
+  edit before: Explanation,
   later: [Suspect],
 ) -> List<Suspect>? {
+  open_rows = copy before.open_rows(@categories)
   errors = before.errors
   values = @categories.candidates(errors, @options.min_pattern_rows).filter(each => {
     each.scope is :field(_, _)
@@ -42,7 +44,6 @@ fn Finder.in_place_of(
   pieces = values.map(each => @categories.piece(each, errors.hits))
   room = @room_after(before)
   target = stretch.open_hits(errors)
-  open_rows = @open_rows(before)
   covers.find(target, pieces, room, stretch.max_wrong_instead(), (taken, cover) => {
     others = later.filter(each => not @is_replaced(each, cover, errors))
     if taken.size + others.size > room { return none }
@@ -88,8 +89,8 @@ fn Finder.blame_in_turn(
   loop {
     at = @find_next(edit suspects, explanation.errors) else return explanation.blamed
     next = suspects.remove(at)
-    if open_rows.is_lucky(next.candidate.scope) { return none }
-    open_rows.close(next.candidate, next.hits)
+    if open_rows.is_lucky(@categories, next.candidate.scope) { return none }
+    open_rows.close(@categories, errors.hits, next.candidate, next.hits)
     explanation.add(next)
   }
 }

@@ -6,14 +6,13 @@ part of categories
 
 // For each large category that has an open error, its rows that are in no pattern's scope yet.
 pub type OpenRows {
-  categories: read Categories,
-  hits: [Int],
   tallies: Map<Int, Tally>,  // By id.
   is_open: List<Bool>,       // For each hit.
   closed_misses: Set<Int> = Set(),
+  pub readonly closed_scopes: Int = 0,
 }
 
-pub fn OpenRows.new(categories: read Categories, hits: [Int]) -> OpenRows {
+pub fn OpenRows.new(categories: Categories, hits: [Int]) -> OpenRows {
   var tallies = Map<Int, Tally>()
   for position in hits {
     for id in categories.ids_by_position[position] {
@@ -25,37 +24,46 @@ pub fn OpenRows.new(categories: read Categories, hits: [Int]) -> OpenRows {
     }
   }
 
-  OpenRows { categories, hits, tallies, is_open: List.filled(hits.size, true) }
+  OpenRows { tallies, is_open: List.filled(hits.size, true) }
 }
 
 // Takes out the rows of a scope that's blamed. Its bad ones are given, as indexes into the hits.
-pub fn OpenRows.close(edit self, blamed: Candidate, bad_rows: [Int]) {
+pub fn OpenRows.close(
+  edit self,
+  categories: Categories,
+  hits: [Int],
+  blamed: Candidate,
+  bad_rows: [Int],
+) {
+  @closed_scopes += 1
   for at in bad_rows {
-    if replace(edit @is_open[at], false) { @remove(@hits[at], Tally { hits: 1, misses: 0 }) }
+    if replace(edit @is_open[at], false) {
+      @remove(categories.ids_by_position[hits[at]], Tally { hits: 1, misses: 0 })
+    }
   }
 
-  for position in @good_rows(blamed, bad_rows) {
-    if @closed_misses.add(position) { @remove(position, Tally { hits: 0, misses: 1 }) }
+  for position in categories.good_rows(blamed, hits, bad_rows) {
+    if @closed_misses.add(position) {
+      @remove(categories.ids_by_position[position], Tally { hits: 0, misses: 1 })
+    }
   }
 }
 
-fn OpenRows.remove(edit self, position: Int, row: Tally) {
-  for id in @categories.ids_by_position[position] {
+fn OpenRows.remove(edit self, ids: [Int], row: Tally) {
+  for id in ids {
     edit tally = @tallies.get(id) else continue
     tally = tally.minus(row)
     if tally.hits == 0 { @tallies.swap_remove(id) }
   }
 }
 
-fn OpenRows.good_rows(self, candidate: Candidate, bad_rows: [Int]) -> List<Int> {
+fn Categories.good_rows(self, candidate: Candidate, hits: [Int], bad_rows: [Int]) -> List<Int> {
   if candidate.all.misses == 0 { return [] }
-  if candidate.scope is not :stretch(_, _, _) {
-    return @categories.piece(candidate, @hits).good_rows
-  }
+  if candidate.scope is not :stretch(_, _, _) { return @piece(candidate, hits).good_rows }
 
   var between = List<Int>()
   for at in bad_rows[1..] {
-    for position in @hits[at - 1] + 1..@hits[at] { between.push(position) }
+    for position in hits[at - 1] + 1..hits[at] { between.push(position) }
   }
 
   between
@@ -63,10 +71,10 @@ fn OpenRows.good_rows(self, candidate: Candidate, bad_rows: [Int]) -> List<Int> 
 
 // Whether a scope is a field value whose errors could be the luck of a category that holds it. Any
 // category that has an open error could have been the lucky one.
-pub fn OpenRows.is_lucky(self, scope: Scope) -> Bool {
-  id = @categories.sizes.position(scope) else return false
+pub fn OpenRows.is_lucky(self, categories: Categories, scope: Scope) -> Bool {
+  id = categories.sizes.position(scope) else return false
   own = @tallies[id]
-  @categories.wider_by_id[id].any(wider => {
+  categories.wider_by_id[id].any(wider => {
     chance.is_likely(own, @tallies[wider].minus(own), F64(@tallies.size))
   })
 }

@@ -49,6 +49,7 @@ type Explanation {
   blamed: List<Suspect> = [],
   misses_in_scopes: Int = 0,
   evidence: F64 = 0.0,
+  counted: OpenRows? = none,  // Read this through `open_rows`, which brings it up to date.
 }
 
 pub type Finder { rows: read SortedRows, categories: Categories, options: Options }
@@ -93,7 +94,7 @@ fn Finder.explain_as_confined(self, errors: Errors) -> Explanation? {
   // once that's blamed. These were found before any was.
   var whole_stretches = List<Candidate>()
   for places_after in reverse 0..@options.max_patterns_per_error {
-    found = @without_lucky(@candidates(explanation.errors), explanation)
+    found = @without_lucky(@candidates(explanation.errors), edit explanation)
     confining = found.filter(each => @is_confining(each, errors))
       + whole_stretches.filter_map(each => @stretch_again(each, explanation))
     if explanation.blamed.is_empty() {
@@ -151,7 +152,7 @@ fn best_confining(confining: [Candidate]) -> Candidate? {
 // Adds the scopes in which nearly every row has the error, best first.
 fn Finder.add_solid_patterns(self, edit explanation: Explanation) {
   for _ in 0..@room_after(explanation) {
-    best = @next_solid(explanation) else return
+    best = @next_solid(edit explanation) else return
     explanation.add(best)
   }
 }
@@ -160,11 +161,10 @@ fn Finder.room_after(self, explanation: Explanation) -> Int {
   @options.max_patterns_per_error - explanation.blamed.size
 }
 
-fn Finder.next_solid(self, explanation: Explanation) -> Suspect? {
-  errors = explanation.errors
-  solid = @candidates(errors).filter(each => @is_solid(each, errors))
-  best = try @without_lucky(solid, explanation).max_by(each => each.evidence)
-  @suspect(:every_row(best.scope), best, errors)
+fn Finder.next_solid(self, edit after: Explanation) -> Suspect? {
+  solid = @candidates(after.errors).filter(each => @is_solid(each, after.errors))
+  best = try @without_lucky(solid, edit after).max_by(each => each.evidence)
+  @suspect(:every_row(best.scope), best, after.errors)
 }
 
 fn Finder.best_solid(self, found: [Candidate], errors: Errors) -> Candidate? {
@@ -179,19 +179,22 @@ fn Finder.candidates(self, errors: Errors) -> List<Candidate> {
 
 // Leaves out the field values whose errors could be the luck of a wider value or file. A stretch
 // that's inside a solid one, and no better, would only blame the same errors under another name.
-fn Finder.without_lucky(self, take found: List<Candidate>, after: Explanation) -> List<Candidate> {
-  if not found.any(each => @categories.has_wider(each.scope)) { return found }
-
-  open_rows = @open_rows(after)
+fn Finder.without_lucky(
+  self,
+  take found: List<Candidate>,
+  edit after: Explanation,
+) -> List<Candidate> {
   var solid = Map<Scope, F64>()  // The evidence of those that are lucky.
   found.retain(each => {
-    is_lucky = open_rows.is_lucky(each.scope)
+    is_lucky = @is_lucky(each.scope, edit after)
     if is_lucky and @options.tolerates(each.all.misses, each.all.hits) {
       solid[each.scope] = each.evidence
     }
 
     not is_lucky
   })
+
+  if solid.is_empty() { return found }
 
   found.filter(each => {
     start = @start_of(each.scope) else return true
@@ -200,10 +203,9 @@ fn Finder.without_lucky(self, take found: List<Candidate>, after: Explanation) -
   })
 }
 
-fn Finder.open_rows(self, after: Explanation) -> OpenRows {
-  var open_rows = OpenRows.new(@categories, after.errors.hits)
-  for each in after.blamed { open_rows.close(each.candidate, each.hits) }
-  open_rows
+// Counting the open rows costs a pass over each blamed scope, and most errors never need it.
+fn Finder.is_lucky(self, scope: Scope, edit after: Explanation) -> Bool {
+  @categories.has_wider(scope) and after.open_rows(@categories).is_lucky(@categories, scope)
 }
 
 // The position of a stretch's first row, or none for any other scope.
@@ -259,4 +261,14 @@ fn Explanation.add(edit self, take suspect: Suspect) {
   @misses_in_scopes += suspect.candidate.all.misses
   @evidence += suspect.candidate.evidence
   @blamed.push(suspect)
+}
+
+fn Explanation.open_rows(edit self, categories: Categories) -> edit OpenRows {
+  if @counted is none { @counted = OpenRows.new(categories, @errors.hits) }
+  edit open_rows = @counted else panic("they've just been counted")
+  for each in @blamed[open_rows.closed_scopes..] {
+    open_rows.close(categories, @errors.hits, each.candidate, each.hits)
+  }
+
+  open_rows
 }
