@@ -1,7 +1,7 @@
 import importdigest {
   CountedProblem, Digest, Finding, Options, Pattern, Problem, Remainder, Row, RowError, digest,
 }
-import ./helpers { row }
+import ./helpers { feed, row }
 
 test "a digest reads as a short report" {
   price = RowError { path: "items[2].price", cause: "not a number", message: "found 'ten'" }
@@ -250,4 +250,25 @@ test "an example's path and message are printed as they were given" {
 
   found = digest([Row { number: 1, errors: [RowError { path, cause: "invalid", message }] }])
   expect found.text().lines()[4] == "   - row 1{shown}"
+}
+
+test "a double quote in a field's value is printed twice, after any cut" {
+  (value, shown): (Text, Text) = each(
+    (`A" or "B`, `"A"" or ""B"`),
+    (`27" monitors`, `"27"" monitors"`),
+    ("x".repeat(199) + `"y`, `"` + "x".repeat(199) + `""…"`),
+  )
+
+  found =
+    digest(feed(n => [("supplier", if n % 4 == 0 { value } else { "Bolt" })], n => n % 4 == 0))
+  expect found.text().lines()[3]
+    == "   Every row whose supplier is {shown} (250 rows) has this error. Contradicted by 0 rows."
+  expect found.findings[0].problems[0].problem.pattern == :every_row(:field("supplier", value))
+}
+
+test "double quotes in the caller's other texts are printed as they were given" {
+  text = each(`hosts["a"]`, `found "x"`)
+  value = text.replace(`"`, `""`)
+  expect report_quoting(text)
+    == report_quoting("@").replace(`"@"`, "\"{value}\"").replace("@", text)
 }
