@@ -106,7 +106,7 @@ fn scope_text(scope: Scope) -> Text {
   match scope {
     :all_rows => ""
     :file(file) => of_file(file)
-    :field(name, value) => " whose {printable(name)} is \"{printable(value)}\""
+    :field(name, value) => " whose {printable(name)} is \"{quotable(value)}\""
     :stretch(file, first, last) => " from {first} to {last}{of_file(file)}"
   }
 }
@@ -163,6 +163,23 @@ fn counted(count: Int, noun: Str) -> Text {
   claim result == amount(count, noun)
 
   if count == 1 { "1 {noun}" } else { "{count.with_commas()} {noun}s" }
+}
+
+// What stands between the quotes around a field's value.
+fn quotable(value: Str) -> Text {
+  // It can't end the quotation, and a reader of CSV would get the value back.
+  claim unquoted(result.bytes) is some(read_back) and read_back == printable(value).bytes
+  claim is_harmless(result)
+
+  printable(value)
+}
+
+// Reads two double quotes as one. It's none if there's one alone, which would end a quotation.
+spec fn unquoted(text: [u8]) -> List<u8>? {
+  first = text.first() else return some([])
+  if first != '"' { return [first] + (try unquoted(text[1..])) }
+  if text.size < 2 or text[1] != '"' { return none }
+  [first] + (try unquoted(text[2..]))
 }
 
 // Shortens the caller's text, and escapes what could forge a line or control a terminal.

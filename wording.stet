@@ -80,7 +80,7 @@ spec fn scope_words(scope: Scope) -> [u8] {
   match scope {
     :all_rows => ""
     :file(file) => file_words(file)
-    :field(name, value) => " whose " + quoted(name) + " is \"" + quoted(value) + "\""
+    :field(name, value) => " whose " + quoted(name) + " is \"" + value_words(value) + "\""
     :stretch(file, first, last) =>
       " from " + signed_decimal(first) + " to " + signed_decimal(last) + file_words(file)
   }
@@ -130,3 +130,5 @@ spec fn amount(count: Int, noun: [u8]) -> [u8] {
 }
 
 spec fn quoted(raw: Str) -> [u8] { printable(raw).bytes }
+
+spec fn value_words(value: Str) -> [u8] { quotable(value).bytes }
