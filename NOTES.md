@@ -19,6 +19,7 @@ None.
 13. If no error is known, the findings and the report are exactly those for an empty `known_errors`.
 14. A field value isn't blamed for errors that luck explains within its wider value or file.
 15. Errors beside a stretch don't count against it if another file or pattern has them.
+16. In the report, a field's value can't end its own quotation.
 
 ## Other rules
 - A narrower pattern is claimed only if luck is an unlikely reason for it, so very small imports get few. But in a bad patch of about 100 rows or fewer, a lucky run may be named as a stretch.

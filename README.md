@@ -189,7 +189,10 @@ For every report that's printed:
   Only a finding's first problem has its pattern and its contradicting rows printed. The other
   problems' are only in the data, and so are all `excluded` scopes.
 - No control character, line separator or mark of text direction in the caller's texts reaches it.
-  A text of up to 200 bytes that has none of those is printed as it was given.
+  A text of up to 200 bytes that has none of those is printed as it was given, apart from the double
+  quotes in a field's value.
+- A field's value can't end its own quotation. Each double quote in it is printed twice, as in CSV,
+  after any cut at 200 bytes.
 
 The proofs assume the claims of Stet's standard library.
 

@@ -171,7 +171,20 @@ fn quotable(value: Str) -> Text {
   claim unquoted(result.bytes) is some(read_back) and read_back == printable(value).bytes
   claim is_harmless(result)
 
-  printable(value)
+  shown = printable(value)
+  var doubled = ""
+  for char in shown.chars {
+    invariant is_harmless(doubled) and is_harmless(_rest)
+    invariant unquoted(doubled.bytes) is some(read_back) and read_back + _rest.bytes == shown.bytes
+
+    spec before = doubled.bytes
+    doubled.push_char(char)
+    if char == '"' { doubled.push_char(char) }
+    proof reads_plain_text(doubled.bytes[before.size..])
+    proof reads_in_turn(before, doubled.bytes[before.size..])
+  }
+
+  doubled
 }
 
 // Reads two double quotes as one. It's none if there's one alone, which would end a quotation.
@@ -180,6 +193,21 @@ spec fn unquoted(text: [u8]) -> List<u8>? {
   if first != '"' { return [first] + (try unquoted(text[1..])) }
   if text.size < 2 or text[1] != '"' { return none }
   [first] + (try unquoted(text[2..]))
+}
+
+proof fn reads_plain_text(text: [u8]) {
+  claim if not text.has('"') { unquoted(text) is some(read_back) and read_back == text }
+
+  if text.size > 0 { reads_plain_text(text[1..]) }
+}
+
+proof fn reads_in_turn(front: [u8], back: [u8]) {
+  claim if unquoted(front) is some(first) and unquoted(back) is some(second) {
+    unquoted(front + back) is some(both) and both == first + second
+  }
+
+  if front.size > 0 { reads_in_turn(front[1..], back) }
+  if front.size > 1 { reads_in_turn(front[2..], back) }
 }
 
 // Shortens the caller's text, and escapes what could forge a line or control a terminal.
