@@ -26,7 +26,7 @@ None.
 - A field value is judged against the other rows of each wider value or file that has all its rows, apart from those in a scope that's already blamed. If nearly all its rows fail by that luck, they aren't named as a stretch either, unless the stretch has better evidence than the value.
 - An `only_in` pattern names one scope, which has all the error's rows up to the tolerance. So at the default there's none if 30% of two suppliers' rows fail, or 60% of one's and 2% of the other four's.
 - A stretch stays within one file, and has to be worse than the rows around it, and than those just beside it on either side. It speaks only of the rows that were given, so gaps in the numbering don't contradict it.
-- An `every_row` pattern may span a run of good rows, however long, up to the tolerance, and they count as contradicting it. So a column that passes in 10,000 consecutive rows of 200,000 is still a whole-column failure. An `only_in` stretch may span one that's no longer than the rows before the stretch, or than those after it.
+- An `every_row` pattern may span a run of good rows, however long, up to the tolerance, and they count as contradicting it. So a column that passes in 10,000 consecutive rows of 200,000 may still be a whole-column failure, though two exact stretches are a right answer too. An `only_in` stretch may span one that's no longer than the rows before the stretch, or than those after it.
 - Rows with no file count as one file, which is never blamed as a whole. A stretch that's printed with no file speaks only of those rows.
 - A field value or file is named in place of a stretch that has the same rows.
 - An `every_row` stretch gives way to field values, of one field or several, if together they're wrong about fewer than half as many rows as it is, each could be blamed as an `every_row` pattern, and `max_patterns_per_error` has room for them all. They're wrong about the good rows that they take in, anywhere, and the stretch's bad rows that they leave out. A bad row that an earlier pattern counts isn't the stretch's.

@@ -52,7 +52,8 @@ Remainder: 1 error in 1 row.
 - List indexes in a `path` become stars, in `items[3].price`, `items.3.price` or `/items/3/price`.
 - Text between two double quotes is kept, as in `hosts["10.0.0.1"]`. So is a whole path that begins
   with a digit and has only digits, dots and slashes, such as `01/02/2024`. A name such as
-  `Sales 01/02/2024` has to be quoted, or it becomes `Sales 01/*/*`.
+  `Sales 01/02/2024` has to be quoted, or it becomes `Sales 01/*/*`. So does `PM2.5`, or it becomes
+  `PM2.*`, and is grouped with `PM2.10`.
 - Rows may come in any order. `digest` fails with `DuplicateRow` if two share a file and a number.
 
 demo/main.stet digests 200,000 rows: `stet build demo/main.stet -o tmp/demo && tmp/demo`.
@@ -104,6 +105,8 @@ To keep errors that you already know about out of the findings, list their path 
 as in `Options { known_errors: [("items[*].ean", "missing")] }`. Both have to be exactly those of
 one pair. So that pair fits an error at `items[3].ean`, and a pair with `items[3].ean` fits nothing.
 The order of the pairs doesn't matter. A repeated pair, or one that fits no error, changes nothing.
+**You aren't told if a pair fits no error.** One with `sales.2024` never does, since the year is an
+index, and one with `sales.*` hides the errors at `sales.2025` too.
 
 The other errors get the problems, patterns, joining and ranking that they'd get if the known ones
 had never been reported. Known errors go in the remainder, so `finding_of` gives none for them.
@@ -114,7 +117,7 @@ Remainder: 401 errors in 401 rows, including 400 known errors.
 ```
 
 **A known error still blocks its row.** It counts in the report's first line, and no finding frees a
-row that has one.
+row that has one. So if every row has a known error, every finding "frees 0 rows".
 
 ### Options and limits
 
@@ -140,7 +143,15 @@ one wider value or file holds its rows, a lucky value may still be named.**
 In a feed that's sorted by supplier, several bad suppliers can look like one stretch. They're named
 in its place if they're wrong about fewer than half as many rows, each could be an `every_row`
 pattern, and `max_patterns_per_error` has room for them beside the error's other patterns. Otherwise
-the stretch stays, and may span good rows up to the tolerance.
+the stretch stays, and may span good rows up to the tolerance. Only a stretch gives way like that. A
+file or a country that holds two bad suppliers and a small good one is blamed as a whole.
+
+A pattern's tolerance counts the rows that it shares. If most of a country's rows are a bad
+supplier's, "Every row" may be said of the country too, though most of its other rows pass.
+
+If some rows of a stretch fail, and all of a run in it do, both are named, wherever the run lies.
+But a run that has nearly all the errors may be named alone, and a short one is put down to luck. A
+very thin stretch needs more errors to be named at the start or end of the import than in the middle.
 
 All the rows are held in memory. The demo takes about 0.4 seconds and 240 MB, and 5 million such
 rows take about 10 seconds and 2.2 GB. Five things multiply the time:
@@ -200,8 +211,9 @@ The proofs assume the claims of Stet's standard library.
 
 - Which patterns are found: that they're within `tolerance_percent`, `min_pattern_rows` and
   `max_patterns_per_error`, that they follow the rules in NOTES.md, such as when a stretch gives way
-  to field values, and that random errors seldom get one. The proofs would allow a digest that named
-  no pattern, or a useless one with true counts.
+  to field values and which errors beside it count against it, and that random errors and lucky
+  values seldom get one. The proofs would allow a digest that named no pattern, or a useless one with
+  true counts.
 - How one error's rows are split among its patterns, and that a shared row is counted by another
   pattern, and not among the error's leftovers.
 - That `finding_of` gives none for an error in the remainder. It's proved only that it names none of
@@ -214,5 +226,5 @@ The proofs assume the claims of Stet's standard library.
 - That `digest` and printing end, and don't panic. Their indexes and sums are checked at run time.
 
 The tests include generated imports that are checked against a plain model, others with planted
-faults that have to be named, cases on both sides of the limits for choosing a pattern, and thirteen
-imports of 200,000 rows.
+faults that have to be named, cases on both sides of the limits for choosing a pattern, 600 drawn
+imports with lucky values, and 27 timed imports of 200,000 rows.
