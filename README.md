@@ -61,8 +61,9 @@ demo/main.stet digests 200,000 rows: `stet build demo/main.stet -o tmp/demo && t
 ## What you get
 
 A `Digest` prints as above, and is plain data too (see importdigest.stet). Its findings are ranked
-by the rows that they block. A finding lists one or more `problems`, each with its own counts. Each
-one's `problem.pattern` is none, or one of these:
+by the rows that they block, and not those that they free, since a large one frees nothing alone if
+its rows all have other errors. A finding lists one or more `problems`, each with its own counts.
+Each one's `problem.pattern` is none, or one of these:
 
 | Pattern | It says | A row contradicts it if |
 |-|-|-|
@@ -132,8 +133,16 @@ row that has one. So if every row has a known error, every finding "frees 0 rows
 | `max_joined_shown` | 10 | The `+` lines for each finding. One more sums up any other problems. The data keeps them all. |
 | `known_errors` | empty | Pairs of a path pattern and a cause, whose errors go in the remainder. A long list is fine: 200,000 rows with 20,000 pairs take about 0.2 seconds. |
 
-A pattern names one scope. So an error that hits some rows of two suppliers, or half of a stretch
-and many rows elsewhere, may get no pattern at the default tolerance.
+The report escapes control characters, line separators and marks of text direction, and cuts each of
+your texts at 200 bytes. The digest's data keeps them whole.
+
+An `only_in` pattern names one scope, which has all the error's rows up to the tolerance. So by
+default there's none if 30% of two suppliers' rows fail, or 60% of one's and 2% of four others'. An
+error in half of a stretch and many rows elsewhere may get none either.
+
+A scope that's narrower than the whole import is blamed only if luck is an unlikely reason for its
+errors, so very small imports get few patterns. But in a bad patch of about 100 rows or fewer, a
+lucky run may be named as a stretch.
 
 If 70% of a supplier's rows fail, some of its products will fail in every row by luck. So a field
 value isn't blamed if its rows lie within one wider value or file, whose other rows fail so often
