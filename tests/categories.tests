@@ -1,9 +1,10 @@
 import importdigest { Options, Row, digest }
 import random
-import ./helpers { from_suppliers, is_spread, rows_where, summary, supplier, with_suppliers }
+import ./helpers { is_spread, rows_where, summary, supplier, with_suppliers }
 
 test "a supplier whose rows fail is named, and stray errors are kept apart" {
-  found = digest(from_suppliers(4, rows_where(400, n => (n % 4 == 1 and n != 201) or n % 150 == 0)))
+  rows = rows_where(400, n => (n % 4 == 1 and n != 201) or n % 150 == 0)
+  found = digest(with_suppliers(rows, n => n % 4))
   expect summary(found) == [(:every_row(supplier(1)), 99, 1), (none, 2, 0)]
   expect found.findings[1].examples.map(example => example.number) == [150, 300]
   expect found.text().contains(`Every row whose supplier is "s1" (100 rows) has this error.`)
@@ -17,7 +18,7 @@ test "a file is a category too" {
 }
 
 test "an error in two categories is counted once, and contradicts neither" {
-  var rows = from_suppliers(4, rows_where(400, n => n % 4 == 0 or n % 5 == 0))
+  var rows = with_suppliers(rows_where(400, n => n % 4 == 0 or n % 5 == 0), n => n % 4)
   for edit row in rows { row.fields.push(("depot", "d{row.number % 5}")) }
   found = digest(rows)
   expect summary(found)
@@ -26,7 +27,7 @@ test "an error in two categories is counted once, and contradicts neither" {
 }
 
 test "a repeated field doesn't count its row twice" {
-  var rows = from_suppliers(4, rows_where(400, n => n % 4 == 1))
+  var rows = with_suppliers(rows_where(400, n => n % 4 == 1), n => n % 4)
   for edit row in rows { row.fields = row.fields.repeat(2) }
   expect summary(digest(rows)) == [(:every_row(supplier(1)), 100, 0)]
 }
@@ -41,12 +42,12 @@ test "a large supplier isn't mistaken for a whole column" {
 }
 
 test "a whole column isn't split up because one supplier passes" {
-  rows = from_suppliers(20, rows_where(4000, n => n % 20 != 10))
+  rows = with_suppliers(rows_where(4000, n => n % 20 != 10), n => n % 20)
   expect summary(digest(rows)) == [(:every_row(:all_rows), 3800, 200)]
 }
 
 test "one error gets only so many patterns" {
-  rows = from_suppliers(10, rows_where(1000, n => n % 2 == 0))
+  rows = with_suppliers(rows_where(1000, n => n % 2 == 0), n => n % 10)
   expect digest(rows).findings.map(finding => finding.rows) == [200, 100, 100, 100]
   expect digest(rows, Options { max_patterns_per_error: 9 }).findings.size == 5
   expect summary(digest(rows, Options { max_patterns_per_error: 0 })) == [(none, 500, 0)]
@@ -55,14 +56,14 @@ test "one error gets only so many patterns" {
 test "a supplier that's barely worse than the others isn't blamed" {
   // Of s0's rows 90% fail, and of s1's 85%.
   rows = rows_where(8000, n => (n / 2) % 20 >= if n % 2 == 0 { 2 } else { 3 })
-  expect summary(digest(from_suppliers(2, rows))) == [(none, 7000, 0)]
+  expect summary(digest(with_suppliers(rows, n => n % 2))) == [(none, 7000, 0)]
 }
 
 test "a supplier is blamed only if the other rows pass twice as often" {
   // Of s0's rows 10% pass, and of s1's either 19% or 21%.
   passing = each(19, 21)
   rows = rows_where(8000, n => not is_spread(n / 2, if n % 2 == 0 { 10 } else { passing }, 100))
-  expect summary(digest(from_suppliers(2, rows)))
+  expect summary(digest(with_suppliers(rows, n => n % 2)))
     == if passing == 19 {
       [(none, 6840, 0)]
     } else {
@@ -71,8 +72,9 @@ test "a supplier is blamed only if the other rows pass twice as often" {
 }
 
 test "a supplier needs five rows with the error" {
-  expect summary(digest(from_suppliers(20, rows_where(80, n => n % 20 == 3)))) == [(none, 4, 0)]
-  expect summary(digest(from_suppliers(20, rows_where(100, n => n % 20 == 3))))
+  expect summary(digest(with_suppliers(rows_where(80, n => n % 20 == 3), n => n % 20)))
+    == [(none, 4, 0)]
+  expect summary(digest(with_suppliers(rows_where(100, n => n % 20 == 3), n => n % 20)))
     == [(:every_row(supplier(3)), 5, 0)]
 }
 
@@ -80,7 +82,7 @@ test "the more field values could have been blamed, the more is put down to luck
   // Two suppliers of five rows are told apart by luck once in 2^10 tries, and each value is a try.
   // A value that only one row has could never be blamed, so it isn't one.
   other_values = each(8, 9)
-  var rows = from_suppliers(2, rows_where(10, n => n % 2 == 1))
+  var rows = with_suppliers(rows_where(10, n => n % 2 == 1), n => n % 2)
   for edit row in rows {
     row.fields += List.filled_by(other_values, i => ("column {i}", ""))
     row.fields.push(("sku", "{row.number}"))
@@ -91,7 +93,8 @@ test "the more field values could have been blamed, the more is put down to luck
 }
 
 test "the better evidence counts the shared rows, and not the larger scope" {
-  var rows = from_suppliers(4, rows_where(2000, n => (n % 4 == 0 and n % 44 != 0) or n % 5 == 0))
+  var rows =
+    with_suppliers(rows_where(2000, n => (n % 4 == 0 and n % 44 != 0) or n % 5 == 0), n => n % 4)
   for edit row in rows { row.fields.push(("depot", "d{row.number % 5}")) }
   found = digest(rows)
   expect summary(found)

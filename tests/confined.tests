@@ -1,11 +1,10 @@
 import importdigest { Options, digest }
 import random
-import ./helpers {
-  from_suppliers, is_spread, rows_where, stretch, summary, supplier, with_suppliers,
-}
+import ./helpers { is_spread, rows_where, stretch, summary, supplier, with_suppliers }
 
 test "an error that only one supplier has, in some of its rows" {
-  found = digest(from_suppliers(4, rows_where(1200, n => n % 12 == 1 or n == 2 or n == 700)))
+  rows = rows_where(1200, n => n % 12 == 1 or n == 2 or n == 700)
+  found = digest(with_suppliers(rows, n => n % 4))
   expect summary(found) == [(:only_in(supplier(1)), 100, 2), (none, 2, 0)]
   expect found.text().contains(
     `Only rows whose supplier is "s1" (300 rows) have this error. Contradicted by 2 rows.`
@@ -33,19 +32,20 @@ test "lucky runs inside a bad supplier aren't called stretches" {
 }
 
 test "a stretch is still found among the errors outside the supplier" {
-  rows = from_suppliers(4, rows_where(6000, n => n % 12 == 1 or 3003 <= n <= 3020))
+  rows = with_suppliers(rows_where(6000, n => n % 12 == 1 or 3003 <= n <= 3020), n => n % 4)
   expect summary(digest(rows))
     == [(:only_in(supplier(1)), 503, 14), (:every_row(stretch(3003, 3020)), 14, 0)]
 }
 
 test "a stretch that's too long to be the supplier's luck counts the rows that they share" {
-  rows = from_suppliers(4, rows_where(6000, n => n % 12 == 1 or 3002 <= n <= 3020))
+  rows = with_suppliers(rows_where(6000, n => n % 12 == 1 or 3002 <= n <= 3020), n => n % 4)
   expect summary(digest(rows))
     == [(:only_in(supplier(1)), 498, 15), (:every_row(stretch(3001, 3020)), 20, 0)]
 }
 
 test "a stretch with better evidence than the supplier counts the rows that they share" {
-  found = digest(from_suppliers(2, rows_where(40_000, n => n % 100 == 1 or 5002 <= n <= 5080)))
+  rows = rows_where(40_000, n => n % 100 == 1 or 5002 <= n <= 5080)
+  found = digest(with_suppliers(rows, n => n % 2))
   expect summary(found)
     == [(:only_in(supplier(1)), 399, 40), (:every_row(stretch(5001, 5080)), 80, 0)]
   expect found.findings.map(finding => finding.problems[0].problem.excluded.size) == [1, 0]
@@ -79,7 +79,7 @@ test "an error is confined to a supplier only if it's ten times as rare outside 
 }
 
 test "a confined pattern counts toward an error's limit" {
-  rows = from_suppliers(4, rows_where(6000, n => n % 12 == 1 or 3002 <= n <= 3020))
+  rows = with_suppliers(rows_where(6000, n => n % 12 == 1 or 3002 <= n <= 3020), n => n % 4)
   expect summary(digest(rows, Options { max_patterns_per_error: 1 }))
     == [(:only_in(supplier(1)), 503, 15), (none, 15, 0)]
 }

@@ -1,14 +1,5 @@
-import importdigest { Digest, Options, Remainder, Row, RowError, Scope, digest }
-import ./helpers { row, rows_with, stretch, summary }
-
-const acme: Scope = :field("supplier", "Acme")
-
-fn with_acme_and_bolt(rows: [Row]) -> List<Row> {
-  rows.map(each => Row {
-    ..each,
-    fields: [("supplier", if each.number % 4 == 0 { "Acme" } else { "Bolt" })],
-  })
-}
+import importdigest { Digest, Options, Remainder, Row, digest }
+import ./helpers { row, rows_with, stretch, summary, supplier, with_suppliers }
 
 // Each finding's paths, with the rows that a problem has outside the first's, as in "a b+4, c".
 fn outline(found: Digest) -> Text {
@@ -30,7 +21,7 @@ fn totals(found: Digest) -> List<(Int, Int, Int, Int)> {
 }
 
 fn bad_stretch() -> List<Row> {
-  rows_with(n => [
+  rows_with(1000, n => [
     ("date", "not a date", 601 <= n <= 700),
     ("weight", "negative", 601 <= n <= 700 and n % 2 == 0),
     ("price", "not a number", 605 <= n <= 702),
@@ -75,14 +66,15 @@ test "max_findings counts findings, and the data keeps the problems that aren't 
 }
 
 test "shifted columns don't hide a bad supplier" {
-  found = digest(with_acme_and_bolt(rows_with(n => {
+  rows = rows_with(1000, n => {
     shifted: List<(Text, Text, Bool)> =
       List.filled_by(14, i => ("c{(i + 1).zero_pad(2)}", "wrong type", 201 <= n <= 500))
     shifted + [("price", "not a number", n % 4 == 0)]
-  })))
+  })
 
+  found = digest(with_suppliers(rows, n => Int(n % 4 != 0)))
   expect totals(found) == [(4200, 300, 225, 225), (250, 250, 175, 475)]
-  expect found.findings[1].problems.map(each => each.problem.pattern) == [:every_row(acme)]
+  expect found.findings[1].problems.map(each => each.problem.pattern) == [:every_row(supplier(0))]
   expect found.remainder == Remainder { errors: 0, rows: 0 }
 
   lines = found.text().lines().map(line => Text(line.trim()))
@@ -95,7 +87,7 @@ test "shifted columns don't hide a bad supplier" {
 
 // The outline for errors in three ranges of rows, of which a's is from 101 to 200.
 fn outline_of_ranges(b: (Int, Int), c: (Int, Int) = (0, 0), options: Options = Options {}) -> Text {
-  rows = rows_with(n => [
+  rows = rows_with(1000, n => [
     ("a", "bad", 101 <= n <= 200),
     ("b", "bad", b.0 <= n <= b.1),
     ("c", "bad", c.0 <= n <= c.1),
@@ -117,27 +109,29 @@ test "a problem has to match a finding's first problem, and joins the earliest t
 
 test "a shared scope only joins problems if the first one fills it" {
   has_no_name = each(false, true)
-  found = digest(with_acme_and_bolt(rows_with(n => [
+  rows = rows_with(1000, n => [
     ("price", "not a number", n % 8 == 0),
     ("date", "not a date", n % 8 == 4),
     ("name", "missing", has_no_name and n % 4 == 0),
-  ])))
+  ])
 
+  found = digest(with_suppliers(rows, n => Int(n % 4 != 0)))
   if has_no_name {
     expect outline(found) == "name date price"
     expect totals(found) == [(500, 250, 250, 250)]
   } else {
     expect outline(found) == "date, price"
-    expect summary(found) == [(:only_in(acme), 125, 0), (:only_in(acme), 125, 0)]
+    expect summary(found) == [(:only_in(supplier(0)), 125, 0), (:only_in(supplier(0)), 125, 0)]
   }
 }
 
 test "one part of an error can join without the others" {
-  rows = with_acme_and_bolt(rows_with(n => [
+  bare = rows_with(1000, n => [
     ("price", "not a number", n % 4 == 0 or 601 <= n <= 700),
     ("date", "not a date", n % 4 == 0),
-  ]))
+  ])
 
+  rows = with_suppliers(bare, n => Int(n % 4 != 0))
   found = digest(rows)
   expect outline(found) == "date price, price"
   expect totals(found) == [(500, 250, 250, 250), (75, 75, 75, 325)]

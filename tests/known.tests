@@ -9,7 +9,7 @@ fn titles(found: Digest) -> List<Text> {
 }
 
 fn nightly_feed() -> List<Row> {
-  rows_with(n => [
+  rows_with(1000, n => [
     ("ean", "missing", n <= 400),
     ("price", "not a number", 601 <= n <= 700),
     ("weight", "negative", n == 900),
@@ -17,7 +17,10 @@ fn nightly_feed() -> List<Row> {
 }
 
 fn two_items_each() -> List<Row> {
-  rows_with(n => [("items[0].ean", "missing", n <= 600), ("items[1].ean", "missing", n <= 600)])
+  rows_with(1000, n => [
+    ("items[0].ean", "missing", n <= 600),
+    ("items[1].ean", "missing", n <= 600),
+  ])
 }
 
 test "a known error leaves its place to a new one, however often it's listed" {
@@ -48,7 +51,7 @@ test "pairs that fit no error change nothing" {
 }
 
 test "both the path and the cause have to fit" {
-  rows = rows_with(n => [
+  rows = rows_with(1000, n => [
     ("ean", "missing", n == 1),
     ("ean", "too long", n == 2),
     ("name", "missing", n == 3),
@@ -85,7 +88,7 @@ test "a pair's path is compared as it's written" {
 }
 
 test "every problem of a known error is set aside" {
-  rows = rows_with(n => [
+  rows = rows_with(1000, n => [
     ("ean", "missing", 101 <= n <= 200 or 501 <= n <= 600 or n == 950),
     ("name", "missing", n == 7),
   ])
@@ -97,7 +100,7 @@ test "every problem of a known error is set aside" {
 }
 
 test "other problems are joined as usual" {
-  rows = rows_with(n => [
+  rows = rows_with(1000, n => [
     ("ean", "missing", n <= 400),
     ("date", "not a date", 601 <= n <= 700),
     ("price", "not a number", 601 <= n <= 700),
@@ -112,7 +115,7 @@ test "other problems are joined as usual" {
 }
 
 test "a known error doesn't bring other problems together" {
-  rows = rows_with(n => [
+  rows = rows_with(1000, n => [
     ("ean", "missing", 1 <= n <= 100),
     ("date", "not a date", 1 <= n <= 92),
     ("price", "not a number", 9 <= n <= 100),
@@ -123,7 +126,8 @@ test "a known error doesn't bring other problems together" {
 }
 
 test "a row isn't freed while it has a known error, which is never its example" {
-  rows = rows_with(n => [("ean", "missing", n <= 400), ("price", "not a number", 371 <= n <= 470)])
+  rows =
+    rows_with(1000, n => [("ean", "missing", n <= 400), ("price", "not a number", 371 <= n <= 470)])
   [finding] = digest(rows, ean_is_known).findings else panic("expected one finding")
   expect (finding.rows, finding.frees_alone, finding.frees_with_above) == (100, 70, 70)
   expect finding.examples[0].number == 371

@@ -1,7 +1,7 @@
 import importdigest {
   CountedProblem, Digest, Finding, Options, Pattern, Problem, Remainder, Row, RowError, digest,
 }
-import ./helpers { feed, row }
+import ./helpers { row, rows_where, with_fields }
 
 test "a digest reads as a short report" {
   price = RowError { path: "items[2].price", cause: "not a number", message: "found 'ten'" }
@@ -259,8 +259,8 @@ test "a double quote in a field's value is printed twice, after any cut" {
     ("x".repeat(199) + `"y`, `"` + "x".repeat(199) + `""…"`),
   )
 
-  found =
-    digest(feed(n => [("supplier", if n % 4 == 0 { value } else { "Bolt" })], n => n % 4 == 0))
+  rows = rows_where(1000, n => n % 4 == 0)
+  found = digest(with_fields(rows, n => [("supplier", if n % 4 == 0 { value } else { "Bolt" })]))
   expect found.text().lines()[3]
     == "   Every row whose supplier is {shown} (250 rows) has this error. Contradicted by 0 rows."
   expect found.findings[0].problems[0].problem.pattern == :every_row(:field("supplier", value))

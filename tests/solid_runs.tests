@@ -4,22 +4,13 @@ import importdigest { Options, Pattern, Row, RowError, digest }
 import random
 import ./helpers { rows_where, stretch, summary, supplier }
 
-fn missing_prices(is_bad: fn(Int) -> Bool) -> List<Row> {
-  var rows = rows_where(10_000, is_bad)
-  for edit row in rows {
-    row.errors = row.errors.map(error => RowError { ..error, cause: "missing" })
-  }
-
-  rows
-}
-
 fn begins_with_run(n: Int) -> Bool { 1001 <= n <= 2000 and (n <= 1100 or n % 2 == 0) }
 
 fn ends_with_run(n: Int) -> Bool { 1001 <= n <= 2000 and (n > 1900 or n % 2 == 1) }
 
 test "a stretch that begins or ends with a solid run is named, and so is the run" {
   is_first = each(true, false)
-  rows = missing_prices(n => if is_first { begins_with_run(n) } else { ends_with_run(n) })
+  rows = rows_where(10_000, n => if is_first { begins_with_run(n) } else { ends_with_run(n) })
   run = if is_first { "1001 to 1100" } else { "1901 to 2000" }
   expect digest(rows, Options { max_examples: 0 }).text() == """
     550 errors in 550 of 10,000 rows.
@@ -38,7 +29,7 @@ test "a stretch that begins or ends with a solid run is named, and so is the run
 }
 
 test "the stretch counts the run's rows if there's no room for both" {
-  expect summary(digest(missing_prices(begins_with_run), Options { max_patterns_per_error: 1 }))
+  expect summary(digest(rows_where(10_000, begins_with_run), Options { max_patterns_per_error: 1 }))
     == [(:only_in(stretch(1001, 2000)), 550, 0)]
 }
 

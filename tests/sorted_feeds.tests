@@ -2,7 +2,7 @@
 
 import importdigest { Options, Row, Scope, digest }
 import random
-import ./helpers { feed, rows_where, stretch, summary, supplier, with_suppliers }
+import ./helpers { rows_where, stretch, summary, supplier, with_fields, with_suppliers }
 
 const acme: Scope = :field("supplier", "Acme")
 const cord: Scope = :field("supplier", "Cord")
@@ -18,7 +18,7 @@ fn supplier_of(number: Int) -> Text {
 }
 
 fn sorted_feed(is_bad: fn(Int) -> Bool) -> List<Row> {
-  feed(n => [("supplier", supplier_of(n))], is_bad)
+  with_fields(rows_where(1000, is_bad), n => [("supplier", supplier_of(n))])
 }
 
 fn is_acme_or_cord(number: Int) -> Bool { supplier_of(number) is "Acme" | "Cord" }
@@ -32,7 +32,8 @@ test "two bad suppliers are named, and not one stretch over the good one between
 test "the stretch stays if there's no room for both suppliers, or the rows have no fields" {
   expect summary(digest(sorted_feed(is_acme_or_cord), Options { max_patterns_per_error: 1 }))
     == [(:every_row(stretch(1, 430)), 400, 30)]
-  expect summary(digest(feed(_ => [], is_acme_or_cord))) == [(:every_row(stretch(1, 430)), 400, 30)]
+  expect summary(digest(rows_where(1000, is_acme_or_cord)))
+    == [(:every_row(stretch(1, 430)), 400, 30)]
 }
 
 test "the stretch stays if the suppliers would be wrong about as many rows" {
@@ -58,10 +59,9 @@ fn with_york(is_york: fn(Int) -> Bool, is_bad: fn(Int) -> Bool) -> List<Row> {
 test "the suppliers' good rows have to be under half of the stretch's" {
   // The stretch has Bolt's 30 good rows. Acme has 14 or 15 more, far from it.
   passing = each(14, 15)
-  rows = feed(
-    n => [("supplier", if n > 1000 - passing { "Acme" } else { supplier_of(n) })],
-    is_acme_or_cord,
-  )
+  rows = with_fields(rows_where(1000, is_acme_or_cord), n => [
+    ("supplier", if n > 1000 - passing { "Acme" } else { supplier_of(n) }),
+  ])
   expect summary(digest(rows))
     == if passing == 14 {
       [(:every_row(acme), 220, 14), (:every_row(cord), 180, 0)]
@@ -73,10 +73,9 @@ test "the suppliers' good rows have to be under half of the stretch's" {
 test "the bad rows that the suppliers leave out count against them too" {
   // Of the stretch's last rows, 14 or 15 each have a supplier of their own.
   strays = each(14, 15)
-  rows = feed(
-    n => [("supplier", if 430 - strays < n <= 430 { "{n}" } else { supplier_of(n) })],
-    is_acme_or_cord,
-  )
+  rows = with_fields(rows_where(1000, is_acme_or_cord), n => [
+    ("supplier", if 430 - strays < n <= 430 { "{n}" } else { supplier_of(n) }),
+  ])
   expect summary(digest(rows))
     == if strays == 14 {
       [
@@ -90,10 +89,9 @@ test "the bad rows that the suppliers leave out count against them too" {
 }
 
 test "a small supplier that the stretch could do without is named too" {
-  rows = feed(
-    n => [("supplier", if 421 <= n <= 430 { "Eden" } else { supplier_of(n) })],
-    is_acme_or_cord,
-  )
+  rows = with_fields(rows_where(1000, is_acme_or_cord), n => [
+    ("supplier", if 421 <= n <= 430 { "Eden" } else { supplier_of(n) }),
+  ])
   eden: Scope = :field("supplier", "Eden")
   expect summary(digest(rows))
     == [(:every_row(acme), 220, 0), (:every_row(cord), 170, 0), (:every_row(eden), 10, 0)]
@@ -255,10 +253,10 @@ fn feed_of(blocks: [Block], seed: u8) -> List<Row> {
   }
 
   places.grow_to(1000, (9, 9, false))
-  feed(
-    n => [("supplier", "{places[n - 1].0}"), ("depot", "{places[n - 1].1}")],
-    n => places[n - 1].2,
-  )
+  with_fields(rows_where(1000, n => places[n - 1].2), n => [
+    ("supplier", "{places[n - 1].0}"),
+    ("depot", "{places[n - 1].1}"),
+  ])
 }
 
 type Value = (Text, Text)

@@ -1,6 +1,6 @@
 import importdigest { Options, Pattern, Row, digest }
 import random
-import ./helpers { feed, from_suppliers, rows_where, stretch, summary, supplier, with_suppliers }
+import ./helpers { rows_where, stretch, summary, supplier, with_fields, with_suppliers }
 
 test "a bad stretch is found among stray errors" {
   found = digest(rows_where(1000, n => (301 <= n <= 400 and n != 303) or n % 170 == 50 and n > 500))
@@ -57,7 +57,7 @@ test "a supplier is named in place of its stretch, even with more field values t
 }
 
 test "a stretch and a supplier can share an error" {
-  rows = from_suppliers(5, rows_where(2000, n => n % 5 == 0 or 1001 <= n <= 1099))
+  rows = with_suppliers(rows_where(2000, n => n % 5 == 0 or 1001 <= n <= 1099), n => n % 5)
   expect summary(digest(rows))
     == [(:every_row(supplier(0)), 400, 0), (:every_row(stretch(1001, 1099)), 80, 0)]
 }
@@ -76,7 +76,7 @@ test "errors that strike at random get no pattern" {
   var rng = random.new(each(1, 2, 3))
   rate = each(0.002, 0.05, 0.5, 0.85)
   rows = rows_where(5000, _ => rng.chance(rate))
-  expect digest(from_suppliers(50, rows)).findings
+  expect digest(with_suppliers(rows, n => n % 50)).findings
     .all(finding => finding.problems[0].problem.pattern is none)
 }
 
@@ -142,10 +142,9 @@ test "a few good rows on each side don't make a stretch of a run in a bad region
 }
 
 test "a stretch has to count min_pattern_rows rows, apart from those that it shares" {
-  rows = feed(
-    n => [("depot", if n % 5 == 0 { "York" } else { "Hull" })],
-    n => n % 5 == 0 or 101 <= n <= 123,
-  )
+  rows = with_fields(rows_where(1000, n => n % 5 == 0 or 101 <= n <= 123), n => [
+    ("depot", if n % 5 == 0 { "York" } else { "Hull" }),
+  ])
 
   york: Pattern = :every_row(:field("depot", "York"))
   expect summary(digest(rows, Options { min_pattern_rows: 20 })) == [(york, 200, 0), (none, 19, 0)]
