@@ -1,6 +1,6 @@
 // Eight bad rows and eight good ones, each a bit.
 type Bits { bad: u8, good: u8 }
-type Few = Int where 0 <= it <= 4
+type Limit = Int where 0 <= it <= 4
 
 fn rows_of(bits: u8) -> List<Int> { List.filled_by(8, i => i).filter(i => (bits >> i) & 1 == 1) }
 
@@ -22,8 +22,8 @@ fn first_found(target: u8, shapes: [Bits], max_pieces: Int, max_wrong: Int) -> L
 test "a set is found whenever trying them all would find one" (
   unwanted: u8,
   shapes: [Bits; 8],
-  max_pieces: Few,
-  max_wrong: Few,
+  max_pieces: Limit,
+  max_wrong: Limit,
 ) {
   target = ~unwanted
   sets = List.filled_by(255, i => rows_of(u8(i + 1))).filter(set => {

@@ -1,4 +1,4 @@
-type Few = Int where 0 <= it <= 3
+import ./tests/helpers { Few }
 
 test "a lookup finds exactly the rows that a scope includes" (
   depots_by_place: Map<(Few, Int), List<Few>>,

@@ -1,6 +1,6 @@
 import importdigest { Options, Row, digest }
 import random
-import ./helpers { is_spread, rows_where, summary, supplier, with_suppliers }
+import ./helpers { headlines, is_spread, rows_where, summary, supplier, with_suppliers }
 
 test "a supplier whose rows fail is named, and stray errors are kept apart" {
   rows = rows_where(400, n => (n % 4 == 1 and n != 201) or n % 150 == 0)
@@ -150,6 +150,5 @@ test "small suppliers aren't blamed for their luck after a large one is blamed" 
   var rng = random.new(1)
   rows = rows_where(3000, n => if n % 10 == 0 { rng.chance(0.7) } else { n % 11 != 0 })
   found = digest(with_suppliers(rows, n => if n % 10 == 0 { 1 + n / 10 % 30 } else { 0 }))
-  expect found.findings.map(finding => finding.problems[0].problem.pattern)
-    == [:every_row(supplier(0)), none]
+  expect headlines(found) == [:every_row(supplier(0)), none]
 }

@@ -1,6 +1,6 @@
 import importdigest { Options, digest }
 import random
-import ./helpers { is_spread, rows_where, stretch, summary, supplier, with_suppliers }
+import ./helpers { headlines, is_spread, rows_where, stretch, summary, supplier, with_suppliers }
 
 test "an error that only one supplier has, in some of its rows" {
   rows = rows_where(1200, n => n % 12 == 1 or n == 2 or n == 700)
@@ -27,8 +27,7 @@ test "lucky runs inside a bad supplier aren't called stretches" {
   var rng = random.new(each(1, 2, 3))
   var rows = rows_where(10_000, n => n / 2000 == 2 and rng.chance(0.8))
   for edit row in rows { row.fields = [("supplier", "s{row.number / 2000}")] }
-  expect digest(rows).findings.map(finding => finding.problems[0].problem.pattern)
-    == [:only_in(supplier(2))]
+  expect headlines(digest(rows)) == [:only_in(supplier(2))]
 }
 
 test "a stretch is still found among the errors outside the supplier" {
@@ -101,7 +100,7 @@ test "a depot inside a confined supplier is blamed only if the supplier passes t
     row.fields = [("supplier", "s{row.number % 2}"), ("depot", "d{Int(row.number % 10 == 1)}")]
   }
 
-  expect digest(rows).findings.map(finding => finding.problems[0].problem.pattern)
+  expect headlines(digest(rows))
     == if passing == 20 {
       [:only_in(supplier(1))]
     } else {

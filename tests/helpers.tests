@@ -2,6 +2,9 @@
 
 import importdigest { CountedProblem, Digest, Pattern, Row, RowError, Scope }
 
+pub type Few = Int where 0 <= it <= 3
+pub type Percent = Int where 0 <= it <= 100
+
 // A row with an "invalid" error at each of the paths.
 pub fn row(number: Int, paths: [Str]) -> Row {
   Row { number, errors: paths.map(path => RowError { path, cause: "invalid" }) }
@@ -39,6 +42,16 @@ pub fn summary(found: Digest) -> List<(Pattern?, Int, Int)> {
 
 pub fn problems_of(found: Digest) -> List<CountedProblem> {
   found.findings.flat_map(finding => finding.problems)
+}
+
+// Every pattern that a digest names, in the order of its problems.
+pub fn patterns_of(found: Digest) -> List<Pattern> {
+  problems_of(found).filter_map(each => each.problem.pattern)
+}
+
+// For each finding, the pattern that the report prints, which is its first problem's.
+pub fn headlines(found: Digest) -> List<Pattern?> {
+  found.findings.map(finding => finding.problems[0].problem.pattern)
 }
 
 pub fn supplier(n: Int) -> Scope { :field("supplier", "s{n}") }

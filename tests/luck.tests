@@ -2,11 +2,7 @@
 
 import importdigest { Options, Pattern, Row, digest }
 import random
-import ./helpers { is_spread, problems_of, rows_where }
-
-fn patterns_of(rows: [Row], options: Options = Options {}) -> List<Pattern> {
-  problems_of(digest(rows, options)).filter_map(each => each.problem.pattern)
-}
+import ./helpers { Few, is_spread, patterns_of, rows_where }
 
 fn is_product(pattern: Pattern) -> Bool { pattern.scope() is :field("product", _) }
 
@@ -17,7 +13,6 @@ type Layout = interleaved | sorted_by_product | sorted_by_source
 type Shape { layout: Layout, are_files: Bool, product_size: ProductSize }
 type ProductSize = Int where 6 <= it <= 12
 type HighPercent = Int where 60 <= it <= 80
-type Few = Int where 0 <= it <= 3
 
 // Product n is from source n % 20.
 fn import_of(shape: Shape, is_bad: fn(Int) -> Bool) -> List<Row> {
@@ -54,7 +49,8 @@ test "no product is blamed if its rows are only as likely to fail as the rest of
     rng.below(100) < if is_from_bad_source { percent } else { stray_percent }
   })
 
-  patterns = patterns_of(rows, Options { max_patterns_per_error: if has_room { 9 } else { 3 } })
+  patterns =
+    patterns_of(digest(rows, Options { max_patterns_per_error: if has_room { 9 } else { 3 } }))
   expect not patterns.any(is_product)
 
   // Nor are a product's rows blamed as a stretch.
@@ -74,7 +70,7 @@ test "a good source's bad product is named, however many products of bad sources
   var rng = random.new(Int(seed))
   rows =
     import_of(shape, product => product == 205 or (product % 10 == 0 and rng.below(100) < percent))
-  expect patterns_of(rows).filter(is_product) == [:every_row(:field("product", "205"))]
+  expect patterns_of(digest(rows)).filter(is_product) == [:every_row(:field("product", "205"))]
 }
 
 type LowPercent = Int where 0 <= it <= 30
@@ -97,7 +93,7 @@ test "a product that's far worse than the rest of its supplier is named, however
   }
 
   // A supplier that has few other rows may be bad enough to blame as a whole.
-  patterns = patterns_of(rows)
+  patterns = patterns_of(digest(rows))
   if patterns == [:every_row(:field("supplier", "0"))] {
     expect others <= 10 and rows.count(row => not row.errors.is_empty()) > 60
   } else {
@@ -119,7 +115,7 @@ test "a stretch doesn't give way to orders that are no worse than the rest of th
     if is_file { row.file = "may.csv" } else { row.fields.push(("supplier", "Acme")) }
   }
 
-  expect patterns_of(rows, Options { max_patterns_per_error: 100 })
+  expect patterns_of(digest(rows, Options { max_patterns_per_error: 100 }))
     == [:every_row(:stretch(if is_file { "may.csv" } else { "" }, 1, 39 * size))]
 }
 
@@ -131,7 +127,7 @@ test "a stretch that's far more exact than the value around it is still named" {
     if row.number <= 1000 { row.fields.push(("supplier", "Acme")) }
   }
 
-  expect patterns_of(rows) == [:every_row(:stretch("a", 1, 920))]
+  expect patterns_of(digest(rows)) == [:every_row(:stretch("a", 1, 920))]
 }
 
 test "the errors of a product that's already blamed are no excuse for another" {
@@ -142,6 +138,6 @@ test "the errors of a product that's already blamed are no excuse for another" {
     if not row.errors.is_empty() { row.fields.push(("product", "{Int(row.number % 500 == 0)}")) }
   }
 
-  expect patterns_of(rows)
+  expect patterns_of(digest(rows))
     == [:every_row(:field("product", "0")), :every_row(:field("product", "1"))]
 }

@@ -5,9 +5,8 @@ import importdigest {
   CountedProblem, Digest, Finding, Options, Problem, Row, RowError, Scope, Tolerance, digest,
 }
 import random
-import ./helpers { problems_of }
+import ./helpers { Few, problems_of }
 
-type Few = Int where 0 <= it <= 3
 type Reach = everywhere | supplier(Few) | depot(Few) | second_file | rows(u8, u8)
 type Strength = always | mostly | half | rarely
 type Fault { is_in_list: Bool, is_missing: Bool, reach: Reach, strength: Strength }

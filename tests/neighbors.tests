@@ -1,7 +1,7 @@
 // Errors beside a stretch don't count against it if another file or pattern has them.
 
 import importdigest { Row, digest }
-import ./helpers { is_spread, rows_where, stretch, summary, supplier, with_suppliers }
+import ./helpers { Percent, is_spread, rows_where, stretch, summary, supplier, with_suppliers }
 
 // A file whose first rows fail.
 fn file_of(file: Str, size: Size, failing: Int) -> List<Row> {
@@ -78,7 +78,6 @@ test "a stretch is named whatever errors other files and patterns have on each s
     or (good_in_file * 9 <= run and found.has((:every_row(:file("m")), run, good_in_file)))
 }
 
-type Percent = Int where 0 <= it <= 100
 type Spacing = Int where 2 <= it <= 3
 
 test "a blamed supplier's rows don't make a bad patch look clean around a lucky run" (

@@ -1,14 +1,13 @@
 // Plants faults in generated imports. A real one has to be named, and luck mustn't be.
 
-import importdigest { Digest, Options, Pattern, Row, Scope, digest }
+import importdigest { Options, Row, Scope, digest }
 import random
-import ./helpers { is_spread, rows_where, stretch, summary, supplier, with_suppliers }
+import ./helpers {
+  Percent, headlines, is_spread, patterns_of, rows_where, stretch, summary, supplier,
+  with_suppliers,
+}
 
 const roomy = Options { max_findings: 100, max_patterns_per_error: 100 }
-
-fn patterns_of(found: Digest) -> List<Pattern> {
-  found.findings.filter_map(finding => finding.problems[0].problem.pattern)
-}
 
 type SupplierCount = Int where 10 <= it <= 50
 type CommonPercent = Int where 40 <= it <= 70
@@ -31,14 +30,13 @@ test "the rows of a blamed scope are no evidence against any other" (
   })
 
   bad_scope: Scope = if is_file { :file("bad") } else { supplier(0) }
-  blamed_alone = patterns_of(digest(others, roomy))
+  blamed_alone = headlines(digest(others, roomy))
   expect patterns_of(digest(bad + others, roomy)).filter(pattern => not blamed_alone.has(pattern))
     == [:every_row(bad_scope)]
 }
 
 type HighPercent = Int where 70 <= it <= 85
 type PatchSize = Int where 200 <= it <= 500
-type Percent = Int where 0 <= it <= 100
 
 test "a run that luck would give a bad patch isn't a stretch, wherever in the patch it is" (
   percent: HighPercent,
@@ -72,7 +70,7 @@ test "a stretch among good rows is named, whatever bad patches its error has els
     first <= n < first + run or ((n <= size or n > 3000 - size) and rng.below(100) < percent)
   })
 
-  expect patterns_of(digest(rows, roomy)).has(:every_row(stretch(first, first + run - 1)))
+  expect headlines(digest(rows, roomy)).has(:every_row(stretch(first, first + run - 1)))
 }
 
 type ThinScope = supplier | file | stretch
@@ -96,9 +94,9 @@ test "a solid scope is named inside one that the error is confined to" (
 
   found = digest(rows)
   rank = found.finding_of(rows[100], rows[100].errors[0]) else panic("it's in the remainder")
-  expect found.findings[rank].problems[0].problem.pattern is some(:every_row(_))
+  expect headlines(found)[rank] is some(:every_row(_))
   expect solid.all(n => found.finding_of(rows[n - 1], rows[n - 1].errors[0]) == rank)
-  expect patterns_of(found).size == 2 and patterns_of(found).any(each => each is :only_in(_))
+  expect patterns_of(found).size == 2 and headlines(found).any(each => each is some(:only_in(_)))
 }
 
 type LongSize = Int where 1000 <= it <= 3200

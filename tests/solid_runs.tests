@@ -2,7 +2,7 @@
 
 import importdigest { Options, Pattern, Row, RowError, digest }
 import random
-import ./helpers { rows_where, stretch, summary, supplier }
+import ./helpers { Percent, rows_where, stretch, summary, supplier }
 
 fn begins_with_run(n: Int) -> Bool { 1001 <= n <= 2000 and (n <= 1100 or n % 2 == 0) }
 
@@ -46,7 +46,6 @@ type Place = start | middle | end | both_ends
 type RunSize = Int where 40 <= it <= 300
 type ThinSize = Int where 1000 <= it <= 2000
 type Step = Int where 2 <= it <= 12
-type Percent = Int where 0 <= it <= 100
 
 test "the whole stretch and its runs are named, wherever they lie and however large they are" (
   run: RunSize,

@@ -2,7 +2,10 @@
 
 import importdigest { Options, Row, Scope, digest }
 import random
-import ./helpers { rows_where, stretch, summary, supplier, with_fields, with_suppliers }
+import ./helpers {
+  Few, patterns_of, problems_of, rows_where, stretch, summary, supplier, with_fields,
+  with_suppliers,
+}
 
 const acme: Scope = :field("supplier", "Acme")
 const cord: Scope = :field("supplier", "Cord")
@@ -124,7 +127,7 @@ test "a supplier that could be luck doesn't replace part of a stretch" {
   last = each(307, 331)
   rows = rows_where(3000, n => if n <= last { n != 151 } else { n > last + 9 and n % 2 == 0 })
   found = digest(in_blocks(rows, [150, 151, 301, last]))
-  expect found.findings.filter_map(finding => finding.problems[0].problem.pattern)
+  expect patterns_of(found)
     == if last == 307 {
       [:every_row(stretch(1, 307))]
     } else {
@@ -218,7 +221,7 @@ test "a supplier isn't named if its run could be the luck of the thin scope arou
   }).map(row => Row { ..row, file: if row.number <= 3000 { "may.csv" } else { "june.csv" } })
 
   found = digest(in_blocks(rows, [150, 151, 301, last]), Options { max_patterns_per_error: 4 })
-  expect found.findings.filter_map(finding => finding.problems[0].problem.pattern)[1..]
+  expect patterns_of(found)[1..]
     == if last == 309 {
       [:every_row(:stretch("may.csv", 1, 309))]
     } else {
@@ -233,7 +236,6 @@ test "a whole column gives way to the suppliers, though it wouldn't to their str
     == [(:every_row(supplier(0)), 500, 0), (:every_row(supplier(2)), 440, 0)]
 }
 
-type Few = Int where 0 <= it <= 3
 type BlockSize = Int where 40 <= it <= 120
 
 // Some rows of one supplier, of which a few pass, and then some good rows of another.
@@ -298,24 +300,21 @@ test "no stretch is named where field values would be wrong about under half as 
 ) {
   rows = feed_of(first_blocks.list() + more_blocks.filter_map(block => block), seed)
   options = Options { max_patterns_per_error: 4 - fewer_patterns }
-  findings = digest(rows, options).findings
-    .filter(finding => finding.problems[0].problem.pattern is not none)
-  expect findings.size <= options.max_patterns_per_error
+  blamed = problems_of(digest(rows, options)).filter(each => each.problem.pattern is not none)
+  expect blamed.size <= options.max_patterns_per_error
 
   values = Set.of(rows.flat_map(row => row.fields)).keys()
-  for finding in findings {
-    some(:every_row(:stretch(_, first, last))) = finding.problems[0].problem.pattern else continue
-    is_open =
-      rows.map(row => not finding.problems[0].problem.excluded.any(scope => scope.includes(row)))
-    for set in sets_of(values, options.max_patterns_per_error - (findings.size - 1)) {
+  for counted in blamed {
+    some(:every_row(:stretch(_, first, last))) = counted.problem.pattern else continue
+    is_open = rows.map(row => not counted.problem.excluded.any(scope => scope.includes(row)))
+    for set in sets_of(values, options.max_patterns_per_error - (blamed.size - 1)) {
       wrong = rows.count(row => {
         is_taken_in = set.any(value => row.fields.has(value))
         if row.errors.is_empty() { return is_taken_in }
         first <= row.number <= last and is_open[row.number - 1] and not is_taken_in
       })
 
-      expect wrong * 2 >= finding.problems[0].contradicting_rows
-        or not are_plainly_bad(set, rows, is_open)
+      expect wrong * 2 >= counted.contradicting_rows or not are_plainly_bad(set, rows, is_open)
     }
   }
 }

@@ -1,6 +1,8 @@
 import importdigest { Options, Pattern, Row, digest }
 import random
-import ./helpers { rows_where, stretch, summary, supplier, with_fields, with_suppliers }
+import ./helpers {
+  patterns_of, rows_where, stretch, summary, supplier, with_fields, with_suppliers,
+}
 
 test "a bad stretch is found among stray errors" {
   found = digest(rows_where(1000, n => (301 <= n <= 400 and n != 303) or n % 170 == 50 and n > 500))
@@ -76,8 +78,7 @@ test "errors that strike at random get no pattern" {
   var rng = random.new(each(1, 2, 3))
   rate = each(0.002, 0.05, 0.5, 0.85)
   rows = rows_where(5000, _ => rng.chance(rate))
-  expect digest(with_suppliers(rows, n => n % 50)).findings
-    .all(finding => finding.problems[0].problem.pattern is none)
+  expect patterns_of(digest(with_suppliers(rows, n => n % 50))).is_empty()
 }
 
 test "a stretch needs five rows with the error" {
