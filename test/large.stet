@@ -1,6 +1,7 @@
 // Digests large imports of the shapes that are most likely to be slow.
 
-import importdigest { Digest, Options, Row, RowError, digest }
+import importdigest { Digest, Options, Row, RowError }
+import ./checks { check, timed_digest }
 
 const row_count = 200_000
 
@@ -19,53 +20,7 @@ fn digest_of(
   timed_digest(name, rows, options)
 }
 
-fn timed_digest(name: Str, rows: [Row], options: Options) -> Digest {
-  start = Clock.monotonic()
-  found = digest(rows, options)
-  elapsed = Clock.monotonic() - start
-  Console.print("{name}: {found.errors.with_commas()} errors in {elapsed}")
-
-  // Each takes about a second at most. Trying every pair of problems would take minutes.
-  check(elapsed < 30s, "the digest is quick")
-
-  counted = found.findings.sum(finding => finding.errors) + found.remainder.errors
-  check(counted == rows.sum(row => row.errors.size), "every error is counted once")
-  found
-}
-
-fn check(holds: Bool, what: Str) {
-  if not holds { panic("expected that {what}") }
-}
-
 fn invalid(path: Str) -> RowError { RowError { path, cause: "invalid" } }
-
-// A feed that's sorted by each of its fields, in which the last 40,000 rows pass.
-fn sorted_feed(value_sizes: [Int], is_bad: fn(Int) -> Bool) -> List<Row> {
-  List.filled_by(row_count, number => Row {
-    number,
-    fields: value_sizes.map(size => ("per {size}", "{number / size}")),
-    errors: if number < 160_000 and is_bad(number) { [invalid("price")] } else { [] },
-  })
-}
-
-fn check_sorted_feeds() {
-  roomy = Options { max_findings: 100, max_patterns_per_error: 100 }
-  suppliers = timed_digest("38 bad suppliers", sorted_feed([4000], n => n / 4000 % 20 != 10), roomy)
-  check(
-    suppliers.findings.map(each => (each.rows, each.problems[0].contradicting_rows))
-      == List.filled(38, (4000, 0)),
-    "each supplier is named",
-  )
-
-  // Every value is bad enough to blame, and no set of them is much better than the stretch.
-  rows = sorted_feed([7001, 9001, 11_003, 13_001, 17_011], n => n % 20 != 10)
-  overlapping = timed_digest("many overlapping values", rows, roomy)
-  check(
-    overlapping.findings.map(each => each.problems[0].problem.pattern)
-      == [:every_row(:stretch("", 0, 159_999))],
-    "the stretch stays",
-  )
-}
 
 fn unknown(path: Str, value: Int) -> RowError { RowError { path, cause: "unknown {value}" } }
 
@@ -157,7 +112,6 @@ fn main() {
     "one row is freed",
   )
 
-  check_sorted_feeds()
   check_many_small_problems()
   check_known_errors()
 }

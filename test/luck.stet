@@ -2,11 +2,12 @@
 
 import importdigest { Pattern, Row, RowError, digest }
 import random
+import ./checks { check }
 
 type Fields = List<(Text, Text)>
 
 // Checks the patterns of 100 imports of 20,000 rows. At least 95 have to be right.
-fn check(
+fn check_drawn_imports(
   what: Str,
   fields_of: fn(Int) -> Fields,
   percent_failing: fn(Int) -> Int,
@@ -25,7 +26,7 @@ fn check(
   }
 
   Console.print("{what}: {right} of 100")
-  if right < 95 { panic("expected that {what}") }
+  check(right >= 95, what)
 }
 
 fn blamed(field: Str, patterns: [Pattern]) -> List<Pattern> {
@@ -46,19 +47,19 @@ fn with_york(take fields: Fields, n: Int) -> Fields {
 }
 
 fn check_lucky_values() {
-  check(
+  check_drawn_imports(
     "no product of two bad suppliers is blamed",
     n => products(2000, n),
     n => two_suppliers(70, n),
     patterns => blamed("product", patterns).is_empty(),
   )
-  check(
+  check_drawn_imports(
     "no product of one bad supplier is blamed, among stray errors",
     n => products(2000, n),
     n => if n % 20 == 0 { 70 } else { 1 },
     patterns => blamed("product", patterns).is_empty(),
   )
-  check(
+  check_drawn_imports(
     "no order in a sorted feed is blamed",
     n => [("supplier", "{(n - 1) / 1000}"), ("order", "{(n - 1) / 10}")],
     n => if (n - 1) / 1000 is 2 | 17 { 50 } else { 0 },
@@ -67,19 +68,19 @@ fn check_lucky_values() {
 }
 
 fn check_real_faults() {
-  check(
+  check_drawn_imports(
     "a bad depot is named beside two bad suppliers",
     n => with_york(products(2000, n), n),
     n => if is_york(n) { 100 } else { two_suppliers(70, n) },
     patterns => patterns.has(:every_row(:field("depot", "York"))),
   )
-  check(
+  check_drawn_imports(
     "a good supplier's bad product is named",
     n => products(2000, n),
     n => if n % 2000 == 7 { 100 } else { two_suppliers(70, n) },
     patterns => patterns.has(:every_row(:field("product", "7"))),
   )
-  check(
+  check_drawn_imports(
     "a product that's far worse than its bad supplier is named, and no other",
     n => products(200, n),
     n => if n % 200 == 0 { 100 } else { two_suppliers(30, n) },

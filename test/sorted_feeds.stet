@@ -1,23 +1,41 @@
 // Digests large sorted feeds with room for a pattern for each supplier. The search for field values
 // to replace a stretch then has a great many sets to try.
 
-import importdigest { Digest, Options, Row, RowError, digest }
+import importdigest { Options, Row, RowError }
+import ./checks { check, timed_digest }
 
 const row_count = 200_000
+const roomy = Options { max_patterns_per_error: 1000 }
 
-fn timed_digest(name: Str, rows: [Row], max_patterns_per_error: Size = 1000) -> Digest {
-  start = Clock.monotonic()
-  found = digest(rows, Options { max_patterns_per_error })
-  elapsed = Clock.monotonic() - start
-  Console.print("{name}: {elapsed}")
+fn missing(path: Str) -> RowError { RowError { path, cause: "missing" } }
 
-  // Each takes a few seconds at most. This leaves room for a busy machine.
-  check(elapsed < 20s, "the digest is quick")
-  found
+// A feed that's sorted by each of its fields, in which the last 40,000 rows pass.
+fn sorted_feed(value_sizes: [Int], is_bad: fn(Int) -> Bool) -> List<Row> {
+  List.filled_by(row_count, number => Row {
+    number,
+    fields: value_sizes.map(size => ("per {size}", "{number / size}")),
+    errors: if number < 160_000 and is_bad(number) { [missing("price")] } else { [] },
+  })
 }
 
-fn check(holds: Bool, what: Str) {
-  if not holds { panic("expected that {what}") }
+fn check_large_values() {
+  options = Options { max_findings: 100, max_patterns_per_error: 100 }
+  suppliers =
+    timed_digest("38 bad suppliers", sorted_feed([4000], n => n / 4000 % 20 != 10), options)
+  check(
+    suppliers.findings.map(each => (each.rows, each.problems[0].contradicting_rows))
+      == List.filled(38, (4000, 0)),
+    "each supplier is named",
+  )
+
+  // Every value is bad enough to blame, and no set of them is much better than the stretch.
+  rows = sorted_feed([7001, 9001, 11_003, 13_001, 17_011], n => n % 20 != 10)
+  overlapping = timed_digest("many overlapping values", rows, options)
+  check(
+    overlapping.findings.map(each => each.problems[0].problem.pattern)
+      == [:every_row(:stretch("", 0, 159_999))],
+    "the stretch stays",
+  )
 }
 
 // Each 200 rows have their own supplier and account. All fail but two small ones.
@@ -28,17 +46,17 @@ fn broken_columns(paths: [Str]) -> List<Row> {
     Row {
       number: at + 1,
       fields: [("supplier", owner), ("account", owner)],
-      errors: if passes { [] } else { paths.map(path => RowError { path, cause: "missing" }) },
+      errors: if passes { [] } else { paths.map(path => missing(path)) },
     }
   })
 }
 
 fn check_broken_columns() {
   sentence = "Every row (200,000 rows) has this error. Contradicted by 200 rows."
-  one = timed_digest("one broken column", broken_columns(["price"]))
+  one = timed_digest("one broken column", broken_columns(["price"]), roomy)
   check(one.findings.size == 1 and one.text().contains(sentence), "the whole column is blamed")
 
-  three = timed_digest("three broken columns", broken_columns(["price", "date", "name"]))
+  three = timed_digest("three broken columns", broken_columns(["price", "date", "name"]), roomy)
   check(three.findings.size == 1 and three.text().contains(sentence), "whole columns are blamed")
   check(three.text().contains("3 problems together (599,400 errors in 199,800 rows)"), "they join")
 }
@@ -78,7 +96,7 @@ fn row_of(number: Int, accounts: Accounts, obstacle: Obstacle) -> Row {
     number,
     file: if obstacle == :lucky_values and number < 160_500 { "may.csv" } else { "june.csv" },
     fields: if is_in_stretch { fields_of(number, accounts) } else { [] },
-    errors: if is_bad { [RowError { path: "price", cause: "missing" }] } else { [] },
+    errors: if is_bad { [missing("price")] } else { [] },
   }
 }
 
@@ -86,8 +104,8 @@ fn check_stretches_that_stay() {
   for obstacle in Obstacle.all {
     for accounts in Accounts.all {
       rows = List.filled_by(row_count, number => row_of(number, accounts, obstacle))
-      room = if obstacle == :no_room { 42 } else { 1000 }
-      found = timed_digest("{obstacle.name}, {accounts.name} accounts", rows, room)
+      options = if obstacle == :no_room { Options { max_patterns_per_error: 42 } } else { roomy }
+      found = timed_digest("{obstacle.name}, {accounts.name} accounts", rows, options)
       patterns = found.findings.filter_map(finding => finding.problems[0].problem.pattern)
       check(
         patterns.any(each => each is :every_row(_))
@@ -99,6 +117,7 @@ fn check_stretches_that_stay() {
 }
 
 fn main() {
-  check_stretches_that_stay()
+  check_large_values()
   check_broken_columns()
+  check_stretches_that_stay()
 }
