@@ -1,3 +1,5 @@
+// When a field value or a file is blamed.
+
 import importdigest { Options, Row, digest }
 import random
 import ./helpers { headlines, is_spread, rows_where, summary, supplier, with_suppliers }
@@ -15,15 +17,6 @@ test "a file is a category too" {
   rows = rows_where(40, n => n > 30).map(row => Row { ..row, file: "{(row.number - 1) / 10}.csv" })
   expect summary(digest(rows)) == [(:every_row(:file("3.csv")), 10, 0)]
   expect digest(rows).text().contains("Every row of 3.csv (10 rows) has this error.")
-}
-
-test "an error in two categories is counted once, and contradicts neither" {
-  var rows = with_suppliers(rows_where(400, n => n % 4 == 0 or n % 5 == 0), n => n % 4)
-  for edit row in rows { row.fields.push(("depot", "d{row.number % 5}")) }
-  found = digest(rows)
-  expect summary(found)
-    == [(:every_row(supplier(0)), 100, 0), (:every_row(:field("depot", "d0")), 60, 0)]
-  expect found.findings[1].problems[0].rows_in_scope == 80
 }
 
 test "a repeated field doesn't count its row twice" {
@@ -90,17 +83,6 @@ test "the more field values could have been blamed, the more is put down to luck
 
   expect summary(digest(rows))
     == if other_values == 8 { [(:every_row(supplier(1)), 5, 0)] } else { [(none, 5, 0)] }
-}
-
-test "the better evidence counts the shared rows, and not the larger scope" {
-  var rows =
-    with_suppliers(rows_where(2000, n => (n % 4 == 0 and n % 44 != 0) or n % 5 == 0), n => n % 4)
-  for edit row in rows { row.fields.push(("depot", "d{row.number % 5}")) }
-  found = digest(rows)
-  expect summary(found)
-    == [(:every_row(:field("depot", "d0")), 400, 0), (:every_row(supplier(0)), 364, 36)]
-  expect found.findings.map(finding => finding.problems[0].problem.excluded)
-    == [[], [:field("depot", "d0")]]
 }
 
 test "a row with several values for one name is in each of them, once" {

@@ -1,3 +1,5 @@
+// When a whole column is blamed.
+
 import importdigest { Options, Row, RowError, digest }
 import ./helpers { is_spread, rows_where, summary, supplier, with_suppliers }
 

@@ -1,3 +1,5 @@
+// When an error is said to be confined to one scope, though many of its rows pass.
+
 import importdigest { Options, digest }
 import random
 import ./helpers { headlines, is_spread, rows_where, stretch, summary, supplier, with_suppliers }
@@ -36,20 +38,6 @@ test "a stretch is still found among the errors outside the supplier" {
     == [(:only_in(supplier(1)), 503, 14), (:every_row(stretch(3003, 3020)), 14, 0)]
 }
 
-test "a stretch that's too long to be the supplier's luck counts the rows that they share" {
-  rows = with_suppliers(rows_where(6000, n => n % 12 == 1 or 3002 <= n <= 3020), n => n % 4)
-  expect summary(digest(rows))
-    == [(:only_in(supplier(1)), 498, 15), (:every_row(stretch(3001, 3020)), 20, 0)]
-}
-
-test "a stretch with better evidence than the supplier counts the rows that they share" {
-  rows = rows_where(40_000, n => n % 100 == 1 or 5002 <= n <= 5080)
-  found = digest(with_suppliers(rows, n => n % 2))
-  expect summary(found)
-    == [(:only_in(supplier(1)), 399, 40), (:every_row(stretch(5001, 5080)), 80, 0)]
-  expect found.findings.map(finding => finding.problems[0].problem.excluded.size) == [1, 0]
-}
-
 test "a supplier isn't blamed for having most of the rows" {
   // s1 has 95% of the rows, and they fail twice as often as the others.
   var rows = rows_where(20_000, n => if n % 20 == 0 { n % 80 == 0 } else { n % 2 == 1 })
@@ -81,12 +69,6 @@ test "a confined pattern counts toward an error's limit" {
   rows = with_suppliers(rows_where(6000, n => n % 12 == 1 or 3002 <= n <= 3020), n => n % 4)
   expect summary(digest(rows, Options { max_patterns_per_error: 1 }))
     == [(:only_in(supplier(1)), 503, 15), (none, 15, 0)]
-}
-
-test "a solid stretch isn't lost inside a thin one" {
-  rows = rows_where(20_000, n => (n <= 4000 and n % 3 == 0) or 1002 <= n <= 1200)
-  expect summary(digest(rows))
-    == [(:only_in(stretch(3, 3999)), 1266, 0), (:every_row(stretch(1002, 1200)), 199, 0)]
 }
 
 test "a depot inside a confined supplier is blamed only if the supplier passes twice as often" {

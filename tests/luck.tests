@@ -120,7 +120,8 @@ test "a stretch doesn't give way to orders that are no worse than the rest of th
 }
 
 test "a stretch that's far more exact than the value around it is still named" {
-  // Both of the file's suppliers fail, apart from the last 80 of the first's 1,000 rows.
+  // All but the last 80 of Acme's 1,000 rows fail. So do its file's other 4, which have no
+  // supplier.
   var rows = rows_where(5000, n => n <= 920 or 1001 <= n <= 1004)
   for edit row in rows {
     row.file = if row.number <= 1004 { "a" } else { "b" }

@@ -1,7 +1,58 @@
-// Errors beside a stretch don't count against it if another file or pattern has them.
+// A stretch has to be worse than the rows around it. But errors beside it don't count against it if
+// another file or pattern has them.
 
 import importdigest { Row, digest }
 import ./helpers { Percent, is_spread, rows_where, stretch, summary, supplier, with_suppliers }
+
+test "a run isn't a stretch if the rows around it are nearly as bad" {
+  // Two regions fail at 80%, so neither holds most of the errors. The first has a run of 39.
+  rows =
+    rows_where(10_000, n => (n / 1000 == 2 or n / 1000 == 7) and (n % 5 != 0 or 2500 < n < 2540))
+  expect summary(digest(rows)) == [(none, 1607, 0)]
+}
+
+test "a run isn't a stretch at the edge of such a region either" {
+  first = each(2000, 2960)
+  rows = rows_where(10_000, n => {
+    (n / 1000 == 2 or n / 1000 == 7) and (n % 5 != 0 or first < n < first + 40)
+  })
+
+  expect summary(digest(rows)) == [(none, 1607, 0)]
+}
+
+test "a few good rows on each side don't make a stretch of a run in a bad region" {
+  rows = rows_where(10_000, n => {
+    if 2476 <= n <= 2545 { return 2501 <= n <= 2520 }
+    (n / 1000 == 2 or n / 1000 == 7) and n % 5 != 0
+  })
+
+  expect summary(digest(rows)) == [(none, 1564, 0)]
+}
+
+test "a longer lucky run elsewhere doesn't hide a stretch" {
+  rows = rows_where(10_000, n => {
+    is_in_region = n / 1000 == 2 or n / 1000 == 7
+    4001 <= n <= 4020 or (is_in_region and (n % 5 != 0 or 2500 < n < 2540))
+  })
+
+  expect summary(digest(rows)) == [(none, 1607, 0), (:every_row(stretch(4001, 4020)), 20, 0)]
+}
+
+test "bad rows in the next file don't count against a stretch that ends its own" {
+  rows = rows_where(2000, n => 901 <= n <= 1100)
+    .map(row => Row { ..row, file: if row.number <= 1000 { "a" } else { "b" } })
+
+  expect Set.of(summary(digest(rows))) == Set.of([
+    (:every_row(:stretch("a", 901, 1000)), 100, 0),
+    (:every_row(:stretch("b", 1001, 1100)), 100, 0),
+  ])
+}
+
+test "a blamed supplier's rows don't count against the stretch beside them" {
+  rows =
+    with_suppliers(rows_where(5000, n => 1001 <= n <= 1050 or n % 1000 > 500), n => n / 500 % 2)
+  expect summary(digest(rows)).has((:every_row(stretch(1001, 1050)), 50, 0))
+}
 
 // A file whose first rows fail.
 fn file_of(file: Str, size: Size, failing: Int) -> List<Row> {

@@ -4,6 +4,12 @@ import importdigest { Options, Pattern, Row, RowError, digest }
 import random
 import ./helpers { Percent, rows_where, stretch, summary, supplier }
 
+test "a solid stretch isn't lost inside a thin one" {
+  rows = rows_where(20_000, n => (n <= 4000 and n % 3 == 0) or 1002 <= n <= 1200)
+  expect summary(digest(rows))
+    == [(:only_in(stretch(3, 3999)), 1266, 0), (:every_row(stretch(1002, 1200)), 199, 0)]
+}
+
 fn begins_with_run(n: Int) -> Bool { 1001 <= n <= 2000 and (n <= 1100 or n % 2 == 0) }
 
 fn ends_with_run(n: Int) -> Bool { 1001 <= n <= 2000 and (n > 1900 or n % 2 == 1) }

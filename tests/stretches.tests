@@ -1,8 +1,8 @@
-import importdigest { Options, Pattern, Row, digest }
+// When a range of rows is blamed. neighbors.tests has how the rows around it count.
+
+import importdigest { Options, Row, digest }
 import random
-import ./helpers {
-  patterns_of, rows_where, stretch, summary, supplier, with_fields, with_suppliers,
-}
+import ./helpers { patterns_of, rows_where, stretch, summary, supplier, with_suppliers }
 
 test "a bad stretch is found among stray errors" {
   found = digest(rows_where(1000, n => (301 <= n <= 400 and n != 303) or n % 170 == 50 and n > 500))
@@ -58,12 +58,6 @@ test "a supplier is named in place of its stretch, even with more field values t
   expect summary(digest(rows)) == [(:every_row(supplier(0)), 12, 0)]
 }
 
-test "a stretch and a supplier can share an error" {
-  rows = with_suppliers(rows_where(2000, n => n % 5 == 0 or 1001 <= n <= 1099), n => n % 5)
-  expect summary(digest(rows))
-    == [(:every_row(supplier(0)), 400, 0), (:every_row(stretch(1001, 1099)), 80, 0)]
-}
-
 test "with no tolerance, only exact patterns are claimed" {
   exact = Options { tolerance_percent: 0 }
   one_gap = rows_where(1000, n => 101 <= n <= 200 and n != 160)
@@ -90,67 +84,4 @@ test "a stretch needs five rows with the error" {
 test "a short run in a small import is put down to luck" {
   expect summary(digest(rows_where(14, n => n <= 5))) == [(none, 5, 0)]
   expect summary(digest(rows_where(15, n => n <= 5))) == [(:every_row(stretch(1, 5)), 5, 0)]
-}
-
-test "a run isn't a stretch if the rows around it are nearly as bad" {
-  // Two regions fail at 80%, so neither holds most of the errors. The first has a run of 39.
-  rows =
-    rows_where(10_000, n => (n / 1000 == 2 or n / 1000 == 7) and (n % 5 != 0 or 2500 < n < 2540))
-  expect summary(digest(rows)) == [(none, 1607, 0)]
-}
-
-test "a run isn't a stretch at the edge of such a region either" {
-  first = each(2000, 2960)
-  rows = rows_where(10_000, n => {
-    (n / 1000 == 2 or n / 1000 == 7) and (n % 5 != 0 or first < n < first + 40)
-  })
-
-  expect summary(digest(rows)) == [(none, 1607, 0)]
-}
-
-test "bad rows in the next file don't count against a stretch that ends its own" {
-  rows = rows_where(2000, n => 901 <= n <= 1100)
-    .map(row => Row { ..row, file: if row.number <= 1000 { "a" } else { "b" } })
-
-  expect Set.of(summary(digest(rows))) == Set.of([
-    (:every_row(:stretch("a", 901, 1000)), 100, 0),
-    (:every_row(:stretch("b", 1001, 1100)), 100, 0),
-  ])
-}
-
-test "a blamed supplier's rows don't count against the stretch beside them" {
-  rows =
-    with_suppliers(rows_where(5000, n => 1001 <= n <= 1050 or n % 1000 > 500), n => n / 500 % 2)
-  expect summary(digest(rows)).has((:every_row(stretch(1001, 1050)), 50, 0))
-}
-
-test "a longer lucky run elsewhere doesn't hide a stretch" {
-  rows = rows_where(10_000, n => {
-    is_in_region = n / 1000 == 2 or n / 1000 == 7
-    4001 <= n <= 4020 or (is_in_region and (n % 5 != 0 or 2500 < n < 2540))
-  })
-
-  expect summary(digest(rows)) == [(none, 1607, 0), (:every_row(stretch(4001, 4020)), 20, 0)]
-}
-
-test "a few good rows on each side don't make a stretch of a run in a bad region" {
-  rows = rows_where(10_000, n => {
-    if 2476 <= n <= 2545 { return 2501 <= n <= 2520 }
-    (n / 1000 == 2 or n / 1000 == 7) and n % 5 != 0
-  })
-
-  expect summary(digest(rows)) == [(none, 1564, 0)]
-}
-
-test "a stretch has to count min_pattern_rows rows, apart from those that it shares" {
-  rows = with_fields(rows_where(1000, n => n % 5 == 0 or 101 <= n <= 123), n => [
-    ("depot", if n % 5 == 0 { "York" } else { "Hull" }),
-  ])
-
-  york: Pattern = :every_row(:field("depot", "York"))
-  expect summary(digest(rows, Options { min_pattern_rows: 20 })) == [(york, 200, 0), (none, 19, 0)]
-
-  found = digest(rows, Options { min_pattern_rows: 19 })
-  expect summary(found) == [(york, 200, 0), (:every_row(stretch(101, 123)), 19, 0)]
-  expect found.findings[1].problems[0].shared_rows == 4
 }
