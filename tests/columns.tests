@@ -1,7 +1,7 @@
 // When a whole column is blamed.
 
 import importdigest { Options, Row, RowError, digest }
-import ./helpers { is_spread, rows_where, summary, supplier, with_suppliers }
+import ./helpers { is_spread, rows_where, rows_with, summary, supplier, with_suppliers }
 
 test "a column that fails in every row" {
   expect summary(digest(rows_where(100, _ => true))) == [(:every_row(:all_rows), 100, 0)]
@@ -69,4 +69,14 @@ test "two columns that are named by dates aren't merged into one that always fai
   expect found.findings.map(finding => finding.problems[0].problem.path_pattern)
     == ["01/02/2024", "01/03/2024"]
   expect summary(found) == [(none, 50, 0), (none, 50, 0)]
+}
+
+test "two columns whose names differ only in the digits after a dot are one column" {
+  found = digest(rows_with(100, n => [
+    ("PM2.5", "missing", n % 2 == 1),
+    ("PM2.10", "missing", n % 2 == 0),
+  ]))
+
+  expect summary(found) == [(:every_row(:all_rows), 100, 0)]
+  expect found.text().contains("1. PM2.*: missing (100 errors in 100 rows)")
 }

@@ -1,5 +1,5 @@
 import importdigest { Digest, Options, Remainder, Row, RowError, digest }
-import ./helpers { problems_of, rows_with }
+import ./helpers { problems_of, rows_with, summary }
 
 const ean_is_known = Options { known_errors: [("ean", "missing")] }
 const short = Options { ..ean_is_known, max_findings: 1, max_examples: 1 }
@@ -85,6 +85,23 @@ test "a pair's path is compared as it's written" {
   path = each("items[0].ean", "items.*.ean", "items[*]", "ean", "*", "")
   found = digest(two_items_each(), Options { known_errors: [(path, "missing")] })
   expect found == digest(two_items_each())
+}
+
+test "a year is an index, so a pair fits either every year or none" {
+  rows = rows_with(100, n => [
+    ("sales.2024", "missing", n % 2 == 1),
+    ("sales.2025", "missing", n % 2 == 0),
+  ])
+
+  one_year = digest(rows, Options { known_errors: [("sales.2024", "missing")] })
+  expect titles(one_year) == ["sales.*: missing"]
+  expect summary(one_year) == [(:every_row(:all_rows), 100, 0)]
+  expect one_year.text().ends_with("\nRemainder: 0 errors in 0 rows.")
+
+  any_year = digest(rows, Options { known_errors: [("sales.*", "missing")] })
+  expect any_year.findings == []
+  expect any_year.text()
+    .ends_with("\nRemainder: 100 errors in 100 rows, including 100 known errors.")
 }
 
 test "every problem of a known error is set aside" {

@@ -2,7 +2,7 @@
 
 import importdigest { Options, Pattern, Row, digest }
 import random
-import ./helpers { Few, is_spread, patterns_of, rows_where }
+import ./helpers { Few, is_spread, patterns_of, rows_where, summary }
 
 fn is_product(pattern: Pattern) -> Bool { pattern.scope() is :field("product", _) }
 
@@ -141,4 +141,40 @@ test "the errors of a product that's already blamed are no excuse for another" {
 
   expect patterns_of(digest(rows))
     == [:every_row(:field("product", "0")), :every_row(:field("product", "1"))]
+}
+
+test "the good rows of a scope that's already blamed don't make a product stand out" {
+  // Acme's 100 rows in York pass. Of its others 70% fail, which include all 10 of product X.
+  var rows = rows_where(10_000, n => {
+    if n % 4 == 0 { n % 25 != 0 } else { n % 25 == 0 and n % 1000 < 700 }
+  })
+
+  for edit row in rows {
+    if row.number % 4 == 0 { row.fields.push(("depot", "York")) }
+    if row.number % 25 == 0 { row.fields.push(("supplier", "Acme")) }
+    if row.number % 1000 == 25 { row.fields.push(("product", "X")) }
+  }
+
+  found = digest(rows)
+  expect summary(found) == [(:every_row(:field("depot", "York")), 2400, 100), (none, 210, 0)]
+  expect found.findings.size == 2
+}
+
+test "a product may be lucky if half of its supplier's few other rows fail, but not if 30% do" {
+  // All 10 rows of product X fail, and so do 5 or 3 of Acme's other 10.
+  others = each(5, 3)
+  var rows = rows_where(1000, n => n % 100 is 0 | 25 or (n % 100 == 50 and n / 100 < others))
+  for edit row in rows {
+    if row.number % 50 == 0 { row.fields.push(("supplier", "Acme")) }
+    if row.number % 100 == 0 { row.fields.push(("product", "X")) }
+  }
+
+  found = digest(rows)
+  expect found.findings.all(finding => finding.problems.size == 1)
+  expect summary(found)
+    == if others == 5 {
+      [(none, 25, 0)]
+    } else {
+      [(none, 13, 0), (:every_row(:field("product", "X")), 10, 0)]
+    }
 }

@@ -107,3 +107,16 @@ test "a stretch doesn't reach a separate run across more than half as many good 
   expect summary(digest(rows))
     == [(thin, 501, 0), (:every_row(stretch(2900 - gap, 2999 - gap)), 100, 0)]
 }
+
+test "a run's own good rows aren't part of the gap between it and the rest of its stretch" {
+  gap = each(250, 251)
+  rows = rows_where(10_000, n => {
+    (2800 <= n + gap < 3000 and n is not 2600 | 2650 | 2700) or (3000 <= n <= 4000 and n % 2 == 0)
+  })
+
+  found = digest(rows)
+  thin: Pattern? = if gap == 250 { :only_in(stretch(2550, 4000)) } else { none }
+  expect summary(found) == [(thin, 501, 0), (:every_row(stretch(2800 - gap, 2999 - gap)), 197, 3)]
+  expect found.findings.map(finding => finding.problems[0].shared_rows)
+    == [if gap == 250 { 197 } else { 0 }, 0]
+}

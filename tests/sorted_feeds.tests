@@ -236,6 +236,32 @@ test "a whole column gives way to the suppliers, though it wouldn't to their str
     == [(:every_row(supplier(0)), 500, 0), (:every_row(supplier(2)), 440, 0)]
 }
 
+// Acme's and Cord's rows fail, and Bolt has 4 good ones between them. Germany has all three.
+fn with_countries(last_german: Int) -> List<Row> {
+  with_fields(rows_where(1000, n => n <= 200 or 205 <= n <= 254), n => {
+    name: Text = match n {
+      1..=200 => "Acme"
+      201..=204 => "Bolt"
+      205..=254 => "Cord"
+      else => "Dyne"
+    }
+
+    [("supplier", name), ("country", if n <= last_german { "DE" } else { "FR" })]
+  })
+}
+
+test "two bad suppliers are named inside a country that's less exact than their stretch" {
+  expect summary(digest(with_countries(260)))
+    == [(:every_row(acme), 200, 0), (:every_row(cord), 50, 0)]
+}
+
+test "a country that has the same rows as the stretch doesn't give way to its suppliers" {
+  found = digest(with_countries(254))
+  expect summary(found) == [(:every_row(:field("country", "DE")), 250, 4)]
+  expect found.text()
+    .contains(`Every row whose country is "DE" (254 rows) has this error. Contradicted by 4 rows.`)
+}
+
 type BlockSize = Int where 40 <= it <= 120
 
 // Some rows of one supplier, of which a few pass, and then some good rows of another.
