@@ -138,6 +138,7 @@ fn Finder.stretch_again(self, take stretch: Candidate, after: Explanation) -> Ca
 
 // A stretch gains a little evidence if it drops a blamed run at its end, with the good rows beside
 // that. It keeps the run unless there are more of those than luck would put between two errors.
+// But it never gives up open errors for the run, whose own errors have a pattern either way.
 fn best_confining(confining: [Candidate]) -> Candidate? {
   best = try confining.max_by(each => each.evidence)
   if best.scope is not :stretch(_, _, _) { return best }

@@ -120,3 +120,13 @@ test "a run's own good rows aren't part of the gap between it and the rest of it
   expect found.findings.map(finding => finding.problems[0].shared_rows)
     == [if gap == 250 { 197 } else { 0 }, 0]
 }
+
+test "a stretch doesn't give up errors at one end to take in a run at the other" {
+  // The stretch from 130 to 850 has nearly as much evidence, but would leave 9 errors unexplained.
+  rows = rows_where(1700, n => {
+    130 <= n <= 160 or (200 <= n <= 850 and n % 2 == 0) or (920 <= n <= 960 and n % 5 == 0)
+  })
+
+  expect summary(digest(rows))
+    == [(:only_in(stretch(200, 960)), 335, 31), (:every_row(stretch(130, 160)), 31, 0)]
+}
