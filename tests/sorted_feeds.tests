@@ -298,24 +298,43 @@ fn sets_of(values: [Value], max_size: Int) -> List<List<Value>> {
   sets.filter(set => not set.is_empty())
 }
 
-// Whether each value is within the tolerance, and has too many bad rows of its own to be luck.
+// Whether each value is within the tolerance, and has too many bad rows to be luck, whether in the
+// whole import or in a wider value.
 fn are_plainly_bad(values: [Value], rows: [Row], is_open: [Bool]) -> Bool {
   values.all(value => {
     inside = rows.filter(row => row.fields.has(value))
     own = inside.filter(row => values.count(other => row.fields.has(other)) == 1)
     inside.count(row => row.errors.is_empty()) * 10 <= inside.size
       and own.count(row => not row.errors.is_empty() and is_open[row.number - 1]) >= 30
-      and not is_in_bad_value(inside, rows)
+      and chance_of_luck(inside, rows) < 0.0001
   })
 }
 
-// Whether some rows lie within a wider value, at least half of whose other rows fail too.
-fn is_in_bad_value(inside: [Row], rows: [Row]) -> Bool {
-  inside[0].fields.any(value => {
+// The best chance that a value would have so few good rows, if those of a wider value were dealt
+// out at random. This is Fisher's exact test, so it shares nothing with the package's own.
+fn chance_of_luck(inside: [Row], rows: [Row]) -> F64 {
+  own_good = inside.count(row => row.errors.is_empty())
+  var best = 0.0
+  for value in inside[0].fields.filter(value => inside.all(row => row.fields.has(value))) {
     wider = rows.filter(row => row.fields.has(value))
-    other_errors = wider.sum(row => row.errors.size) - inside.sum(row => row.errors.size)
-    inside.all(row => row.fields.has(value)) and 0 < wider.size - inside.size <= 2 * other_errors
-  })
+    (others, good) = (wider.size - inside.size, wider.count(row => row.errors.is_empty()))
+    if others == good - own_good { continue }  // None of its other rows fail.
+
+    var deals = 0.0
+    for dealt in 0..=own_good {
+      deals += choose(inside.size, dealt) * choose(others, good - dealt)
+    }
+
+    best = max(best, deals / choose(wider.size, good))
+  }
+
+  best
+}
+
+fn choose(total: Int, count: Int) -> F64 {
+  var ways = 1.0
+  for nth in 0..count { ways *= F64(total - nth) / F64(nth + 1) }
+  ways
 }
 
 test "no stretch is named where field values would be wrong about under half as many rows" (
