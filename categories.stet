@@ -83,36 +83,35 @@ pub fn Categories.holding(self, first: Int, count: Int) -> List<Scope> {
 
 // Returns the categories that have at least `min_rows` errors that aren't explained yet.
 pub fn Categories.candidates(self, errors: Errors, min_rows: Size) -> List<Candidate> {
-  var all_hits = Map<Int, Int>(), open_hits = Map<Int, Int>()
+  var all_failing = Map<Int, Int>(), open_failing = Map<Int, Int>()
   for at, position in errors.hits {
     for id in @ids_by_position[position] {
-      all_hits.increment(id)
-      if errors.is_open[at] { open_hits.increment(id) }
+      all_failing.increment(id)
+      if errors.is_open[at] { open_failing.increment(id) }
     }
   }
 
-  open_hits.filter_map((id, open) => {
+  open_failing.filter_map((id, open) => {
     if open < min_rows { return none }
-    misses = @sizes.value_at(id) - all_hits[id]
-    part = Tally { hits: open, misses }
+    passing = @sizes.value_at(id) - all_failing[id]
+    part = Tally { failing: open, passing }
     Candidate {
       scope: @sizes.key_at(id),
-      all: Tally { hits: all_hits[id], misses },
-      open_hits: open,
+      all: Tally { failing: all_failing[id], passing },
+      open_failing: open,
       tried: F64(@large_count),
       evidence: chance.evidence(part, errors.open_outside(part), F64(@large_count)),
     }
   })
 }
 
-// The rows of a candidate's category. The bad ones are indexes into `hits`, and the good ones are
-// positions.
+// The rows of a candidate's category.
 pub fn Categories.piece(self, candidate: Candidate, hits: [Int]) -> Piece {
   id = @sizes.position(candidate.scope) else panic("the candidate is a category")
-  var piece = Piece { bad_rows: [], good_rows: [] }
+  var piece = Piece { hit_indexes: [], misses: [] }
   for position in @positions_by_id[id] {
     at = hits.partition_point(hit => hit < position)
-    if hits.get(at) == position { piece.bad_rows.push(at) } else { piece.good_rows.push(position) }
+    if hits.get(at) == position { piece.hit_indexes.push(at) } else { piece.misses.push(position) }
   }
 
   piece

@@ -1,16 +1,16 @@
 test "evidence is the log-likelihood ratio, less the allowance for luck" {
   // Ten coin tosses are explained perfectly, which gains ln(2^10).
-  found = evidence(Tally { hits: 5, misses: 0 }, Tally { hits: 0, misses: 5 }, 2.0)
+  found = evidence(Tally { failing: 5, passing: 0 }, Tally { failing: 0, passing: 5 }, 2.0)
   expect (found - F64.ln(1024.0 / 200.0)).abs() < 1e-9
 }
 
 test "a part that's no worse than the rest is no evidence" {
   part = each(
-    Tally { hits: 50, misses: 50 },
-    Tally { hits: 0, misses: 400 },
-    Tally { hits: 500, misses: 500 },
+    Tally { failing: 50, passing: 50 },
+    Tally { failing: 0, passing: 400 },
+    Tally { failing: 500, passing: 500 },
   )
 
-  rest = Tally { hits: 500 - part.hits, misses: 500 - part.misses }
+  rest = Tally { failing: 500 - part.failing, passing: 500 - part.passing }
   expect evidence(part, rest, 1.0) < 0.0
 }

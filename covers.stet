@@ -4,8 +4,11 @@
 // up after this many sets that lead nowhere. There aren't that many sets of up to 3 of 18 pieces.
 const max_dead_ends = 1000
 
-// Some rows. The bad ones are indexes into a target, which says whether each is to be covered.
-pub data Piece { bad_rows: List<Int>, good_rows: List<Int> }
+// Some rows. A target says whether each of a group's hits is to be covered.
+pub data Piece {
+  hit_indexes: List<Int>,  // Its bad rows, as indexes into the hits.
+  misses: List<Int>,       // The positions of its good rows.
+}
 
 // Some pieces that are laid over a target. It's kept up to date as they come and go, so that a step
 // of the search costs only one piece's rows.
@@ -22,7 +25,7 @@ pub type Cover {
 fn Cover.new(target: [Bool], pieces: [Piece]) -> Cover {
   var pieces_by_row = List.filled(target.size, List<Int>())
   for at, piece in pieces {
-    for row in piece.bad_rows {
+    for row in piece.hit_indexes {
       if target[row] { pieces_by_row[row].push(at) }
     }
   }
@@ -33,30 +36,31 @@ fn Cover.new(target: [Bool], pieces: [Piece]) -> Cover {
     pieces_by_row,
     bad_layers: List.filled(target.size, 0),
     good_layers: Map(),
-    gains: pieces.map(piece => piece.bad_rows.count(row => target[row])),
+    gains: pieces.map(piece => piece.hit_indexes.count(row => target[row])),
     left_out: target.count(is_wanted => is_wanted),
   }
 }
 
-pub fn Cover.has(self, bad_row: Int) -> Bool { @bad_layers[bad_row] > 0 }
+pub fn Cover.has(self, hit_index: Int) -> Bool { @bad_layers[hit_index] > 0 }
 
-pub fn Cover.good_rows(self) -> Int { @good_layers.size }
+// How many good rows the laid pieces take in.
+pub fn Cover.passing(self) -> Int { @good_layers.size }
 
 fn Cover.lay(edit self, at: Int) {
-  for row in @pieces[at].good_rows { @good_layers.increment(row) }
-  for row in @pieces[at].bad_rows {
+  for row in @pieces[at].misses { @good_layers.increment(row) }
+  for row in @pieces[at].hit_indexes {
     if not @has(row) { @count_left_out(row, -1) }
     @bad_layers[row] += 1
   }
 }
 
 fn Cover.lift(edit self, at: Int) {
-  for row in @pieces[at].good_rows {
+  for row in @pieces[at].misses {
     @good_layers[row] -= 1
     if @good_layers[row] == 0 { @good_layers.swap_remove(row) }
   }
 
-  for row in @pieces[at].bad_rows {
+  for row in @pieces[at].hit_indexes {
     @bad_layers[row] -= 1
     if not @has(row) { @count_left_out(row, 1) }
   }
@@ -83,7 +87,7 @@ pub fn find<Answer: Owned>(
       taken.push(next)
       tried.push(next)
       cover.lay(next)
-      if cover.left_out + cover.good_rows() > max_wrong { continue }
+      if cover.left_out + cover.passing() > max_wrong { continue }
 
       needless = cover.lift_needless(taken)
       if accept(taken.filter(at => not needless.has(at)), cover) is some(answer) { return answer }
@@ -107,9 +111,9 @@ fn Cover.best_next(self, tried: [Int], room: Int, max_wrong: Int) -> Int? {
   for at in tried { gains[at] = 0 }
   helpful = List.filled_by(gains.size, at => at).filter(at => gains[at] > 0)
   most_gained = helpful.map(at => gains[at]).sorted().last_items(room).sum()
-  if max(@left_out - most_gained, 0) + @good_rows() > max_wrong { return none }
+  if max(@left_out - most_gained, 0) + @passing() > max_wrong { return none }
 
-  helpful.max_by(at => gains[at] - @pieces[at].good_rows.count(row => not @good_layers.has(row)))
+  helpful.max_by(at => gains[at] - @pieces[at].misses.count(row => not @good_layers.has(row)))
 }
 
 // Lifts and returns each piece that the others do as well without, such as a large one that they
@@ -128,8 +132,8 @@ fn Cover.lift_needless(edit self, taken: [Int]) -> Set<Int> {
 
 // Whether a laid piece has more of the target's rows to itself than good ones.
 fn Cover.needs(self, at: Int) -> Bool {
-  var gain = -@pieces[at].good_rows.count(row => @good_layers[row] == 1)
-  for row in @pieces[at].bad_rows {
+  var gain = -@pieces[at].misses.count(row => @good_layers[row] == 1)
+  for row in @pieces[at].hit_indexes {
     if @target[row] and @bad_layers[row] == 1 { gain += 1 }
     if gain > 0 { return true }
   }

@@ -5,7 +5,7 @@ type Limit = Int where 0 <= it <= 4
 fn rows_of(bits: u8) -> List<Int> { List.filled_by(8, i => i).filter(i => (bits >> i) & 1 == 1) }
 
 fn piece_of(bits: Bits) -> Piece {
-  Piece { bad_rows: rows_of(bits.bad), good_rows: rows_of(bits.good) }
+  Piece { hit_indexes: rows_of(bits.bad), misses: rows_of(bits.good) }
 }
 
 fn wrong_about(target: u8, shapes: [Bits], taken: [Int]) -> Int {
@@ -52,7 +52,7 @@ test "a good row that two pieces take in is wrong once" {
 
 // Pieces that each have one of the bad rows.
 fn singles(count: Size) -> List<Piece> {
-  List.filled_by(count, row => Piece { bad_rows: [row], good_rows: [] })
+  List.filled_by(count, row => Piece { hit_indexes: [row], misses: [] })
 }
 
 test "every set of three is offered, out of 18 pieces" {

@@ -37,13 +37,13 @@ fn Finder.in_place_of(
   errors = before.errors
   values = @categories.candidates(errors, @options.min_pattern_rows).filter(each => {
     each.scope is :field(_, _)
-      and @options.tolerates(each.all.misses, each.all.hits)
-      and each.all.misses <= stretch.max_wrong_instead()
+      and @options.tolerates(each.all.passing, each.all.failing)
+      and each.all.passing <= stretch.max_wrong_instead()
   })
 
   pieces = values.map(each => @categories.piece(each, errors.hits))
   room = @room_after(before)
-  target = stretch.open_hits(errors)
+  target = stretch.as_target(errors)
   covers.find(target, pieces, room, stretch.max_wrong_instead(), (taken, cover) => {
     others = later.filter(each => not @is_replaced(each, cover, errors))
     if taken.size + others.size > room { return none }
@@ -51,7 +51,7 @@ fn Finder.in_place_of(
     named = taken.map(at => Suspect {
       pattern: :every_row(values[at].scope),
       candidate: values[at],
-      hits: pieces[at].bad_rows,
+      hit_indexes: pieces[at].hit_indexes,
     })
 
     revised = try @blame_in_turn(named + others, errors, open_rows)
@@ -64,10 +64,10 @@ fn Finder.in_place_of(
 fn Finder.is_replaced(self, suspect: Suspect, cover: Cover, errors: Errors) -> Bool {
   var to_spare = max(@options.min_pattern_rows - 1, 0)
   if suspect.is_inexact_stretch() {
-    to_spare = max(to_spare, suspect.max_wrong_instead() - cover.good_rows())
+    to_spare = max(to_spare, suspect.max_wrong_instead() - cover.passing())
   }
 
-  for at in suspect.hits {
+  for at in suspect.hit_indexes {
     if errors.is_open[at] and not cover.has(at) { to_spare -= 1 }
     if to_spare < 0 { return false }
   }
@@ -90,7 +90,7 @@ fn Finder.blame_in_turn(
     at = @find_next(edit suspects, explanation.errors) else return explanation.blamed
     next = suspects.remove(at)
     if open_rows.is_lucky(@categories, next.candidate.scope) { return none }
-    open_rows.close(@categories, errors.hits, next.candidate, next.hits)
+    open_rows.close(@categories, errors.hits, next.candidate, next.hit_indexes)
     explanation.add(next)
   }
 }
@@ -122,8 +122,8 @@ fn Finder.find_next(self, edit suspects: [Suspect], errors: Errors) -> Int? {
 }
 
 fn Suspect.cannot_beat(self, other: Suspect) -> Bool {
-  @candidate.open_hits <= other.candidate.open_hits
-    and @candidate.all.misses >= other.candidate.all.misses
+  @candidate.open_failing <= other.candidate.open_failing
+    and @candidate.all.passing >= other.candidate.all.passing
     and @candidate.tried >= other.candidate.tried
 }
 
@@ -132,19 +132,19 @@ fn Candidate.goes_before(self, thin: Candidate) -> Bool {
 }
 
 fn Suspect.is_inexact_stretch(self) -> Bool {
-  @pattern is :every_row(:stretch(_, _, _)) and @candidate.all.misses > 0
+  @pattern is :every_row(:stretch(_, _, _)) and @candidate.all.passing > 0
 }
 
 // What replaces a stretch has to be wrong about fewer than half as many rows as it is.
-fn Suspect.max_wrong_instead(self) -> Int { (@candidate.all.misses - 1) / 2 }
+fn Suspect.max_wrong_instead(self) -> Int { (@candidate.all.passing - 1) / 2 }
 
 // Whether each of the group's hits is open, and in this scope.
-fn Suspect.open_hits(self, errors: Errors) -> List<Bool> {
+fn Suspect.as_target(self, errors: Errors) -> List<Bool> {
   var is_own = List.filled(errors.hits.size, false)
-  for at in @hits { is_own[at] = errors.is_open[at] }
+  for at in @hit_indexes { is_own[at] = errors.is_open[at] }
   is_own
 }
 
 fn Suspect.judge_again(edit self, errors: Errors) {
-  @candidate.judge(@hits.count(at => errors.is_open[at]), errors)
+  @candidate.judge(@hit_indexes.count(at => errors.is_open[at]), errors)
 }

@@ -18,9 +18,9 @@ pub fn OpenRows.new(categories: Categories, hits: [Int]) -> OpenRows {
     for id in categories.ids_by_position[position] {
       size = categories.positions_by_id[id].size
       if size == 0 { continue }
-      edit tally = tallies.get_or_insert(id, Tally { hits: 0, misses: size })
-      tally.hits += 1
-      tally.misses -= 1
+      edit tally = tallies.get_or_insert(id, Tally { failing: 0, passing: size })
+      tally.failing += 1
+      tally.passing -= 1
     }
   }
 
@@ -33,18 +33,18 @@ pub fn OpenRows.close(
   categories: Categories,
   hits: [Int],
   blamed: Candidate,
-  bad_rows: [Int],
+  hit_indexes: [Int],
 ) {
   @closed_scopes += 1
-  for at in bad_rows {
+  for at in hit_indexes {
     if replace(edit @is_open[at], false) {
-      @remove(categories.ids_by_position[hits[at]], Tally { hits: 1, misses: 0 })
+      @remove(categories.ids_by_position[hits[at]], Tally { failing: 1, passing: 0 })
     }
   }
 
-  for position in categories.good_rows(blamed, hits, bad_rows) {
+  for position in categories.misses(blamed, hits, hit_indexes) {
     if @closed_misses.add(position) {
-      @remove(categories.ids_by_position[position], Tally { hits: 0, misses: 1 })
+      @remove(categories.ids_by_position[position], Tally { failing: 0, passing: 1 })
     }
   }
 }
@@ -53,16 +53,16 @@ fn OpenRows.remove(edit self, ids: [Int], row: Tally) {
   for id in ids {
     edit tally = @tallies.get(id) else continue
     tally = tally.minus(row)
-    if tally.hits == 0 { @tallies.swap_remove(id) }
+    if tally.failing == 0 { @tallies.swap_remove(id) }
   }
 }
 
-fn Categories.good_rows(self, candidate: Candidate, hits: [Int], bad_rows: [Int]) -> List<Int> {
-  if candidate.all.misses == 0 { return [] }
-  if candidate.scope is not :stretch(_, _, _) { return @piece(candidate, hits).good_rows }
+fn Categories.misses(self, candidate: Candidate, hits: [Int], hit_indexes: [Int]) -> List<Int> {
+  if candidate.all.passing == 0 { return [] }
+  if candidate.scope is not :stretch(_, _, _) { return @piece(candidate, hits).misses }
 
   var between = List<Int>()
-  for at in bad_rows[1..] {
+  for at in hit_indexes[1..] {
     for position in hits[at - 1] + 1..hits[at] { between.push(position) }
   }
 

@@ -21,33 +21,33 @@ pub data Errors {
 // finding them would cost each error a pass over the rows. That makes the other rows look worse,
 // so it can only count against blaming the scope.
 pub fn Errors.open_outside(self, part: Tally) -> Tally {
-  Tally { hits: @open.hits - part.hits, misses: max(@open.misses - part.misses, 0) }
+  Tally { failing: @open.failing - part.failing, passing: max(@open.passing - part.passing, 0) }
 }
 
 // A scope that might account for some open errors.
 pub data Candidate {
   scope: Scope,
   all: Tally,
-  open_hits: Int,
+  open_failing: Int,
   tried: F64,  // How many scopes like it were tried.
   evidence: F64,
 }
 
 // Its open hits, and all its misses.
-fn Candidate.open(self) -> Tally { Tally { hits: @open_hits, misses: @all.misses } }
+fn Candidate.open(self) -> Tally { Tally { failing: @open_failing, passing: @all.passing } }
 
-fn Candidate.judge(edit self, open_hits: Int, errors: Errors) {
-  @open_hits = open_hits
+fn Candidate.judge(edit self, open_failing: Int, errors: Errors) {
+  @open_failing = open_failing
   @evidence = chance.evidence(@open(), errors.open_outside(@open()), @tried)
 }
 
 // A pattern, and all the hits in its scope, as indexes into the group's.
-type Suspect { pattern: Pattern, candidate: Candidate, hits: List<Int> }
+type Suspect { pattern: Pattern, candidate: Candidate, hit_indexes: List<Int> }
 
 type Explanation {
   errors: Errors,
   blamed: List<Suspect> = [],
-  misses_in_scopes: Int = 0,
+  passing_in_scopes: Int = 0,
   evidence: F64 = 0.0,
   counted: OpenRows? = none,  // Read this through `open_rows`, which brings it up to date.
 }
@@ -62,7 +62,7 @@ pub fn Finder.new(rows: read SortedRows, options: Options) -> Finder {
 pub fn Finder.explain(self, hits: [Int]) -> List<Pattern> {
   if hits.size < @options.min_pattern_rows or @options.max_patterns_per_error == 0 { return [] }
 
-  all = Tally { hits: hits.size, misses: @rows.count() - hits.size }
+  all = Tally { failing: hits.size, passing: @rows.count() - hits.size }
   errors = Errors { hits, is_open: List.filled(hits.size, true), open: all }
   var best = Explanation { errors }
   @add_solid_patterns(edit best)
@@ -76,8 +76,8 @@ pub fn Finder.explain(self, hits: [Int]) -> List<Pattern> {
   best = @with_field_values(errors, best.blamed)
 
   // A whole-column failure is the simplest story, so others have to be far more exact.
-  wrong_rows = best.errors.open.hits + best.misses_in_scopes
-  if @options.tolerates(all.misses, all.hits) and wrong_rows * 2 >= all.misses {
+  wrong_rows = best.errors.open.failing + best.passing_in_scopes
+  if @options.tolerates(all.passing, all.failing) and wrong_rows * 2 >= all.passing {
     return [:every_row(:all_rows)]
   }
 
@@ -127,10 +127,10 @@ fn Finder.stretch_again(self, take stretch: Candidate, after: Explanation) -> Ca
   errors = after.errors
   start = @start_of(stretch.scope) else panic("the candidate is a stretch")
   offset = errors.hits.partition_point(hit => hit < start)
-  is_open = errors.is_open[offset..offset + stretch.all.hits]
+  is_open = errors.is_open[offset..offset + stretch.all.failing]
   (first, last) = (try is_open.find(true), try is_open.find_last_where(each => each))
   good_among = errors.hits[offset + last] - errors.hits[offset + first] - (last - first)
-  good_beyond = stretch.all.misses - good_among - after.misses_in_scopes
+  good_beyond = stretch.all.passing - good_among - after.passing_in_scopes
 
   stretch.judge(is_open.count(each => each), errors)
   if @is_telling(stretch) and good_beyond * 2 <= good_among { stretch } else { none }
@@ -143,11 +143,11 @@ fn best_confining(confining: [Candidate]) -> Candidate? {
   best = try confining.max_by(each => each.evidence)
   if best.scope is not :stretch(_, _, _) { return best }
 
-  enough = best.evidence - chance.allowance(F64(best.open_hits))
+  enough = best.evidence - chance.allowance(F64(best.open_failing))
   confining
     .filter(each => each.scope is :stretch(_, _, _) and each.evidence >= enough)
-    .filter(each => each.open_hits >= best.open_hits)
-    .max_by(each => (each.all.hits - each.open_hits, each.evidence))
+    .filter(each => each.open_failing >= best.open_failing)
+    .max_by(each => (each.all.failing - each.open_failing, each.evidence))
 }
 
 // Adds the scopes in which nearly every row has the error, best first.
@@ -188,7 +188,7 @@ fn Finder.without_lucky(
   var solid = Map<Scope, F64>()  // The evidence of those that are lucky.
   found.retain(each => {
     is_lucky = @is_lucky(each.scope, edit after)
-    if is_lucky and @options.tolerates(each.all.misses, each.all.hits) {
+    if is_lucky and @options.tolerates(each.all.passing, each.all.failing) {
       solid[each.scope] = each.evidence
     }
 
@@ -219,11 +219,11 @@ fn Finder.start_of(self, scope: Scope) -> Int? {
 }
 
 fn Finder.is_telling(self, candidate: Candidate) -> Bool {
-  candidate.open_hits >= @options.min_pattern_rows and candidate.evidence > 0.0
+  candidate.open_failing >= @options.min_pattern_rows and candidate.evidence > 0.0
 }
 
 fn Finder.is_solid(self, candidate: Candidate, errors: Errors) -> Bool {
-  @options.tolerates(candidate.all.misses, candidate.all.hits)
+  @options.tolerates(candidate.all.passing, candidate.all.failing)
     and candidate.is_much_worse_than(errors.open_outside(candidate.open()))
 }
 
@@ -242,24 +242,24 @@ fn Candidate.stands_out_from(self, other: Candidate) -> Bool {
 // rare outside it too.
 fn Finder.is_confining(self, candidate: Candidate, errors: Errors) -> Bool {
   outside = errors.open_outside(candidate.all)
-  @options.tolerates(outside.hits, candidate.all.hits)
+  @options.tolerates(outside.failing, candidate.all.failing)
     and outside.rate() * 100.0 <= F64(@options.tolerance_percent) * candidate.all.rate()
 }
 
 fn Finder.suspect(self, pattern: Pattern, candidate: Candidate, errors: Errors) -> Suspect {
-  var hits = List<Int>()
+  var hit_indexes = List<Int>()
   for at, position in errors.hits {
-    if candidate.scope.includes(@rows.at(position)) { hits.push(at) }
+    if candidate.scope.includes(@rows.at(position)) { hit_indexes.push(at) }
   }
 
-  Suspect { pattern, candidate, hits }
+  Suspect { pattern, candidate, hit_indexes }
 }
 
 fn Explanation.add(edit self, take suspect: Suspect) {
-  for at in suspect.hits { @errors.is_open[at] = false }
+  for at in suspect.hit_indexes { @errors.is_open[at] = false }
 
   @errors.open = @errors.open_outside(suspect.candidate.open())
-  @misses_in_scopes += suspect.candidate.all.misses
+  @passing_in_scopes += suspect.candidate.all.passing
   @evidence += suspect.candidate.evidence
   @blamed.push(suspect)
 }
@@ -268,7 +268,7 @@ fn Explanation.open_rows(edit self, categories: Categories) -> edit OpenRows {
   if @counted is none { @counted = OpenRows.new(categories, @errors.hits) }
   edit open_rows = @counted else panic("they've just been counted")
   for each in @blamed[open_rows.closed_scopes..] {
-    open_rows.close(categories, @errors.hits, each.candidate, each.hits)
+    open_rows.close(categories, @errors.hits, each.candidate, each.hit_indexes)
   }
 
   open_rows

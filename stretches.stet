@@ -21,19 +21,19 @@ pub fn candidates(
   options: Options,
   category_count: Int,
 ) -> List<Candidate> {
-  if errors.open.hits == 0 { return [] }
+  if errors.open.failing == 0 { return [] }
 
   var spans = List<Span>()
   for miss_cost in miss_costs(errors.open, options) {
     found = dense_spans(rows, errors, miss_cost)
-    spans += found.filter(span => tally(errors.hits, span).hits >= options.min_pattern_rows)
+    spans += found.filter(span => tally(errors.hits, span).failing >= options.min_pattern_rows)
   }
 
   spans
     .filter(span => stands_out_nearby(rows, errors, span))
     .filter(span => not is_hollow(rows.count(), errors.hits, span, options))
     .map(span => candidate(rows, errors, span, category_count))
-    .filter(each => each.open_hits >= options.min_pattern_rows)
+    .filter(each => each.open_failing >= options.min_pattern_rows)
 }
 
 // At the first cost, a stretch breaks even when it's just within the tolerance. The others let it
@@ -44,7 +44,7 @@ fn miss_costs(open: Tally, options: Options) -> List<F64> {
   var costs: List<F64> = [
     if percent == 0.0 { F64(open.rows()) } else { (100.0 - percent) / percent },
   ]
-  max_misses_per_hit = 16 * open.rows() / open.hits
+  max_misses_per_hit = 16 * open.rows() / open.failing
   var misses_per_hit = 1
   while misses_per_hit <= max_misses_per_hit {
     decreases max_misses_per_hit - misses_per_hit
@@ -113,13 +113,15 @@ fn stands_out_nearby(rows: SortedRows, errors: Errors, span: Span) -> Bool {
   ]
 
   neighbors = before + after
-  var hits = 0
+  var failing = 0
   for each in nearby {
-    if each.hits > 0 { hits = max(hits, neighbors * each.hits / each.rows()) }
+    if each.failing > 0 {
+      failing = max(failing, neighbors * each.failing / each.rows())
+    }
   }
 
   inside = open_tally(rows, errors, file, start, end)
-  chance.evidence(inside, Tally { hits, misses: neighbors - hits }, F64(rows.count())) > 0.0
+  chance.evidence(inside, Tally { failing, passing: neighbors - failing }, F64(rows.count())) > 0.0
 }
 
 // Tallies the positions from `start` up to `end`, without the errors that a pattern has. Those
@@ -131,8 +133,8 @@ fn open_tally(rows: SortedRows, errors: Errors, file: Str, start: Int, end: Int)
   from = offset + hits.partition_point(hit => rows.at(hit).file < file)
   to = offset + hits.partition_point(hit => rows.at(hit).file <= file)
   Tally {
-    hits: errors.is_open[from..to].count(is_open => is_open),
-    misses: end - start - (to - from),
+    failing: errors.is_open[from..to].count(is_open => is_open),
+    passing: end - start - (to - from),
   }
 }
 
@@ -144,7 +146,7 @@ fn hits_before(errors: Errors, position: Int) -> Int {
 // reaches from the first of some scattered patches to the last.
 fn is_hollow(row_count: Size, hits: [Int], span: Span, options: Options) -> Bool {
   inside = tally(hits, span)
-  if options.tolerates(inside.misses, inside.hits) { return false }
+  if options.tolerates(inside.passing, inside.failing) { return false }
 
   left_out = max(hits[span.first], row_count - 1 - hits[span.last])
   for at in span.first..span.last {
@@ -156,15 +158,15 @@ fn is_hollow(row_count: Size, hits: [Int], span: Span, options: Options) -> Bool
 
 fn tally(hits: [Int], span: Span) -> Tally {
   count = span.last - span.first + 1
-  Tally { hits: count, misses: hits[span.last] - hits[span.first] + 1 - count }
+  Tally { failing: count, passing: hits[span.last] - hits[span.first] + 1 - count }
 }
 
 fn candidate(rows: SortedRows, errors: Errors, span: Span, category_count: Int) -> Candidate {
   first = rows.at(errors.hits[span.first])
   last = rows.at(errors.hits[span.last])
   all = tally(errors.hits, span)
-  open_hits = errors.is_open[span.first..span.last + 1].count(is_open => is_open)
-  part = Tally { hits: open_hits, misses: all.misses }
+  open_failing = errors.is_open[span.first..span.last + 1].count(is_open => is_open)
+  part = Tally { failing: open_failing, passing: all.passing }
 
   // Every pair of rows was tried, and the categories too. So a category with the same rows has
   // better evidence, however many there are.
@@ -172,7 +174,7 @@ fn candidate(rows: SortedRows, errors: Errors, span: Span, category_count: Int) 
   Candidate {
     scope: :stretch(first.file, first.number, last.number),
     all,
-    open_hits,
+    open_failing,
     tried,
     evidence: chance.evidence(part, errors.open_outside(part), tried),
   }

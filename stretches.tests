@@ -41,7 +41,7 @@ fn check_spans(marks: [Mark], miss_cost: F64) {
   })
 
   is_open = hits.map(hit => marks[hit] == :open)
-  open = Tally { hits: is_open.count(each => each), misses: marks.size - hits.size }
+  open = Tally { failing: is_open.count(each => each), passing: marks.size - hits.size }
   expect dense_spans(SortedRows.new(rows), Errors { hits, is_open, open }, miss_cost) == expected
 }
 
