@@ -26,7 +26,7 @@ pub fn Tally.rate(self) -> F64 {
 // taken off. A result above 0 is worth claiming, and results for separate parts add up.
 pub fn evidence(part: Tally, rest: Tally, parts_tried: F64) -> F64 {
   gain = if part.rate() > rest.rate() { fit(part) + fit(rest) - fit(part.plus(rest)) } else { 0.0 }
-  gain - allowance(parts_tried)
+  gain - luck_margin(parts_tried)
 }
 
 // Whether luck could well give one of the parts that were tried these errors, if its rows fail as
@@ -37,11 +37,11 @@ pub fn is_likely(part: Tally, others: Tally, parts_tried: F64) -> Bool {
   // A few rows give only a rough rate, so it's taken to be a standard error higher.
   seen = others.rate()
   rate = seen + (seen * (1.0 - seen) / F64(others.rows())).sqrt()
-  part.rate() <= rate or fit(part) - fit_at(part, rate) <= allowance(parts_tried)
+  part.rate() <= rate or fit(part) - fit_at(part, rate) <= luck_margin(parts_tried)
 }
 
 // The most log-likelihood that luck is taken to give the best of the parts that were tried.
-pub fn allowance(parts_tried: F64) -> F64 { (parts_tried * odds_against_luck).ln() }
+pub fn luck_margin(parts_tried: F64) -> F64 { (parts_tried * odds_against_luck).ln() }
 
 // The log-likelihood of some rows, if each fails at their common rate.
 fn fit(tally: Tally) -> F64 {

@@ -197,7 +197,7 @@ pub proof fn blocked_rows_stay(rows: [Row], fixes: [Fix], rank: Int) {
 }
 
 // Where no two problems describe the same error, each fix counts all the rows that it addresses.
-pub proof fn sole_problem_counts_all(rows: [Row], fixes: [Fix], rank: Int) {
+pub proof fn disjoint_fix_counts_all(rows: [Row], fixes: [Fix], rank: Int) {
   require 0 <= rank < fixes.size
   require are_disjoint(fixes, rows)
   claim rows_at(rows, fixes, rank) == rows_addressed(rows, fixes[rank])

@@ -174,7 +174,7 @@ pub fn digest(rows: [Row], options: Options = Options {}) -> Digest fails Duplic
   prove every rank, fix in ranked {
     counts.rows_at(rows, ranked, rank) == counts.rows_addressed(rows, fix)
   } by {
-    counts.sole_problem_counts_all(rows, ranked, rank)
+    counts.disjoint_fix_counts_all(rows, ranked, rank)
   }
 
   ranks = counts.Ranks.new(rows, ranked)
@@ -190,7 +190,7 @@ pub fn digest(rows: [Row], options: Options = Options {}) -> Digest fails Duplic
   prove findings.map(finding => finding.problems.map(each => each.problem)) == ranked
   prove is_top_of(findings, bundles, leads, options.max_findings)
   prove every rank, finding in findings { adds_up(finding) } by {
-    counts.sole_problem_counts_all(rows, ranked, rank)
+    counts.disjoint_fix_counts_all(rows, ranked, rank)
     problems_add_up(finding, rows)
   }
 

@@ -143,7 +143,7 @@ fn best_confining(confining: [Candidate]) -> Candidate? {
   best = try confining.max_by(each => each.evidence)
   if best.scope is not :stretch(_, _, _) { return best }
 
-  enough = best.evidence - chance.allowance(F64(best.open_failing))
+  enough = best.evidence - chance.luck_margin(F64(best.open_failing))
   confining
     .filter(each => each.scope is :stretch(_, _, _) and each.evidence >= enough)
     .filter(each => each.open_failing >= best.open_failing)

@@ -106,7 +106,7 @@ fn scope_text(scope: Scope) -> Text {
   match scope {
     :all_rows => ""
     :file(file) => of_file(file)
-    :field(name, value) => " whose {printable(name)} is \"{quotable(value)}\""
+    :field(name, value) => " whose {printable(name)} is \"{double_quotes(value)}\""
     :stretch(file, first, last) => " from {first} to {last}{of_file(file)}"
   }
 }
@@ -165,17 +165,18 @@ fn counted(count: Int, noun: Str) -> Text {
   if count == 1 { "1 {noun}" } else { "{count.with_commas()} {noun}s" }
 }
 
-// What stands between the quotes around a field's value.
-fn quotable(value: Str) -> Text {
+// Makes a field's value printable, and doubles each double quote in it.
+fn double_quotes(value: Str) -> Text {
   // It can't end the quotation, and a reader of CSV would get the value back.
-  claim unquoted(result.bytes) is some(read_back) and read_back == printable(value).bytes
+  claim undouble_quotes(result.bytes) is some(read_back) and read_back == printable(value).bytes
   claim is_harmless(result)
 
   shown = printable(value)
   var doubled = ""
   for char in shown.chars {
     invariant is_harmless(doubled) and is_harmless(_rest)
-    invariant unquoted(doubled.bytes) is some(read_back) and read_back + _rest.bytes == shown.bytes
+    invariant undouble_quotes(doubled.bytes) is some(read_back)
+      and read_back + _rest.bytes == shown.bytes
 
     spec before = doubled.bytes
     doubled.push_char(char)
@@ -188,22 +189,24 @@ fn quotable(value: Str) -> Text {
 }
 
 // Reads two double quotes as one. It's none if there's one alone, which would end a quotation.
-spec fn unquoted(text: [u8]) -> List<u8>? {
+spec fn undouble_quotes(text: [u8]) -> List<u8>? {
   first = text.first() else return some([])
-  if first != '"' { return [first] + (try unquoted(text[1..])) }
+  if first != '"' { return [first] + (try undouble_quotes(text[1..])) }
   if text.size < 2 or text[1] != '"' { return none }
-  [first] + (try unquoted(text[2..]))
+  [first] + (try undouble_quotes(text[2..]))
 }
 
 proof fn reads_plain_text(text: [u8]) {
-  claim if not text.has('"') { unquoted(text) is some(read_back) and read_back == text }
+  claim if not text.has('"') {
+    undouble_quotes(text) is some(read_back) and read_back == text
+  }
 
   if text.size > 0 { reads_plain_text(text[1..]) }
 }
 
 proof fn reads_in_turn(front: [u8], back: [u8]) {
-  claim if unquoted(front) is some(first) and unquoted(back) is some(second) {
-    unquoted(front + back) is some(both) and both == first + second
+  claim if undouble_quotes(front) is some(first) and undouble_quotes(back) is some(second) {
+    undouble_quotes(front + back) is some(both) and both == first + second
   }
 
   if front.size > 0 { reads_in_turn(front[1..], back) }

@@ -22,7 +22,7 @@ fn is_match(rows: [Int], others: [Int], tolerance: Tolerance) -> Bool {
 // How many rows a set may have outside another, and still match it. That's negative if the other is
 // too large to match at all.
 fn max_outside(size: Size, other_size: Size, tolerance: Tolerance) -> Int {
-  claim result == allowance(size, other_size, tolerance)
+  claim result == outside_limit(size, other_size, tolerance)
 
   (100 * size - (100 - tolerance) * other_size).floor_div(200 - tolerance)
 }
@@ -101,7 +101,7 @@ pub fn SetIndex.first_match(self, rows: [Int], start: Size = 0) -> Int? {
 
   prove every id, set in @sets {
     if are_alike(set, rows, @tolerance) {
-      id < end and outside(rows, set) <= allowance(rows.size, @sets[end - 1].size, @tolerance)
+      id < end and outside(rows, set) <= outside_limit(rows.size, @sets[end - 1].size, @tolerance)
     }
   } by {
     alike_up_to_max_outside(set, rows, @tolerance)
@@ -160,14 +160,14 @@ pub spec fn are_alike(a: [Int], b: [Int], tolerance: Tolerance) -> Bool {
   (outside(a, b) + outside(b, a)) * 100 <= tolerance * (outside(a, b) + b.size)
 }
 
-spec fn allowance(size: Int, other_size: Int, tolerance: Tolerance) -> Int {
+spec fn outside_limit(size: Int, other_size: Int, tolerance: Tolerance) -> Int {
   (100 * size - (100 - tolerance) * other_size).floor_div(200 - tolerance)
 }
 
 proof fn alike_up_to_max_outside(a: [Int], b: [Int], tolerance: Tolerance) {
   require is_rising(a) and is_rising(b)
-  claim are_alike(a, b, tolerance) == (outside(a, b) <= allowance(a.size, b.size, tolerance))
-  claim are_alike(a, b, tolerance) == (outside(b, a) <= allowance(b.size, a.size, tolerance))
+  claim are_alike(a, b, tolerance) == (outside(a, b) <= outside_limit(a.size, b.size, tolerance))
+  claim are_alike(a, b, tolerance) == (outside(b, a) <= outside_limit(b.size, a.size, tolerance))
 
   overlap_is_mutual(a, b)
   prove a.size - outside(a, b) == b.size - outside(b, a)

@@ -80,7 +80,7 @@ spec fn scope_words(scope: Scope) -> [u8] {
   match scope {
     :all_rows => ""
     :file(file) => file_words(file)
-    :field(name, value) => " whose " + quoted(name) + " is \"" + value_words(value) + "\""
+    :field(name, value) => " whose " + printable_words(name) + " is \"" + value_words(value) + "\""
     :stretch(file, first, last) =>
       " from " + signed_decimal(first) + " to " + signed_decimal(last) + file_words(file)
   }
@@ -111,14 +111,14 @@ spec fn remainder_words(remainder: Remainder) -> [u8] {
 
 spec fn label_words(path: Str, words: Str) -> [u8] {
   if path.size > 0 and words.size > 0 {
-    quoted(path) + ": " + quoted(words)
+    printable_words(path) + ": " + printable_words(words)
   } else {
-    quoted(path) + quoted(words)
+    printable_words(path) + printable_words(words)
   }
 }
 
 spec fn file_words(file: Str) -> [u8] {
-  if file.size == 0 { "" } else { " of " + quoted(file) }
+  if file.size == 0 { "" } else { " of " + printable_words(file) }
 }
 
 spec fn errors_in_rows(error_count: Int, row_count: Int) -> [u8] {
@@ -129,6 +129,6 @@ spec fn amount(count: Int, noun: [u8]) -> [u8] {
   decimal_with_commas(count) + " " + noun + if count == 1 { "" } else { "s" }
 }
 
-spec fn quoted(raw: Str) -> [u8] { printable(raw).bytes }
+spec fn printable_words(raw: Str) -> [u8] { printable(raw).bytes }
 
-spec fn value_words(value: Str) -> [u8] { quotable(value).bytes }
+spec fn value_words(value: Str) -> [u8] { double_quotes(value).bytes }
