@@ -2,9 +2,8 @@
 
 part luck
 
+import ./candidates { Candidate }
 import ./chance { Tally }
-import ./covers { Piece }
-import ./patterns { Candidate, Errors }
 import ./problems { Scope }
 import ./rows { SortedRows }
 
@@ -62,7 +61,13 @@ fn Categories.find_wider(self, id: Int) -> List<Int> {
   })
 }
 
-fn Categories.has(self, id: Int, position: Int) -> Bool {
+pub fn Categories.scope(self, id: Int) -> read Scope { @sizes.key_at(id) }
+
+pub fn Categories.positions(self, id: Int) -> [Int] { @positions_by_id[id] }
+
+pub fn Categories.ids_at(self, position: Int) -> [Int] { @ids_by_position[position] }
+
+pub fn Categories.has(self, id: Int, position: Int) -> Bool {
   ids = @ids_by_position[position]
   ids.get(ids.partition_point(each => each < id)) == id
 }
@@ -79,40 +84,4 @@ pub fn Categories.holding(self, first: Int, count: Int) -> List<Scope> {
     last = positions.get(positions.partition_point(each => each < first) + count - 1)
     if last == first + count - 1 { @sizes.key_at(id) } else { none }
   })
-}
-
-// Returns the categories that have at least `min_rows` errors that aren't explained yet.
-pub fn Categories.candidates(self, errors: Errors, min_rows: Size) -> List<Candidate> {
-  var all_failing = Map<Int, Int>(), open_failing = Map<Int, Int>()
-  for at, position in errors.hits {
-    for id in @ids_by_position[position] {
-      all_failing.increment(id)
-      if errors.is_open[at] { open_failing.increment(id) }
-    }
-  }
-
-  open_failing.filter_map((id, open) => {
-    if open < min_rows { return none }
-    passing = @sizes.value_at(id) - all_failing[id]
-    part = Tally { failing: open, passing }
-    Candidate {
-      scope: @sizes.key_at(id),
-      all: Tally { failing: all_failing[id], passing },
-      open_failing: open,
-      tried: F64(@large_count),
-      evidence: chance.evidence(part, errors.open_outside(part), F64(@large_count)),
-    }
-  })
-}
-
-// The rows of a candidate's category.
-pub fn Categories.piece(self, candidate: Candidate, hits: [Int]) -> Piece {
-  id = @sizes.position(candidate.scope) else panic("the candidate is a category")
-  var piece = Piece { hit_indexes: [], misses: [] }
-  for position in @positions_by_id[id] {
-    at = hits.partition_point(hit => hit < position)
-    if hits.get(at) == position { piece.hit_indexes.push(at) } else { piece.misses.push(position) }
-  }
-
-  piece
 }

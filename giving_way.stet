@@ -35,13 +35,13 @@ fn Finder.in_place_of(
 ) -> List<Suspect>? {
   open_rows = copy before.open_rows(@categories)
   errors = before.errors
-  values = @categories.candidates(errors, @options.min_pattern_rows).filter(each => {
+  values = candidates.of_categories(@categories, errors, @options.min_pattern_rows).filter(each => {
     each.scope is :field(_, _)
-      and @options.tolerates(each.all.passing, each.all.failing)
+      and each.is_nearly_all_bad(@options)
       and each.all.passing <= stretch.max_wrong_instead()
   })
 
-  pieces = values.map(each => @categories.piece(each, errors.hits))
+  pieces = values.map(each => each.piece(@categories, errors.hits))
   room = @room_after(before)
   target = stretch.as_target(errors)
   covers.find(target, pieces, room, stretch.max_wrong_instead(), (taken, cover) => {
@@ -95,13 +95,12 @@ fn Finder.blame_in_turn(
   }
 }
 
-// As in `explain_as_confined`, a solid scope goes before a thin one only if it has better evidence,
-// or stands out from it.
+// The best solid suspect that goes before any thin one, or else the thin one.
 fn Finder.find_next(self, edit suspects: [Suspect], errors: Errors) -> Int? {
   var thin = suspects.find_where(each => each.pattern is :only_in(_))
   if thin is some(at) {
     suspects[at].judge_again(errors)
-    if not @is_telling(suspects[at].candidate) { thin = none }
+    if not suspects[at].candidate.is_telling(@options) { thin = none }
   }
 
   var best: Int? = none
@@ -112,8 +111,11 @@ fn Finder.find_next(self, edit suspects: [Suspect], errors: Errors) -> Int? {
 
     suspects[at].judge_again(errors)
     each = suspects[at].candidate
-    if not @is_telling(each) or not @is_solid(each, errors) { continue }
-    if thin is some(other) and not each.goes_before(suspects[other].candidate) { continue }
+    if not each.is_telling(@options) or not each.is_solid(errors, @options) { continue }
+    if thin is some(other) and not each.goes_before(suspects[other].candidate, can_follow: true) {
+      continue
+    }
+
     if best is some(leader) and each.evidence <= suspects[leader].candidate.evidence { continue }
     best = at
   }
@@ -125,10 +127,6 @@ fn Suspect.cannot_beat(self, other: Suspect) -> Bool {
   @candidate.open_failing <= other.candidate.open_failing
     and @candidate.all.passing >= other.candidate.all.passing
     and @candidate.tried >= other.candidate.tried
-}
-
-fn Candidate.goes_before(self, thin: Candidate) -> Bool {
-  @evidence > thin.evidence or @stands_out_from(thin)
 }
 
 fn Suspect.is_inexact_stretch(self) -> Bool {

@@ -42,7 +42,7 @@ pub fn OpenRows.close(
     }
   }
 
-  for position in categories.misses(blamed, hits, hit_indexes) {
+  for position in blamed.misses(categories, hits) {
     if @closed_misses.add(position) {
       @remove(categories.ids_by_position[position], Tally { failing: 0, passing: 1 })
     }
@@ -55,18 +55,6 @@ fn OpenRows.remove(edit self, ids: [Int], row: Tally) {
     tally = tally.minus(row)
     if tally.failing == 0 { @tallies.swap_remove(id) }
   }
-}
-
-fn Categories.misses(self, candidate: Candidate, hits: [Int], hit_indexes: [Int]) -> List<Int> {
-  if candidate.all.passing == 0 { return [] }
-  if candidate.scope is not :stretch(_, _, _) { return @piece(candidate, hits).misses }
-
-  var between = List<Int>()
-  for at in hit_indexes[1..] {
-    for position in hits[at - 1] + 1..hits[at] { between.push(position) }
-  }
-
-  between
 }
 
 // Whether a scope is a field value whose errors could be the luck of a category that holds it. Any

@@ -2,44 +2,15 @@
 
 part giving_way
 
+import ./candidates { Candidate }
 import ./categories { Categories, OpenRows }
 import ./chance { Tally }
 import ./covers { Cover }
+import ./open_rows { Errors }
 import ./options { Options }
 import ./problems { Pattern, Scope }
 import ./rows { SortedRows }
 import ./stretches
-
-// One group's errors. An error is open until a pattern accounts for it.
-pub data Errors {
-  hits: [Int],          // The positions of the rows that have the error, in rising order.
-  is_open: List<Bool>,  // For each hit.
-  open: Tally,          // The rows that are in no pattern's scope yet.
-}
-
-// The open rows outside a scope. Misses that it shares with an earlier scope come off twice, since
-// finding them would cost each error a pass over the rows. That makes the other rows look worse,
-// so it can only count against blaming the scope.
-pub fn Errors.open_outside(self, part: Tally) -> Tally {
-  Tally { failing: @open.failing - part.failing, passing: max(@open.passing - part.passing, 0) }
-}
-
-// A scope that might account for some open errors.
-pub data Candidate {
-  scope: Scope,
-  all: Tally,
-  open_failing: Int,
-  tried: F64,  // How many scopes like it were tried.
-  evidence: F64,
-}
-
-// Its open hits, and all its misses.
-fn Candidate.open(self) -> Tally { Tally { failing: @open_failing, passing: @all.passing } }
-
-fn Candidate.judge(edit self, open_failing: Int, errors: Errors) {
-  @open_failing = open_failing
-  @evidence = chance.evidence(@open(), errors.open_outside(@open()), @tried)
-}
 
 // A pattern, and all the hits in its scope, as indexes into the group's.
 type Suspect { pattern: Pattern, candidate: Candidate, hit_indexes: List<Int> }
@@ -98,15 +69,12 @@ fn Finder.explain_as_confined(self, errors: Errors) -> Explanation? {
     confining = found.filter(each => @is_confining(each, errors))
       + whole_stretches.filter_map(each => @stretch_again(each, explanation))
     if explanation.blamed.is_empty() {
-      whole_stretches = confining.filter(each => each.scope is :stretch(_, _, _))
+      whole_stretches = confining.filter(each => each.is_stretch())
     }
 
     best = try best_confining(confining)
-    is_thin = not @is_solid(best, explanation.errors)
-    earlier = found.filter(each => {
-      each.evidence > best.evidence or (is_thin and places_after > 0 and each.stands_out_from(best))
-    })
-
+    is_thin = not best.is_solid(explanation.errors, @options)
+    earlier = found.filter(each => each.goes_before(best, can_follow: is_thin and places_after > 0))
     if @best_solid(earlier, explanation.errors) is some(solid) {
       explanation.add(@suspect(:every_row(solid.scope), solid, errors))
       continue
@@ -125,15 +93,14 @@ fn Finder.explain_as_confined(self, errors: Errors) -> Explanation? {
 // it only reaches across good rows from them to a separate fault.
 fn Finder.stretch_again(self, take stretch: Candidate, after: Explanation) -> Candidate? {
   errors = after.errors
-  start = @start_of(stretch.scope) else panic("the candidate is a stretch")
-  offset = errors.hits.partition_point(hit => hit < start)
-  is_open = errors.is_open[offset..offset + stretch.all.failing]
+  :span(span) = stretch.place else panic("the candidate is a stretch")
+  is_open = errors.is_open[span.first..span.last + 1]
   (first, last) = (try is_open.find(true), try is_open.find_last_where(each => each))
-  good_among = errors.hits[offset + last] - errors.hits[offset + first] - (last - first)
+  good_among = errors.hits[span.first + last] - errors.hits[span.first + first] - (last - first)
   good_beyond = stretch.all.passing - good_among - after.passing_in_scopes
 
   stretch.judge(is_open.count(each => each), errors)
-  if @is_telling(stretch) and good_beyond * 2 <= good_among { stretch } else { none }
+  if stretch.is_telling(@options) and good_beyond * 2 <= good_among { stretch } else { none }
 }
 
 // A stretch gains a little evidence if it drops a blamed run at its end, with the good rows beside
@@ -141,11 +108,11 @@ fn Finder.stretch_again(self, take stretch: Candidate, after: Explanation) -> Ca
 // But it never gives up open errors for the run, whose own errors have a pattern either way.
 fn best_confining(confining: [Candidate]) -> Candidate? {
   best = try confining.max_by(each => each.evidence)
-  if best.scope is not :stretch(_, _, _) { return best }
+  if not best.is_stretch() { return best }
 
   enough = best.evidence - chance.luck_margin(F64(best.open_failing))
   confining
-    .filter(each => each.scope is :stretch(_, _, _) and each.evidence >= enough)
+    .filter(each => each.is_stretch() and each.evidence >= enough)
     .filter(each => each.open_failing >= best.open_failing)
     .max_by(each => (each.all.failing - each.open_failing, each.evidence))
 }
@@ -163,18 +130,18 @@ fn Finder.room_after(self, explanation: Explanation) -> Int {
 }
 
 fn Finder.next_solid(self, edit after: Explanation) -> Suspect? {
-  solid = @candidates(after.errors).filter(each => @is_solid(each, after.errors))
+  solid = @candidates(after.errors).filter(each => each.is_solid(after.errors, @options))
   best = try @without_lucky(solid, edit after).max_by(each => each.evidence)
   @suspect(:every_row(best.scope), best, after.errors)
 }
 
 fn Finder.best_solid(self, found: [Candidate], errors: Errors) -> Candidate? {
-  found.filter(each => @is_solid(each, errors)).max_by(each => each.evidence)
+  found.filter(each => each.is_solid(errors, @options)).max_by(each => each.evidence)
 }
 
 fn Finder.candidates(self, errors: Errors) -> List<Candidate> {
-  found = @categories.candidates(errors, @options.min_pattern_rows)
-    + stretches.candidates(@rows, errors, @options, @categories.large_count)
+  found = candidates.of_categories(@categories, errors, @options.min_pattern_rows)
+    + stretches.find(@rows, errors, @options, @categories.large_count)
   found.filter(each => each.evidence > 0.0)
 }
 
@@ -188,9 +155,7 @@ fn Finder.without_lucky(
   var solid = Map<Scope, F64>()  // The evidence of those that are lucky.
   found.retain(each => {
     is_lucky = @is_lucky(each.scope, edit after)
-    if is_lucky and @options.tolerates(each.all.passing, each.all.failing) {
-      solid[each.scope] = each.evidence
-    }
+    if is_lucky and each.is_nearly_all_bad(@options) { solid[each.scope] = each.evidence }
 
     not is_lucky
   })
@@ -198,8 +163,8 @@ fn Finder.without_lucky(
   if solid.is_empty() { return found }
 
   found.filter(each => {
-    start = @start_of(each.scope) else return true
-    holders = @categories.holding(start, each.all.rows())
+    :span(span) = each.place else return true
+    holders = @categories.holding(after.errors.hits[span.first], each.all.rows())
     holders.filter_map(scope => solid.get(scope)).all(evidence => evidence < each.evidence)
   })
 }
@@ -207,35 +172,6 @@ fn Finder.without_lucky(
 // Counting the open rows costs a pass over each blamed scope, and most errors never need it.
 fn Finder.is_lucky(self, scope: Scope, edit after: Explanation) -> Bool {
   @categories.has_wider(scope) and after.open_rows(@categories).is_lucky(@categories, scope)
-}
-
-// The position of a stretch's first row, or none for any other scope.
-fn Finder.start_of(self, scope: Scope) -> Int? {
-  :stretch(file, first, _) = scope else return none
-  @rows.order.partition_point(index => {
-    row = @rows.rows[index]
-    (row.file[..], row.number) < (file[..], first)
-  })
-}
-
-fn Finder.is_telling(self, candidate: Candidate) -> Bool {
-  candidate.open_failing >= @options.min_pattern_rows and candidate.evidence > 0.0
-}
-
-fn Finder.is_solid(self, candidate: Candidate, errors: Errors) -> Bool {
-  @options.tolerates(candidate.all.passing, candidate.all.failing)
-    and candidate.is_much_worse_than(errors.open_outside(candidate.open()))
-}
-
-// A scope where 91% fail isn't worth naming if 88% fail elsewhere, so the other rows have to pass
-// at least twice as often.
-fn Candidate.is_much_worse_than(self, others: Tally) -> Bool {
-  1.0 - others.rate() >= 2.0 * (1.0 - @all.rate())
-}
-
-// Whether this scope would be worth naming if all other rows failed as often as that one's.
-fn Candidate.stands_out_from(self, other: Candidate) -> Bool {
-  @is_much_worse_than(other.open()) and chance.evidence(@open(), other.open(), @tried) > 0.0
 }
 
 // A scope that has nearly all the rows has nearly all the errors anyway, so the error has to be
@@ -247,18 +183,13 @@ fn Finder.is_confining(self, candidate: Candidate, errors: Errors) -> Bool {
 }
 
 fn Finder.suspect(self, pattern: Pattern, candidate: Candidate, errors: Errors) -> Suspect {
-  var hit_indexes = List<Int>()
-  for at, position in errors.hits {
-    if candidate.scope.includes(@rows.at(position)) { hit_indexes.push(at) }
-  }
-
-  Suspect { pattern, candidate, hit_indexes }
+  Suspect { pattern, candidate, hit_indexes: candidate.hit_indexes(@categories, errors.hits) }
 }
 
 fn Explanation.add(edit self, take suspect: Suspect) {
   for at in suspect.hit_indexes { @errors.is_open[at] = false }
 
-  @errors.open = @errors.open_outside(suspect.candidate.open())
+  @errors.open = @errors.open_outside(suspect.candidate.judged())
   @passing_in_scopes += suspect.candidate.all.passing
   @evidence += suspect.candidate.evidence
   @blamed.push(suspect)

@@ -1,8 +1,10 @@
 // Finds the ranges of rows in which a group's errors gather.
 
+import ./candidates { Candidate, Span }
 import ./chance { Tally }
+import ./open_rows { Errors }
 import ./options { Options }
-import ./patterns { Candidate, Errors }
+import ./problems { Scope }
 import ./rows { SortedRows }
 
 // Fewer neighbors than this on each side would say too little about the local error rate.
@@ -11,11 +13,8 @@ const min_neighbors = 100
 // The fewest rows beside a stretch that show whether it's only the edge of a bad patch.
 const min_beside = 25
 
-// The first and last hits of a stretch, as indexes into the group's hits.
-type Span { first: Int, last: Int }
-
 // Returns the stretches at each of several densities, since the real one's isn't known.
-pub fn candidates(
+pub fn find(
   rows: SortedRows,
   errors: Errors,
   options: Options,
@@ -166,16 +165,10 @@ fn candidate(rows: SortedRows, errors: Errors, span: Span, category_count: Int) 
   last = rows.at(errors.hits[span.last])
   all = tally(errors.hits, span)
   open_failing = errors.is_open[span.first..span.last + 1].count(is_open => is_open)
-  part = Tally { failing: open_failing, passing: all.passing }
 
   // Every pair of rows was tried, and the categories too. So a category with the same rows has
   // better evidence, however many there are.
   tried = F64(rows.count()) * F64(rows.count()) / 2.0 + F64(category_count)
-  Candidate {
-    scope: :stretch(first.file, first.number, last.number),
-    all,
-    open_failing,
-    tried,
-    evidence: chance.evidence(part, errors.open_outside(part), tried),
-  }
+  scope: Scope = :stretch(first.file, first.number, last.number)
+  Candidate.new(scope, :span(span), all, tried, open_failing, errors)
 }
