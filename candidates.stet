@@ -1,9 +1,8 @@
 // The scopes that might be blamed for an error, and the evidence against each.
 
-import ./categories { Categories }
 import ./chance { Tally }
 import ./covers { Piece }
-import ./open_rows { Errors }
+import ./open_rows { OpenRows }
 import ./options { Options }
 import ./problems { Scope }
 
@@ -31,37 +30,36 @@ pub fn Candidate.new(
   all: Tally,
   tried: F64,
   open_failing: Int,
-  errors: Errors,
+  open: OpenRows,
 ) -> Candidate {
   var candidate = Candidate { scope, place, all, tried }
-  candidate.judge(open_failing, errors)
+  candidate.judge(open_failing, open)
   candidate
 }
 
-pub fn Candidate.judge(edit self, open_failing: Int, errors: Errors) {
+pub fn Candidate.judge(edit self, open_failing: Int, open: OpenRows) {
   @open_failing = open_failing
-  @evidence = chance.evidence(@judged(), errors.open_outside(@judged()), @tried)
+  @evidence = chance.evidence(@judged(), open.outside(@judged()), @tried)
 }
 
 // The rows that it's judged by, which are its open hits and all its misses.
 pub fn Candidate.judged(self) -> Tally { Tally { failing: @open_failing, passing: @all.passing } }
 
-// Returns the categories that have at least `min_rows` open errors.
-pub fn of_categories(categories: Categories, errors: Errors, min_rows: Size) -> List<Candidate> {
-  var all_failing = Map<Int, Int>(), open_failing = Map<Int, Int>()
-  for at, position in errors.hits {
-    for id in categories.ids_at(position) {
-      all_failing.increment(id)
-      if errors.is_open[at] { open_failing.increment(id) }
-    }
+// Returns the categories that have at least `min_rows` open errors. They're in the order of their
+// first open errors, which settles any tie between them.
+pub fn of_categories(open: OpenRows, min_rows: Size) -> List<Candidate> {
+  var ids = Set<Int>()
+  for at, hit in open.hits {
+    if ids.size == open.failing_by_id.size { break }
+    if open.is_open[at] { ids.extend(open.categories.ids_at(hit)) }
   }
 
-  tried = F64(categories.large_count)
-  open_failing.filter_map((id, open) => {
-    if open < min_rows { return none }
-    failing = all_failing[id]
-    all = Tally { failing, passing: categories.positions(id).size - failing }
-    Candidate.new(categories.scope(id), :category(id), all, tried, open, errors)
+  tried = F64(open.categories.large_count)
+  ids.filter_map(id => {
+    open_failing = open.failing_by_id[id].open
+    if open_failing < min_rows { return none }
+    scope = open.categories.scope(id)
+    Candidate.new(scope, :category(id), open.all_in(id), tried, open_failing, open)
   })
 }
 
@@ -76,8 +74,8 @@ pub fn Candidate.is_nearly_all_bad(self, options: Options) -> Bool {
 }
 
 // Whether it could be an `every_row` pattern. A scope that isn't solid is thin.
-pub fn Candidate.is_solid(self, errors: Errors, options: Options) -> Bool {
-  @is_nearly_all_bad(options) and @is_much_worse_than(errors.open_outside(@judged()))
+pub fn Candidate.is_solid(self, open: OpenRows, options: Options) -> Bool {
+  @is_nearly_all_bad(options) and @is_much_worse_than(open.outside(@judged()))
 }
 
 // A scope where 91% fail isn't worth naming if 88% fail elsewhere, so the other rows have to pass
@@ -98,13 +96,13 @@ fn Candidate.stands_out_from(self, other: Candidate) -> Bool {
 }
 
 // All the hits in its scope, open or not. For a category, this costs a pass over the hits.
-pub fn Candidate.hit_indexes(self, categories: Categories, hits: [Int]) -> List<Int> {
+pub fn Candidate.hit_indexes(self, open: OpenRows) -> List<Int> {
   match @place {
     :span(span) => List.filled_by(@all.failing, nth => span.first + nth)
     :category(id) => {
       var indexes = List<Int>()
-      for at, hit in hits {
-        if categories.has(id, hit) { indexes.push(at) }
+      for at, hit in open.hits {
+        if open.categories.has(id, hit) { indexes.push(at) }
       }
 
       indexes
@@ -113,25 +111,29 @@ pub fn Candidate.hit_indexes(self, categories: Categories, hits: [Int]) -> List<
 }
 
 // The positions of its good rows.
-pub fn Candidate.misses(self, categories: Categories, hits: [Int]) -> List<Int> {
+pub fn Candidate.misses(self, open: OpenRows) -> List<Int> {
   if @all.passing == 0 { return [] }
-  :span(span) = @place else return @piece(categories, hits).misses
+  :span(span) = @place else return @piece(open).misses
 
   var between = List<Int>()
   for at in span.first..span.last {
-    for position in hits[at] + 1..hits[at + 1] { between.push(position) }
+    for position in open.hits[at] + 1..open.hits[at + 1] { between.push(position) }
   }
 
   between
 }
 
 // The rows of a category. This costs a pass over those, however many hits lie elsewhere.
-pub fn Candidate.piece(self, categories: Categories, hits: [Int]) -> Piece {
+pub fn Candidate.piece(self, open: OpenRows) -> Piece {
   :category(id) = @place else panic("the candidate is a category")
   var piece = Piece { hit_indexes: [], misses: [] }
-  for position in categories.positions(id) {
-    at = hits.partition_point(hit => hit < position)
-    if hits.get(at) == position { piece.hit_indexes.push(at) } else { piece.misses.push(position) }
+  for position in open.categories.positions(id) {
+    at = open.hits.partition_point(hit => hit < position)
+    if open.hits.get(at) == position {
+      piece.hit_indexes.push(at)
+    } else {
+      piece.misses.push(position)
+    }
   }
 
   piece

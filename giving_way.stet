@@ -5,20 +5,19 @@ part of patterns
 
 // Goes through the chosen patterns again, and replaces each stretch that gives way. That's done
 // once they're all chosen, so that it's known which places the others need.
-fn Finder.with_field_values(self, errors: Errors, take waiting: List<Suspect>) -> Explanation {
-  var explanation = Explanation { errors }, is_revised = false
+fn Finder.with_field_values(self, open: OpenRows, take waiting: List<Suspect>) -> Explanation {
+  var explanation = Explanation { open }, is_revised = false
   while not waiting.is_empty() {
     next = waiting.remove(0)
-    if next.is_inexact_stretch()
-        and @in_place_of(next, edit explanation, waiting) is some(revised) {
+    if next.is_inexact_stretch() and @in_place_of(next, explanation, waiting) is some(revised) {
       (waiting, is_revised) = (revised, true)
     } else {
-      explanation.add(next)
+      @blame(edit explanation, next)
     }
 
     // The values may have left out enough of a stretch's rows for another pattern.
     if is_revised and waiting.is_empty() and @room_after(explanation) > 0 {
-      if @next_solid(edit explanation) is some(solid) { waiting.push(solid) }
+      if @next_solid(explanation.open) is some(solid) { waiting.push(solid) }
     }
   }
 
@@ -30,22 +29,21 @@ fn Finder.with_field_values(self, errors: Errors, take waiting: List<Suspect>) -
 fn Finder.in_place_of(
   self,
   stretch: Suspect,
-  edit before: Explanation,
+  before: Explanation,
   later: [Suspect],
 ) -> List<Suspect>? {
-  open_rows = copy before.open_rows(@categories)
-  errors = before.errors
-  values = candidates.of_categories(@categories, errors, @options.min_pattern_rows).filter(each => {
+  open = before.open
+  values = candidates.of_categories(open, @options.min_pattern_rows).filter(each => {
     each.scope is :field(_, _)
       and each.is_nearly_all_bad(@options)
       and each.all.passing <= stretch.max_wrong_instead()
   })
 
-  pieces = values.map(each => each.piece(@categories, errors.hits))
+  pieces = values.map(each => each.piece(open))
   room = @room_after(before)
-  target = stretch.as_target(errors)
+  target = stretch.as_target(open)
   covers.find(target, pieces, room, stretch.max_wrong_instead(), (taken, cover) => {
-    others = later.filter(each => not @is_replaced(each, cover, errors))
+    others = later.filter(each => not @is_replaced(each, cover, open))
     if taken.size + others.size > room { return none }
 
     named = taken.map(at => Suspect {
@@ -54,21 +52,21 @@ fn Finder.in_place_of(
       hit_indexes: pieces[at].hit_indexes,
     })
 
-    revised = try @blame_in_turn(named + others, errors, open_rows)
+    revised = try @blame_in_turn(named + others, open)
     blamed = Set.of(revised.map(each => each.pattern))
     if named.all(value => blamed.has(value.pattern)) { revised } else { none }
   })
 }
 
 // Whether a later pattern needs no place, since the same values account for its errors too.
-fn Finder.is_replaced(self, suspect: Suspect, cover: Cover, errors: Errors) -> Bool {
+fn Finder.is_replaced(self, suspect: Suspect, cover: Cover, open: OpenRows) -> Bool {
   var to_spare = max(@options.min_pattern_rows - 1, 0)
   if suspect.is_inexact_stretch() {
     to_spare = max(to_spare, suspect.max_wrong_instead() - cover.passing())
   }
 
   for at in suspect.hit_indexes {
-    if errors.is_open[at] and not cover.has(at) { to_spare -= 1 }
+    if open.is_open[at] and not cover.has(at) { to_spare -= 1 }
     if to_spare < 0 { return false }
   }
 
@@ -77,29 +75,23 @@ fn Finder.is_replaced(self, suspect: Suspect, cover: Cover, errors: Errors) -> B
 
 // Returns the suspects that the search would blame, in its order, if there were no other scopes. It
 // returns none if one could be the luck of a wider value or file, when its turn comes.
-fn Finder.blame_in_turn(
-  self,
-  take suspects: List<Suspect>,
-  errors: Errors,
-  take open_rows: OpenRows,
-) -> List<Suspect>? {
-  for edit each in suspects { each.judge_again(errors) }
+fn Finder.blame_in_turn(self, take suspects: List<Suspect>, open: OpenRows) -> List<Suspect>? {
+  for edit each in suspects { each.judge_again(open) }
 
-  var explanation = Explanation { errors }
+  var explanation = Explanation { open }
   loop {
-    at = @find_next(edit suspects, explanation.errors) else return explanation.blamed
+    at = @find_next(edit suspects, explanation.open) else return explanation.blamed
     next = suspects.remove(at)
-    if open_rows.is_lucky(@categories, next.candidate.scope) { return none }
-    open_rows.close(@categories, errors.hits, next.candidate, next.hit_indexes)
-    explanation.add(next)
+    if @luck.explains(next.candidate, explanation.open) { return none }
+    @blame(edit explanation, next)
   }
 }
 
 // The best solid suspect that goes before any thin one, or else the thin one.
-fn Finder.find_next(self, edit suspects: [Suspect], errors: Errors) -> Int? {
+fn Finder.find_next(self, edit suspects: [Suspect], open: OpenRows) -> Int? {
   var thin = suspects.find_where(each => each.pattern is :only_in(_))
   if thin is some(at) {
-    suspects[at].judge_again(errors)
+    suspects[at].judge_again(open)
     if not suspects[at].candidate.is_telling(@options) { thin = none }
   }
 
@@ -109,9 +101,9 @@ fn Finder.find_next(self, edit suspects: [Suspect], errors: Errors) -> Int? {
     // rows.
     if best is some(leader) and suspects[at].cannot_beat(suspects[leader]) { continue }
 
-    suspects[at].judge_again(errors)
+    suspects[at].judge_again(open)
     each = suspects[at].candidate
-    if not each.is_telling(@options) or not each.is_solid(errors, @options) { continue }
+    if not each.is_telling(@options) or not each.is_solid(open, @options) { continue }
     if thin is some(other) and not each.goes_before(suspects[other].candidate, can_follow: true) {
       continue
     }
@@ -137,12 +129,12 @@ fn Suspect.is_inexact_stretch(self) -> Bool {
 fn Suspect.max_wrong_instead(self) -> Int { (@candidate.all.passing - 1) / 2 }
 
 // Whether each of the group's hits is open, and in this scope.
-fn Suspect.as_target(self, errors: Errors) -> List<Bool> {
-  var is_own = List.filled(errors.hits.size, false)
-  for at in @hit_indexes { is_own[at] = errors.is_open[at] }
+fn Suspect.as_target(self, open: OpenRows) -> List<Bool> {
+  var is_own = List.filled(open.hits.size, false)
+  for at in @hit_indexes { is_own[at] = open.is_open[at] }
   is_own
 }
 
-fn Suspect.judge_again(edit self, errors: Errors) {
-  @candidate.judge(@hit_indexes.count(at => errors.is_open[at]), errors)
+fn Suspect.judge_again(edit self, open: OpenRows) {
+  @candidate.judge(@hit_indexes.count(at => open.is_open[at]), open)
 }

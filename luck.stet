@@ -2,67 +2,78 @@
 // Some products of a bad supplier fail in every row by chance, though that looks remarkable against
 // the whole import.
 
-part of categories
+import ./candidates { Candidate }
+import ./categories { Categories }
+import ./chance { Tally }
+import ./open_rows { OpenRows }
+import ./options { Options }
 
-// For each large category that has an open error, its rows that are in no pattern's scope yet.
-pub type OpenRows {
-  tallies: Map<Int, Tally>,  // By id.
-  is_open: List<Bool>,       // For each hit.
-  closed_misses: Set<Int> = Set(),
-  pub readonly closed_scopes: Int = 0,
+// For each field value, the larger categories that have all its rows.
+pub type Luck { wider_by_id: List<List<Int>> }
+
+pub fn Luck.new(categories: Categories) -> Luck {
+  Luck { wider_by_id: List.filled_by(categories.count(), id => find_wider(categories, id)) }
 }
 
-pub fn OpenRows.new(categories: Categories, hits: [Int]) -> OpenRows {
-  var tallies = Map<Int, Tally>()
-  for position in hits {
-    for id in categories.ids_by_position[position] {
-      size = categories.positions_by_id[id].size
-      if size == 0 { continue }
-      edit tally = tallies.get_or_insert(id, Tally { failing: 0, passing: size })
-      tally.failing += 1
-      tally.passing -= 1
+// One that has every row is left out, since each candidate is judged against the whole import.
+fn find_wider(categories: Categories, id: Int) -> List<Int> {
+  positions = categories.positions(id)
+  if positions.is_empty() or categories.scope(id) is :file(_) { return [] }
+
+  categories.ids_at(positions[0]).filter(other => {
+    positions.size < categories.positions(other).size < categories.row_count()
+      and positions.all(position => categories.has(other, position))
+  })
+}
+
+// Whether a candidate is a field value whose errors could be the luck of a category that holds it.
+// Any category that has an open error could have been the lucky one.
+pub fn Luck.explains(self, candidate: Candidate, open: OpenRows) -> Bool {
+  :category(id) = candidate.place else return false
+  @wider_by_id[id].any(wider => {
+    own = open.open_in(id)
+    chance.is_likely(own, open.open_in(wider).minus(own), F64(open.failing_by_id.size))
+  })
+}
+
+// Leaves out the lucky values. A stretch that's inside a nearly all-bad one, and no better, goes
+// too, since it would only blame the same errors under another name.
+pub fn Luck.without_lucky(
+  self,
+  take found: List<Candidate>,
+  open: OpenRows,
+  options: Options,
+) -> List<Candidate> {
+  var evidence_by_id = Map<Int, F64>()  // For those that are lucky and nearly all bad.
+  found.retain(each => {
+    is_lucky = @explains(each, open)
+    if is_lucky and each.is_nearly_all_bad(options) and each.place is :category(id) {
+      evidence_by_id[id] = each.evidence
     }
-  }
 
-  OpenRows { tallies, is_open: List.filled(hits.size, true) }
+    not is_lucky
+  })
+
+  found.retain(each => {
+    :span(span) = each.place else return true
+    (first, last) = (open.hits[span.first], open.hits[span.last])
+    not open.categories.ids_at(first).any(id => {
+      evidence = evidence_by_id.get(id) else return false
+      evidence >= each.evidence and open.categories.has_range(id, first, last)
+    })
+  })
+
+  found
 }
 
-// Takes out the rows of a scope that's blamed. Its bad ones are given, as indexes into the hits.
-pub fn OpenRows.close(
-  edit self,
-  categories: Categories,
-  hits: [Int],
-  blamed: Candidate,
-  hit_indexes: [Int],
-) {
-  @closed_scopes += 1
-  for at in hit_indexes {
-    if replace(edit @is_open[at], false) {
-      @remove(categories.ids_by_position[hits[at]], Tally { failing: 1, passing: 0 })
-    }
-  }
-
-  for position in blamed.misses(categories, hits) {
-    if @closed_misses.add(position) {
-      @remove(categories.ids_by_position[position], Tally { failing: 0, passing: 1 })
-    }
-  }
-}
-
-fn OpenRows.remove(edit self, ids: [Int], row: Tally) {
-  for id in ids {
-    edit tally = @tallies.get(id) else continue
-    tally = tally.minus(row)
-    if tally.failing == 0 { @tallies.swap_remove(id) }
-  }
-}
-
-// Whether a scope is a field value whose errors could be the luck of a category that holds it. Any
-// category that has an open error could have been the lucky one.
-pub fn OpenRows.is_lucky(self, categories: Categories, scope: Scope) -> Bool {
-  id = categories.sizes.position(scope) else return false
-  own = @tallies[id]
-  categories.wider_by_id[id].any(wider => {
-    chance.is_likely(own, @tallies[wider].minus(own), F64(@tallies.size))
+// Whether a value within a wider one might yet be a solid candidate, whose luck has to be judged.
+// Its evidence would be at its best if no other row had an open error.
+pub fn Luck.may_judge_solid_value(self, open: OpenRows, options: Options) -> Bool {
+  clean = Tally { failing: 0, passing: open.total.passing }
+  open.failing_by_id.any((id, failing) => {
+    if @wider_by_id[id].is_empty() or failing.open < options.min_pattern_rows { return false }
+    judged = Tally { ..open.all_in(id), failing: failing.open }
+    options.tolerates(judged.passing, failing.all)
+      and chance.evidence(judged, clean, F64(open.categories.large_count)) > 0.0
   })
 }

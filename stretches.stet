@@ -2,7 +2,7 @@
 
 import ./candidates { Candidate, Span }
 import ./chance { Tally }
-import ./open_rows { Errors }
+import ./open_rows { OpenRows }
 import ./options { Options }
 import ./problems { Scope }
 import ./rows { SortedRows }
@@ -16,22 +16,22 @@ const min_beside = 25
 // Returns the stretches at each of several densities, since the real one's isn't known.
 pub fn find(
   rows: SortedRows,
-  errors: Errors,
+  open: OpenRows,
   options: Options,
   category_count: Int,
 ) -> List<Candidate> {
-  if errors.open.failing == 0 { return [] }
+  if open.total.failing == 0 { return [] }
 
   var spans = List<Span>()
-  for miss_cost in miss_costs(errors.open, options) {
-    found = dense_spans(rows, errors, miss_cost)
-    spans += found.filter(span => tally(errors.hits, span).failing >= options.min_pattern_rows)
+  for miss_cost in miss_costs(open.total, options) {
+    found = dense_spans(rows, open.hits, open.is_open, miss_cost)
+    spans += found.filter(span => tally(open.hits, span).failing >= options.min_pattern_rows)
   }
 
   spans
-    .filter(span => stands_out_nearby(rows, errors, span))
-    .filter(span => not is_hollow(rows.count(), errors.hits, span, options))
-    .map(span => candidate(rows, errors, span, category_count))
+    .filter(span => stands_out_nearby(rows, open, span))
+    .filter(span => not is_hollow(rows.count(), open.hits, span, options))
+    .map(span => candidate(rows, open, span, category_count))
     .filter(each => each.open_failing >= options.min_pattern_rows)
 }
 
@@ -61,17 +61,17 @@ type Climb { span: Span, low: F64, high: F64 }
 // Finds every span that would score no higher if it grew, and lower if it shrank. An open hit
 // scores 1, and a row without the error loses `miss_cost`. A span stays in one file. This is Ruzzo
 // and Tompa's algorithm, stepping from hit to hit.
-fn dense_spans(rows: SortedRows, errors: Errors, miss_cost: F64) -> List<Span> {
+fn dense_spans(rows: SortedRows, hits: [Int], is_open: [Bool], miss_cost: F64) -> List<Span> {
   var climbs = List<Climb>(), score = 0.0
   var growing = List<Int>()  // The climbs that a later hit could still extend, lowest first.
-  for at, position in errors.hits {
+  for at, position in hits {
     if at > 0 {
-      previous = errors.hits[at - 1]
+      previous = hits[at - 1]
       score -= miss_cost * F64(position - previous - 1)
       if rows.at(previous).file != rows.at(position).file { growing.clear() }
     }
 
-    if not errors.is_open[at] { continue }
+    if not is_open[at] { continue }
     var climb = Climb { span: Span { first: at, last: at }, low: score, high: score + 1.0 }
     score = climb.high
 
@@ -98,17 +98,17 @@ fn dense_spans(rows: SortedRows, errors: Errors, miss_cost: F64) -> List<Span> {
 // Where most rows fail, long runs of failures happen by luck, though they'd look remarkable against
 // the whole import. So a stretch has to be worse than its neighbors too. At the edge of a bad patch
 // half of those are clean, so they're taken to be as bad as the rows on the stretch's worse side.
-fn stands_out_nearby(rows: SortedRows, errors: Errors, span: Span) -> Bool {
-  (start, end) = (errors.hits[span.first], errors.hits[span.last] + 1)
+fn stands_out_nearby(rows: SortedRows, open: OpenRows, span: Span) -> Bool {
+  (start, end) = (open.hits[span.first], open.hits[span.last] + 1)
   file = rows.at(start).file
   reach = max(end - start, min_neighbors)
   (before, after) = (min(reach, start), min(reach, rows.count() - end))
   width = max(end - start, min_beside)
   nearby = [
-    open_tally(rows, errors, file, start - before, start)
-      .plus(open_tally(rows, errors, file, end, end + after)),
-    open_tally(rows, errors, file, start - width, start),
-    open_tally(rows, errors, file, end, end + width),
+    open_tally(rows, open, file, start - before, start)
+      .plus(open_tally(rows, open, file, end, end + after)),
+    open_tally(rows, open, file, start - width, start),
+    open_tally(rows, open, file, end, end + width),
   ]
 
   neighbors = before + after
@@ -119,26 +119,26 @@ fn stands_out_nearby(rows: SortedRows, errors: Errors, span: Span) -> Bool {
     }
   }
 
-  inside = open_tally(rows, errors, file, start, end)
+  inside = open_tally(rows, open, file, start, end)
   chance.evidence(inside, Tally { failing, passing: neighbors - failing }, F64(rows.count())) > 0.0
 }
 
 // Tallies the positions from `start` up to `end`, without the errors that a pattern has. Those
 // outside the file count as good, since a stretch that runs on into another is claimed in two
 // parts.
-fn open_tally(rows: SortedRows, errors: Errors, file: Str, start: Int, end: Int) -> Tally {
-  offset = hits_before(errors, start)
-  hits = errors.hits[offset..hits_before(errors, end)]
+fn open_tally(rows: SortedRows, open: OpenRows, file: Str, start: Int, end: Int) -> Tally {
+  offset = hits_before(open, start)
+  hits = open.hits[offset..hits_before(open, end)]
   from = offset + hits.partition_point(hit => rows.at(hit).file < file)
   to = offset + hits.partition_point(hit => rows.at(hit).file <= file)
   Tally {
-    failing: errors.is_open[from..to].count(is_open => is_open),
+    failing: open.is_open[from..to].count(is_open => is_open),
     passing: end - start - (to - from),
   }
 }
 
-fn hits_before(errors: Errors, position: Int) -> Int {
-  errors.hits.partition_point(hit => hit < position)
+fn hits_before(open: OpenRows, position: Int) -> Int {
+  open.hits.partition_point(hit => hit < position)
 }
 
 // Whether a thin span has a longer run of good rows than it leaves out on either side. Then it only
@@ -160,15 +160,15 @@ fn tally(hits: [Int], span: Span) -> Tally {
   Tally { failing: count, passing: hits[span.last] - hits[span.first] + 1 - count }
 }
 
-fn candidate(rows: SortedRows, errors: Errors, span: Span, category_count: Int) -> Candidate {
-  first = rows.at(errors.hits[span.first])
-  last = rows.at(errors.hits[span.last])
-  all = tally(errors.hits, span)
-  open_failing = errors.is_open[span.first..span.last + 1].count(is_open => is_open)
+fn candidate(rows: SortedRows, open: OpenRows, span: Span, category_count: Int) -> Candidate {
+  first = rows.at(open.hits[span.first])
+  last = rows.at(open.hits[span.last])
+  all = tally(open.hits, span)
+  open_failing = open.is_open[span.first..span.last + 1].count(is_open => is_open)
 
   // Every pair of rows was tried, and the categories too. So a category with the same rows has
   // better evidence, however many there are.
   tried = F64(rows.count()) * F64(rows.count()) / 2.0 + F64(category_count)
   scope: Scope = :stretch(first.file, first.number, last.number)
-  Candidate.new(scope, :span(span), all, tried, open_failing, errors)
+  Candidate.new(scope, :span(span), all, tried, open_failing, open)
 }

@@ -41,8 +41,7 @@ fn check_spans(marks: [Mark], miss_cost: F64) {
   })
 
   is_open = hits.map(hit => marks[hit] == :open)
-  open = Tally { failing: is_open.count(each => each), passing: marks.size - hits.size }
-  expect dense_spans(SortedRows.new(rows), Errors { hits, is_open, open }, miss_cost) == expected
+  expect dense_spans(SortedRows.new(rows), hits, is_open, miss_cost) == expected
 }
 
 test "the spans are the longest ranges of hits that hold together" (marks: Marks) {

@@ -178,3 +178,24 @@ test "a product may be lucky if half of its supplier's few other rows fail, but 
       [(none, 13, 0), (:every_row(:field("product", "X")), 10, 0)]
     }
 }
+
+test "luck is still judged after an only_in pattern, without the good rows of its scope" {
+  // Two thirds of York's rows fail, though none of Acme's 100 there. Outside York, all 10 rows of
+  // Acme's product X fail, and so do 7 or 1 of its other 10.
+  others = each(7, 1)
+  var rows = rows_where(10_000, n => {
+    if n % 4 == 0 { return n % 3 != 0 and n % 100 != 0 }
+    n % 1000 == 1 or (n % 1000 == 501 and n / 1000 < others)
+  })
+
+  for edit row in rows {
+    n = row.number
+    if n % 4 == 0 { row.fields.push(("depot", "York")) }
+    if n % 100 == 0 or n % 500 == 1 { row.fields.push(("supplier", "Acme")) }
+    if n % 1000 == 1 { row.fields.push(("product", "X")) }
+  }
+
+  york: Pattern = :only_in(:field("depot", "York"))
+  expect patterns_of(digest(rows))
+    == if others == 7 { [york] } else { [york, :every_row(:field("product", "X"))] }
+}
