@@ -5,18 +5,22 @@ part of patterns
 
 // Goes through the chosen patterns again, and replaces each stretch that gives way. That's done
 // once they're all chosen, so that it's known which places the others need.
-fn Finder.with_field_values(self, open: OpenRows, take waiting: List<Suspect>) -> Explanation {
-  var explanation = Explanation { open }, is_revised = false
+fn Finder.with_field_values(
+  self,
+  take explanation: Explanation,
+  take waiting: List<Suspect>,
+) -> Explanation {
+  var is_revised = false
   while not waiting.is_empty() {
     next = waiting.remove(0)
-    if next.is_inexact_stretch() and @in_place_of(next, explanation, waiting) is some(revised) {
+    if may_give_way(next) and @in_place_of(next, explanation, waiting) is some(revised) {
       (waiting, is_revised) = (revised, true)
     } else {
-      @blame(edit explanation, next)
+      explanation.blame(next, @luck, @options)
     }
 
     // The values may have left out enough of a stretch's rows for another pattern.
-    if is_revised and waiting.is_empty() and @room_after(explanation) > 0 {
+    if is_revised and waiting.is_empty() and explanation.room > 0 {
       if @next_solid(explanation.open) is some(solid) { waiting.push(solid) }
     }
   }
@@ -36,13 +40,13 @@ fn Finder.in_place_of(
   values = candidates.of_categories(open, @options.min_pattern_rows).filter(each => {
     each.scope is :field(_, _)
       and each.is_nearly_all_bad(@options)
-      and each.all.passing <= stretch.max_wrong_instead()
+      and each.all.passing <= max_wrong_instead(stretch)
   })
 
   pieces = values.map(each => each.piece(open))
-  room = @room_after(before)
-  target = stretch.as_target(open)
-  covers.find(target, pieces, room, stretch.max_wrong_instead(), (taken, cover) => {
+  room = before.room
+  target = target_of(stretch, open)
+  covers.find(target, pieces, room, max_wrong_instead(stretch), (taken, cover) => {
     others = later.filter(each => not @is_replaced(each, cover, open))
     if taken.size + others.size > room { return none }
 
@@ -52,7 +56,7 @@ fn Finder.in_place_of(
       hit_indexes: pieces[at].hit_indexes,
     })
 
-    revised = try @blame_in_turn(named + others, open)
+    revised = try @blame_in_turn(named + others, before)
     blamed = Set.of(revised.map(each => each.pattern))
     if named.all(value => blamed.has(value.pattern)) { revised } else { none }
   })
@@ -61,8 +65,8 @@ fn Finder.in_place_of(
 // Whether a later pattern needs no place, since the same values account for its errors too.
 fn Finder.is_replaced(self, suspect: Suspect, cover: Cover, open: OpenRows) -> Bool {
   var to_spare = max(@options.min_pattern_rows - 1, 0)
-  if suspect.is_inexact_stretch() {
-    to_spare = max(to_spare, suspect.max_wrong_instead() - cover.passing())
+  if may_give_way(suspect) {
+    to_spare = max(to_spare, max_wrong_instead(suspect) - cover.passing())
   }
 
   for at in suspect.hit_indexes {
@@ -75,15 +79,15 @@ fn Finder.is_replaced(self, suspect: Suspect, cover: Cover, open: OpenRows) -> B
 
 // Returns the suspects that the search would blame, in its order, if there were no other scopes. It
 // returns none if one could be the luck of a wider value or file, when its turn comes.
-fn Finder.blame_in_turn(self, take suspects: List<Suspect>, open: OpenRows) -> List<Suspect>? {
-  for edit each in suspects { each.judge_again(open) }
+fn Finder.blame_in_turn(self, take suspects: List<Suspect>, before: Explanation) -> List<Suspect>? {
+  for edit each in suspects { each.judge_again(before.open) }
 
-  var explanation = Explanation { open }
+  var explanation = Explanation.new(before.open, before.room)
   loop {
     at = @find_next(edit suspects, explanation.open) else return explanation.blamed
     next = suspects.remove(at)
     if @luck.explains(next.candidate, explanation.open) { return none }
-    @blame(edit explanation, next)
+    explanation.blame(next, @luck, @options)
   }
 }
 
@@ -99,7 +103,7 @@ fn Finder.find_next(self, edit suspects: [Suspect], open: OpenRows) -> Int? {
   for at in 0..suspects.size {
     // Open hits only get fewer, so an old count can rule a suspect out without a pass over its
     // rows.
-    if best is some(leader) and suspects[at].cannot_beat(suspects[leader]) { continue }
+    if best is some(leader) and cannot_beat(suspects[at], suspects[leader]) { continue }
 
     suspects[at].judge_again(open)
     each = suspects[at].candidate
@@ -115,26 +119,22 @@ fn Finder.find_next(self, edit suspects: [Suspect], open: OpenRows) -> Int? {
   best else thin
 }
 
-fn Suspect.cannot_beat(self, other: Suspect) -> Bool {
-  @candidate.open_failing <= other.candidate.open_failing
-    and @candidate.all.passing >= other.candidate.all.passing
-    and @candidate.tried >= other.candidate.tried
+fn cannot_beat(suspect: Suspect, leader: Suspect) -> Bool {
+  suspect.candidate.open_failing <= leader.candidate.open_failing
+    and suspect.candidate.all.passing >= leader.candidate.all.passing
+    and suspect.candidate.tried >= leader.candidate.tried
 }
 
-fn Suspect.is_inexact_stretch(self) -> Bool {
-  @pattern is :every_row(:stretch(_, _, _)) and @candidate.all.passing > 0
+fn may_give_way(suspect: Suspect) -> Bool {
+  suspect.pattern is :every_row(:stretch(_, _, _)) and suspect.candidate.all.passing > 0
 }
 
 // What replaces a stretch has to be wrong about fewer than half as many rows as it is.
-fn Suspect.max_wrong_instead(self) -> Int { (@candidate.all.passing - 1) / 2 }
+fn max_wrong_instead(stretch: Suspect) -> Int { (stretch.candidate.all.passing - 1) / 2 }
 
-// Whether each of the group's hits is open, and in this scope.
-fn Suspect.as_target(self, open: OpenRows) -> List<Bool> {
-  var is_own = List.filled(open.hits.size, false)
-  for at in @hit_indexes { is_own[at] = open.is_open[at] }
-  is_own
-}
-
-fn Suspect.judge_again(edit self, open: OpenRows) {
-  @candidate.judge(@hit_indexes.count(at => open.is_open[at]), open)
+// Whether each of the group's hits is open, and in the stretch.
+fn target_of(stretch: Suspect, open: OpenRows) -> List<Bool> {
+  var is_wanted = List.filled(open.hits.size, false)
+  for at in stretch.hit_indexes { is_wanted[at] = open.is_open[at] }
+  is_wanted
 }

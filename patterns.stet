@@ -1,4 +1,5 @@
-// Looks for the patterns that account for one group of errors.
+// Looks for the patterns that account for one group of errors. The search blames one scope at a
+// time, and judges each candidate by the rows that the earlier ones leave open.
 
 part giving_way
 
@@ -6,25 +7,13 @@ import ./candidates { Candidate }
 import ./categories { Categories }
 import ./chance { Tally }
 import ./covers { Cover }
+import ./explanations { Explanation, Suspect }
 import ./luck { Luck }
 import ./open_rows { OpenRows }
 import ./options { Options }
-import ./problems { Pattern, Scope }
+import ./problems { Pattern }
 import ./rows { SortedRows }
 import ./stretches
-
-// A pattern, and all the hits in its scope, as indexes into the group's.
-type Suspect { pattern: Pattern, candidate: Candidate, hit_indexes: List<Int> }
-
-// Some patterns in the order that they were blamed, and the rows that they leave open.
-type Explanation { open: OpenRows, blamed: List<Suspect> = [] }
-
-fn Explanation.evidence(self) -> F64 { @blamed.sum(each => each.candidate.evidence) }
-
-// The bad rows that it leaves out, and the good ones that it takes in.
-fn Explanation.wrong_rows(self) -> Int {
-  @open.total.failing + @blamed.sum(each => each.candidate.all.passing)
-}
 
 pub type Finder { rows: read SortedRows, categories: Categories, luck: Luck, options: Options }
 
@@ -37,23 +26,21 @@ pub fn Finder.new(rows: read SortedRows, options: Options) -> Finder {
 pub fn Finder.explain(self, hits: [Int]) -> List<Pattern> {
   if hits.size < @options.min_pattern_rows or @options.max_patterns_per_error == 0 { return [] }
 
-  open = OpenRows.new(@categories, hits)
-  all = open.total
-  var best = Explanation { open }
-  @add_solid_patterns(edit best)
+  start = Explanation.new(OpenRows.new(@categories, hits), @options.max_patterns_per_error)
+  all = start.open.total
+  var best = @with_solid_patterns(start)
 
   // Whole explanations are compared, since one thin stretch around two solid ones beats either of
   // them alone.
-  if @explain_as_confined(open) is some(confined) and confined.evidence() > best.evidence() {
+  if @explain_as_confined(start) is some(confined) and confined.evidence() > best.evidence() {
     best = confined
   }
 
-  if best.blamed.any(each => each.is_inexact_stretch()) {
-    best = @with_field_values(open, best.blamed)
-  }
+  if best.blamed.any(may_give_way) { best = @with_field_values(start, best.blamed) }
 
   // A whole-column failure is the simplest story, so others have to be far more exact.
-  if @options.tolerates(all.passing, all.failing) and best.wrong_rows() * 2 >= all.passing {
+  wrong_rows = best.open.total.failing + best.passing()
+  if @options.tolerates(all.passing, all.failing) and wrong_rows * 2 >= all.passing {
     return [:every_row(:all_rows)]
   }
 
@@ -63,8 +50,9 @@ pub fn Finder.explain(self, hits: [Int]) -> List<Pattern> {
 // Uses the best scope that holds nearly all the errors, however many of its rows pass. It would
 // take the rows of any solid scope inside it, so those go first if they have better evidence, or if
 // they stand out from it and leave it a place.
-fn Finder.explain_as_confined(self, open: OpenRows) -> Explanation? {
-  var explanation = Explanation { open }
+fn Finder.explain_as_confined(self, start: Explanation) -> Explanation? {
+  open = start.open
+  var explanation = start
 
   // New stretches begin and end with open errors, so they'd leave out a solid run at either end
   // once that's blamed. These were found before any was.
@@ -81,14 +69,13 @@ fn Finder.explain_as_confined(self, open: OpenRows) -> Explanation? {
     is_thin = not best.is_solid(explanation.open, @options)
     earlier = found.filter(each => each.goes_before(best, can_follow: is_thin and places_after > 0))
     if @best_solid(earlier, explanation.open) is some(solid) {
-      @blame(edit explanation, @suspect(:every_row(solid.scope), solid, open))
+      explanation.blame(Suspect.new(:every_row(solid.scope), solid, open), @luck, @options)
       continue
     }
 
     pattern: Pattern = if is_thin { :only_in(best.scope) } else { :every_row(best.scope) }
-    @blame(edit explanation, @suspect(pattern, best, open))
-    @add_solid_patterns(edit explanation)
-    return explanation
+    explanation.blame(Suspect.new(pattern, best, open), @luck, @options)
+    return @with_solid_patterns(explanation)
   }
 
   none
@@ -102,8 +89,7 @@ fn Finder.stretch_again(self, take stretch: Candidate, after: Explanation) -> Ca
   is_open = open.is_open[span.first..span.last + 1]
   (first, last) = (try is_open.find(true), try is_open.find_last_where(each => each))
   good_among = open.hits[span.first + last] - open.hits[span.first + first] - (last - first)
-  good_beyond =
-    stretch.all.passing - good_among - after.blamed.sum(each => each.candidate.all.passing)
+  good_beyond = stretch.all.passing - good_among - after.passing()
 
   stretch.judge(is_open.count(each => each), open)
   if stretch.is_telling(@options) and good_beyond * 2 <= good_among { stretch } else { none }
@@ -124,21 +110,18 @@ fn best_confining(confining: [Candidate]) -> Candidate? {
 }
 
 // Adds the scopes in which nearly every row has the error, best first.
-fn Finder.add_solid_patterns(self, edit explanation: Explanation) {
-  for _ in 0..@room_after(explanation) {
-    best = @next_solid(explanation.open) else return
-    @blame(edit explanation, best)
+fn Finder.with_solid_patterns(self, take explanation: Explanation) -> Explanation {
+  while explanation.room > 0 and @next_solid(explanation.open) is some(solid) {
+    explanation.blame(solid, @luck, @options)
   }
-}
 
-fn Finder.room_after(self, explanation: Explanation) -> Int {
-  @options.max_patterns_per_error - explanation.blamed.size
+  explanation
 }
 
 fn Finder.next_solid(self, open: OpenRows) -> Suspect? {
   solid = @candidates(open).filter(each => each.is_solid(open, @options))
   best = try @luck.without_lucky(solid, open, @options).max_by(each => each.evidence)
-  @suspect(:every_row(best.scope), best, open)
+  Suspect.new(:every_row(best.scope), best, open)
 }
 
 fn Finder.best_solid(self, found: [Candidate], open: OpenRows) -> Candidate? {
@@ -157,26 +140,4 @@ fn Finder.is_confining(self, candidate: Candidate, open: OpenRows) -> Bool {
   outside = open.outside(candidate.all)
   @options.tolerates(outside.failing, candidate.all.failing)
     and outside.rate() * 100.0 <= F64(@options.tolerance_percent) * candidate.all.rate()
-}
-
-fn Finder.suspect(self, pattern: Pattern, candidate: Candidate, open: OpenRows) -> Suspect {
-  Suspect { pattern, candidate, hit_indexes: candidate.hit_indexes(open) }
-}
-
-// Adds a pattern, and closes its rows.
-fn Finder.blame(self, edit explanation: Explanation, take suspect: Suspect) {
-  is_last = @room_after(explanation) == 1
-  edit open = explanation.open
-  open.close_hits(suspect.hit_indexes, suspect.candidate.all.passing)
-
-  // An `only_in` scope may have thousands of misses for each hit. They're only needed to judge the
-  // luck of the solid values that follow it, and there seldom are any.
-  if suspect.pattern is :every_row(_)
-      or (not is_last and @luck.may_judge_solid_value(open, @options)) {
-    open.close_misses(suspect.candidate.misses(open))
-  } else {
-    open.stop_counting_misses()
-  }
-
-  explanation.blamed.push(suspect)
 }
