@@ -5,7 +5,7 @@ part giving_way
 
 import ./candidates { Candidate }
 import ./categories { Categories }
-import ./chance { Tally }
+import ./confinement { Confinement }
 import ./covers { Cover }
 import ./explanations { Explanation, Suspect }
 import ./luck { Luck }
@@ -47,68 +47,6 @@ pub fn Finder.explain(self, hits: [Int]) -> List<Pattern> {
   best.blamed.map(each => each.pattern)
 }
 
-// Uses the best scope that holds nearly all the errors, however many of its rows pass. It would
-// take the rows of any solid scope inside it, so those go first if they have better evidence, or if
-// they stand out from it and leave it a place.
-fn Finder.explain_as_confined(self, start: Explanation) -> Explanation? {
-  open = start.open
-  var explanation = start
-
-  // New stretches begin and end with open errors, so they'd leave out a solid run at either end
-  // once that's blamed. These were found before any was.
-  var whole_stretches = List<Candidate>()
-  for places_after in reverse 0..@options.max_patterns_per_error {
-    found = @luck.without_lucky(@candidates(explanation.open), explanation.open, @options)
-    confining = found.filter(each => @is_confining(each, open))
-      + whole_stretches.filter_map(each => @stretch_again(each, explanation))
-    if explanation.blamed.is_empty() {
-      whole_stretches = confining.filter(each => each.is_stretch())
-    }
-
-    best = try best_confining(confining)
-    is_thin = not best.is_solid(explanation.open, @options)
-    earlier = found.filter(each => each.goes_before(best, can_follow: is_thin and places_after > 0))
-    if @best_solid(earlier, explanation.open) is some(solid) {
-      explanation.blame(Suspect.new(:every_row(solid.scope), solid, open), @luck, @options)
-      continue
-    }
-
-    pattern: Pattern = if is_thin { :only_in(best.scope) } else { :every_row(best.scope) }
-    explanation.blame(Suspect.new(pattern, best, open), @luck, @options)
-    return @with_solid_patterns(explanation)
-  }
-
-  none
-}
-
-// Judges a stretch by the errors that are still open. Returns none if they don't support it, or if
-// it only reaches across good rows from them to a separate fault.
-fn Finder.stretch_again(self, take stretch: Candidate, after: Explanation) -> Candidate? {
-  open = after.open
-  :span(span) = stretch.place else panic("the candidate is a stretch")
-  is_open = open.is_open[span.first..span.last + 1]
-  (first, last) = (try is_open.find(true), try is_open.find_last_where(each => each))
-  good_among = open.hits[span.first + last] - open.hits[span.first + first] - (last - first)
-  good_beyond = stretch.all.passing - good_among - after.passing()
-
-  stretch.judge(is_open.count(each => each), open)
-  if stretch.is_telling(@options) and good_beyond * 2 <= good_among { stretch } else { none }
-}
-
-// A stretch gains a little evidence if it drops a blamed run at its end, with the good rows beside
-// that. It keeps the run unless there are more of those than luck would put between two errors.
-// But it never gives up open errors for the run, whose own errors have a pattern either way.
-fn best_confining(confining: [Candidate]) -> Candidate? {
-  best = try confining.max_by(each => each.evidence)
-  if not best.is_stretch() { return best }
-
-  enough = best.evidence - chance.luck_margin(F64(best.open_failing))
-  confining
-    .filter(each => each.is_stretch() and each.evidence >= enough)
-    .filter(each => each.open_failing >= best.open_failing)
-    .max_by(each => (each.all.failing - each.open_failing, each.evidence))
-}
-
 // Adds the scopes in which nearly every row has the error, best first.
 fn Finder.with_solid_patterns(self, take explanation: Explanation) -> Explanation {
   while explanation.room > 0 and @next_solid(explanation.open) is some(solid) {
@@ -121,23 +59,54 @@ fn Finder.with_solid_patterns(self, take explanation: Explanation) -> Explanatio
 fn Finder.next_solid(self, open: OpenRows) -> Suspect? {
   solid = @candidates(open).filter(each => each.is_solid(open, @options))
   best = try @luck.without_lucky(solid, open, @options).max_by(each => each.evidence)
-  Suspect.new(:every_row(best.scope), best, open)
+  @as_suspect(best, open)
 }
 
-fn Finder.best_solid(self, found: [Candidate], open: OpenRows) -> Candidate? {
-  found.filter(each => each.is_solid(open, @options)).max_by(each => each.evidence)
+// Blames the scope that the error is confined to, with the solid scopes that go before and after
+// it. Returns none if there's no such scope, or no room is left for it.
+fn Finder.explain_as_confined(self, take explanation: Explanation) -> Explanation? {
+  var found = @candidates_beyond_luck(explanation.open)
+  confinement = Confinement.new(explanation.open.total, found, @options)
+  loop {
+    confining = try confinement.best(found, explanation, @options)
+    earlier = @solid_before(confining, found, explanation) else {
+      explanation.blame(@as_suspect(confining, explanation.open), @luck, @options)
+      return @with_solid_patterns(explanation)
+    }
+
+    if explanation.room == 1 { return none }
+    explanation.blame(earlier, @luck, @options)
+    found = @candidates_beyond_luck(explanation.open)
+  }
+}
+
+// The best solid scope that has to be blamed before a confining one.
+fn Finder.solid_before(
+  self,
+  confining: Candidate,
+  found: [Candidate],
+  after: Explanation,
+) -> Suspect? {
+  can_follow = after.room > 1 and not confining.is_solid(after.open, @options)
+  earlier = found.filter(each => {
+    each.is_solid(after.open, @options) and each.goes_before(confining, can_follow)
+  })
+
+  @as_suspect(try earlier.max_by(each => each.evidence), after.open)
+}
+
+fn Finder.as_suspect(self, candidate: Candidate, open: OpenRows) -> Suspect {
+  scope = candidate.scope
+  is_solid = candidate.is_solid(open, @options)
+  Suspect.new(if is_solid { :every_row(scope) } else { :only_in(scope) }, candidate, open)
+}
+
+fn Finder.candidates_beyond_luck(self, open: OpenRows) -> List<Candidate> {
+  @luck.without_lucky(@candidates(open), open, @options)
 }
 
 fn Finder.candidates(self, open: OpenRows) -> List<Candidate> {
   found = candidates.of_categories(open, @options.min_pattern_rows)
     + stretches.find(@rows, open, @options, @categories.large_count)
   found.filter(each => each.evidence > 0.0)
-}
-
-// A scope that has nearly all the rows has nearly all the errors anyway, so the error has to be
-// rare outside it too.
-fn Finder.is_confining(self, candidate: Candidate, open: OpenRows) -> Bool {
-  outside = open.outside(candidate.all)
-  @options.tolerates(outside.failing, candidate.all.failing)
-    and outside.rate() * 100.0 <= F64(@options.tolerance_percent) * candidate.all.rate()
 }
