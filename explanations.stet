@@ -34,16 +34,22 @@ pub fn Explanation.passing(self) -> Int { @blamed.sum(each => each.candidate.all
 pub fn Explanation.blame(edit self, take suspect: Suspect, luck: Luck, options: Options) {
   @room -= 1
   @open.close_hits(suspect.hit_indexes, suspect.candidate.all.passing)
-
-  // An `only_in` scope may have thousands of misses for each hit. They're only needed to judge the
-  // luck of the solid values that follow it, and there seldom are any.
-  needs_misses =
-    suspect.pattern is :every_row(_) or (@room > 0 and luck.may_judge_solid_value(@open, options))
-  if needs_misses {
+  if @needs_misses(suspect.pattern, luck, options) {
     @open.close_misses(suspect.candidate.misses(@open))
   } else {
     @open.stop_counting_misses()
   }
 
   @blamed.push(suspect)
+}
+
+// Misses are only closed for the sake of judging luck. An `only_in` scope may have thousands for
+// each hit, but they're seldom needed, since only solid scopes may follow it.
+fn Explanation.needs_misses(self, latest: Pattern, luck: Luck, options: Options) -> Bool {
+  if @room == 0 or not @open.is_counting_misses() { return false }
+
+  match latest {
+    :every_row(_) => luck.may_judge_value(@open)
+    :only_in(_) => luck.may_judge_solid_value(@open, options)
+  }
 }

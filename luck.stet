@@ -66,8 +66,13 @@ pub fn Luck.without_lucky(
   found
 }
 
-// Whether a value within a wider one might yet be a solid candidate, whose luck has to be judged.
-// Its evidence would be at its best if no other row had an open error.
+// Whether a value within a wider one has an open error, so that its luck may have to be judged.
+pub fn Luck.may_judge_value(self, open: OpenRows) -> Bool {
+  open.failing_by_id.any((id, _) => not @wider_by_id[id].is_empty())
+}
+
+// Whether such a value might yet be a solid candidate. Its evidence would be at its best if no
+// other row had an open error.
 pub fn Luck.may_judge_solid_value(self, open: OpenRows, options: Options) -> Bool {
   clean = Tally { failing: 0, passing: open.total.passing }
   open.failing_by_id.any((id, failing) => {

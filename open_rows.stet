@@ -80,7 +80,7 @@ pub fn OpenRows.close_hits(edit self, hit_indexes: [Int], passing: Int) {
 }
 
 pub fn OpenRows.close_misses(edit self, misses: [Int]) {
-  edit closed = @closed_misses else return
+  edit closed = @closed_misses else panic("the misses are still being counted")
   for miss in misses {
     if not closed.positions.add(miss) { continue }
     for id in @categories.ids_at(miss) {
@@ -91,3 +91,5 @@ pub fn OpenRows.close_misses(edit self, misses: [Int]) {
 
 // Saves the cost of closing misses, for a caller that has no more need of `open_in`.
 pub fn OpenRows.stop_counting_misses(edit self) { @closed_misses = none }
+
+pub fn OpenRows.is_counting_misses(self) -> Bool { @closed_misses is not none }
