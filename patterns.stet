@@ -49,7 +49,8 @@ pub fn Finder.explain(self, hits: [Int]) -> List<Pattern> {
 
 // Adds the scopes in which nearly every row has the error, best first.
 fn Finder.with_solid_patterns(self, take explanation: Explanation) -> Explanation {
-  while explanation.room > 0 and @next_solid(explanation.open) is some(solid) {
+  for _ in 0..explanation.room {
+    solid = @next_solid(explanation.open) else break
     explanation.blame(solid, @luck, @options)
   }
 
@@ -67,17 +68,19 @@ fn Finder.next_solid(self, open: OpenRows) -> Suspect? {
 fn Finder.explain_as_confined(self, take explanation: Explanation) -> Explanation? {
   var found = @candidates_beyond_luck(explanation.open)
   confinement = Confinement.new(explanation.open.total, found, @options)
-  loop {
+  for _ in 0..explanation.room {
     confining = try confinement.best(found, explanation, @options)
     earlier = @solid_before(confining, found, explanation) else {
       explanation.blame(@as_suspect(confining, explanation.open), @luck, @options)
       return @with_solid_patterns(explanation)
     }
 
-    if explanation.room == 1 { return none }
+    if explanation.room == 1 { break }  // The solid scope would take the last place.
     explanation.blame(earlier, @luck, @options)
     found = @candidates_beyond_luck(explanation.open)
   }
+
+  none
 }
 
 // The best solid scope that has to be blamed before a confining one.
