@@ -8,8 +8,8 @@ would free, which means that they'd have no error left.
 ## Digest an import
 
 Add the package to your project with `stet add PATH/TO/THIS/FOLDER local/importdigest`. Then give
-`digest` a result for every row. **Include the rows that passed,** or a common error will look like a
-broken column. If you save this program as src/main.stet, `stet run` prints the report below it.
+`digest` a result for every row. **Include the rows that passed,** or a common error will look like
+a broken column. If you save this program as src/main.stet, `stet run` prints the report below it.
 
 ```stet
 import local/importdigest { Options, Row, RowError, digest }

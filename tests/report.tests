@@ -1,7 +1,7 @@
 import importdigest {
   CountedProblem, Digest, Finding, Options, Pattern, Problem, Remainder, Row, RowError, digest,
 }
-import ./helpers { row, rows_where, with_fields }
+import ./helpers { headlines, row, rows_where, with_fields }
 
 test "a digest reads as a short report" {
   price = RowError { path: "items[2].price", cause: "not a number", message: "found 'ten'" }
@@ -263,7 +263,7 @@ test "a double quote in a field's value is printed twice, after any cut" {
   found = digest(with_fields(rows, n => [("supplier", if n % 4 == 0 { value } else { "Bolt" })]))
   expect found.text().lines()[3]
     == "   Every row whose supplier is {shown} (250 rows) has this error. Contradicted by 0 rows."
-  expect found.findings[0].problems[0].problem.pattern == :every_row(:field("supplier", value))
+  expect headlines(found)[0] == :every_row(:field("supplier", value))
 }
 
 test "double quotes in the caller's other texts are printed as they were given" {
